@@ -1,0 +1,49 @@
+// The floor is a grid of whole meters. x runs east toward the door, and y runs south.
+
+// This is far larger than the hall, and lets a claim range over every spot without overflow.
+pub type Meters = Int where -1000 <= it <= 1000
+
+pub data Spot { x: Meters, y: Meters }
+
+// A rectangle of floor, given by its northwest corner.
+pub data Patch { x: Meters, y: Meters, width: Meters, depth: Meters }
+
+// Something solid that stands on the floor.
+pub data Block { patch: Patch, height: Meters }
+
+// The crane travels along one axis at a time, so a diagonal neighbor doesn't count.
+pub fn Spot.is_next_to(self, other: Spot) -> Bool {
+  (@x == other.x and (@y == other.y + 1 or @y == other.y - 1))
+    or (@y == other.y and (@x == other.x + 1 or @x == other.x - 1))
+}
+
+pub fn Spot.square(self, side: Meters) -> Patch { Patch { x: @x, y: @y, width: side, depth: side } }
+
+pub fn Patch.overlaps(self, other: Patch) -> Bool {
+  @x < other.x + other.width
+    and other.x < @x + @width
+    and @y < other.y + other.depth
+    and other.y < @y + @depth
+}
+
+pub fn Patch.contains(self, inner: Patch) -> Bool {
+  @x <= inner.x
+    and inner.x + inner.width <= @x + @width
+    and @y <= inner.y
+    and inner.y + inner.depth <= @y + @depth
+}
+
+// Every spot at which a square of this side lies wholly inside the patch.
+pub fn Patch.spots_for(self, side: Meters) -> List<Spot> {
+  var spots = List<Spot>()
+  for y in @y..=@y + @depth - side {
+    for x in @x..=@x + @width - side { spots.push(Spot { x, y }) }
+  }
+
+  spots
+}
+
+// The other claims lean on `overlaps`, so this one says what it means in plainer terms.
+pub proof fn patches_apart_share_no_floor(a: Patch, b: Patch, spot: Spot) {
+  claim a.overlaps(b) or not (a.contains(spot.square(1)) and b.contains(spot.square(1)))
+}
