@@ -18,6 +18,15 @@ pub fn Tank.moved_to(self, at: Spot) -> Tank { Tank { ..self, at } }
 // `tanks`, which has none for a job that's outside the hall.
 pub data Floor { tanks: List<Tank?> }
 
+pub fn Floor.ids(self) -> List<Int> {
+  claim every id: Int { result.has(id) == (0 <= id < @tanks.size) }
+
+  var ids = List<Int>()
+  for id in 0..@tanks.size { ids.push(id) }
+
+  ids
+}
+
 pub fn Floor.with_tank(self, id: Int, tank: Tank?) -> Floor {
   var tanks = copy @tanks
   tanks[id] = tank
@@ -100,11 +109,14 @@ fn Floor.blocks_around(self, id: Int) -> List<Block> {
 }
 
 // A route starts where the tank is, goes a meter at a time, and is clear all the way.
-pub fn Floor.is_clear_route(self, id: Int, tank: Tank, route: [Spot]) -> Bool {
-  claim result
-    == (route.first() == tank.at
-      and (every i in 1..route.size { route[i - 1].is_next_to(route[i]) })
-      and every spot in route { @can_hang(id, tank.moved_to(spot)) })
+pub spec fn Floor.is_clear_route(self, id: Int, tank: Tank, route: [Spot]) -> Bool {
+  route.first() == tank.at
+    and (every i in 1..route.size { route[i - 1].is_next_to(route[i]) })
+    and every spot in route { @can_hang(id, tank.moved_to(spot)) }
+}
+
+pub fn Floor.allows_route(self, id: Int, tank: Tank, route: [Spot]) -> Bool {
+  claim result == @is_clear_route(id, tank, route)
 
   for i in 1..route.size {
     if not route[i - 1].is_next_to(route[i]) { return false }

@@ -19,17 +19,17 @@ test "one tank passes over another only if both fit under the hook" {
   load = tank_at(0, 6, 2, height)
   floor = floor_of([load, tank_at(2, 6, 2, 6)])
   route = [at(0, 6), at(1, 6), at(2, 6), at(3, 6), at(4, 6)]
-  expect floor.is_clear_route(0, load, route) == (height <= 4)
+  expect floor.allows_route(0, load, route) == (height <= 4)
 }
 
 test "a route can't be empty, start elsewhere, jump or cut a corner" {
   load = tank_at(0, 6, 2, 3)
   floor = floor_of([load])
-  expect floor.is_clear_route(0, load, [at(0, 6), at(1, 6), at(1, 7)])
-  expect not floor.is_clear_route(0, load, [])
-  expect not floor.is_clear_route(0, load, [at(1, 6), at(2, 6)])
-  expect not floor.is_clear_route(0, load, [at(0, 6), at(2, 6)])
-  expect not floor.is_clear_route(0, load, [at(0, 6), at(1, 7)])
+  expect floor.allows_route(0, load, [at(0, 6), at(1, 6), at(1, 7)])
+  expect not floor.allows_route(0, load, [])
+  expect not floor.allows_route(0, load, [at(1, 6), at(2, 6)])
+  expect not floor.allows_route(0, load, [at(0, 6), at(2, 6)])
+  expect not floor.allows_route(0, load, [at(0, 6), at(1, 7)])
 }
 
 test "every bay is inside the hall, and clear of the fixtures, the aisle and the other bays" {

@@ -1,5 +1,5 @@
 // The building: its bays, its walls and machines, its door and its crane.
-import ./geometry { Block, Patch, Spot }
+import ./geometry { Block, Meters, Patch, Spot }
 
 pub const width = 30
 pub const depth = 16
@@ -31,6 +31,23 @@ fn partition(x: Int) -> Block {
 
 // Whether a load here can go straight out of the door.
 pub fn is_at_door(patch: Patch) -> Bool { aisle.contains(patch) and patch.x + patch.width == width }
+
+// Every spot from which a tank of this size can go straight out of the door.
+pub fn exits(diameter: Meters) -> List<Spot> {
+  require 0 < diameter <= aisle.depth
+  claim every spot: Spot { result.has(spot) == is_at_door(spot.square(diameter)) }
+
+  var spots = List<Spot>()
+  for y in aisle.y..=aisle.y + aisle.depth - diameter {
+    invariant every spot: Spot {
+      spots.has(spot) == (spot.y < y and is_at_door(spot.square(diameter)))
+    }
+
+    spots.push(Spot { x: width - diameter, y })
+  }
+
+  spots
+}
 
 // Where a load from the yard first hangs inside the hall.
 pub fn entrance(diameter: Int) -> Spot { Spot { x: width - diameter, y: aisle.y + 1 } }
