@@ -1,0 +1,173 @@
+// One order's way through the works, from flat plates to a tank on a truck.
+import ./floor { Tank }
+import ./geometry { Meters, Spot }
+import ./hall
+import ./order { Order, Stage }
+
+pub type Place = yard | floor(Spot) | shipped(hour: Int)
+
+// A flaw is hidden until the X-ray shows its pores. If nobody fails it, it leaks under water.
+pub type Weld = sound | hidden_flaw | porous
+
+pub type Mark = done(Stage) | weld_failed | leaked
+pub data Stamp { mark: Mark, hour: Int }
+
+// `card` is the job's history, oldest first. `hours_done` counts the work in the present stage.
+pub type Job {
+  pub readonly order: Order,
+  pub readonly stage: Stage = :rolling,
+  pub readonly hours_done: Int = 0,
+  pub readonly weld: Weld,
+  pub readonly place: Place = :yard,
+  pub readonly card: List<Stamp> = [],
+}
+  claim 0 <= @hours_done < max(@order.hours_for(@stage), 1)
+  claim if @place is :shipped(_) { @stage == :finished }
+  // By the time that a tank is finished, each repair has been inspected, and then water tested.
+  claim if @stage == :finished {
+    every i, stamp in @card {
+      if stamp.mark == :done(:repair) { is_retested_after(@card, i) }
+    }
+  }
+  // A weld that has failed or leaked gets no other work until it has been repaired.
+  claim if @stage != :repair {
+    every i, stamp in @card {
+      if stamp.mark is :weld_failed | :leaked { is_repaired_after(@card, i) }
+    }
+  }
+  claim if @stage == :finished { @weld == :sound }
+  claim ends_as_it_should(@card, @stage)
+
+fn is_retested_after(card: [Stamp], repair: Size) -> Bool {
+  any i in repair + 1..card.size {
+    card[i].mark == :done(:inspection) and is_done_after(card, i, :water_test)
+  }
+}
+
+fn is_repaired_after(card: [Stamp], failure: Size) -> Bool { is_done_after(card, failure, :repair) }
+
+fn is_done_after(card: [Stamp], position: Size, stage: Stage) -> Bool {
+  any i in position + 1..card.size { card[i].mark == :done(stage) }
+}
+
+// The last stages can only be reached in order, straight from an inspection.
+fn ends_as_it_should(card: [Stamp], stage: Stage) -> Bool {
+  match stage {
+    :polishing => was_done(card, :inspection, 1)
+    :water_test => was_done(card, :inspection, 2) and was_done(card, :polishing, 1)
+    else => true
+  }
+}
+
+fn was_done(card: [Stamp], stage: Stage, stamps_ago: Size) -> Bool {
+  card.get(card.size - stamps_ago)?.mark == Mark.done(stage)
+}
+
+// A job in the yard, which may have had some work in the hours before the clock starts.
+pub fn Job.new(take order: Order, weld: Weld = :sound, hours_worked: Size = 0) -> Job {
+  claim result.place == :yard
+
+  var job = Job { order, weld }
+  for hour in -hours_worked..0 { job.advance(hour) }
+
+  job
+}
+
+// Plates lie flat, a rolled shell is one ring, and welding stacks more rings on it.
+pub fn Job.height(self) -> Meters {
+  match @stage {
+    :rolling => if @hours_done == 0 { 1 } else { 2 }
+    :welding => 2 + (@order.height - 1) * @hours_done / @order.hours_for(:welding)
+    else => @order.height
+  }
+}
+
+// The tank as it stands in the hall.
+pub fn Job.tank(self) -> Tank? {
+  :floor(at) = @place else return none
+  Tank { at, diameter: @order.diameter, height: @height() }
+}
+
+// The tank as the crane picks it up, which for a job in the yard is at the door.
+pub fn Job.load(self) -> Tank {
+  @tank()
+    else Tank { at: hall.entrance(@order.diameter), diameter: @order.diameter, height: @height() }
+}
+
+pub fn Job.is_shipped(self) -> Bool { @place is :shipped(_) }
+
+// Whether it stands wholly inside the bay that its stage needs.
+pub fn Job.is_in_its_bay(self) -> Bool {
+  @place is :floor(at)
+    and @stage.bay is some(bay)
+    and bay.patch.contains(at.square(@order.diameter))
+}
+
+// Does an hour's work, if the tank is where that can be done.
+pub fn Job.work(edit self, hour: Int) {
+  claim @place == old @place and @order == old @order
+  claim (old self).is_in_its_bay() or identical(self, old self)
+
+  if @is_in_its_bay() { @advance(hour) }
+}
+
+fn Job.advance(edit self, hour: Int) {
+  claim @place == old @place and @order == old @order
+
+  // The card is only ever added to, and a stage is only stamped once all its hours are worked.
+  claim @card == old @card
+    or (old @hours_done + 1 == @order.hours_for(old @stage)
+      and any mark in [Mark.done(old @stage), Mark.leaked] {
+        @card == old @card + [Stamp { mark, hour }]
+      })
+
+  if @stage == :finished { return }
+  if @stage == :inspection and @weld == :hidden_flaw { @weld = :porous }
+  if @hours_done + 1 < @order.hours_for(@stage) {
+    @hours_done += 1
+  } else if @stage == :water_test and @weld != :sound {
+    @send_for_repair(Stamp { mark: :leaked, hour })
+  } else {
+    if @stage == :repair { @weld = :sound }
+    @card.push(Stamp { mark: :done(@stage), hour })
+    @stage = @stage.next
+    @hours_done = 0
+  }
+}
+
+// A weld can be failed from when it's offered for inspection until the tank has left.
+pub fn Job.can_fail_weld(self) -> Bool {
+  @stage is :inspection | :polishing | :water_test | :finished and not @is_shipped()
+}
+
+pub fn Job.fail_weld(edit self, hour: Int) {
+  claim @place == old @place and @order == old @order
+  claim if (old self).can_fail_weld() {
+    @stage == :repair and @hours_done == 0
+  } else {
+    identical(self, old self)
+  }
+
+  if @can_fail_weld() { @send_for_repair(Stamp { mark: :weld_failed, hour }) }
+}
+
+fn Job.send_for_repair(edit self, reason: Stamp) {
+  require not @is_shipped()
+
+  @card.push(reason)
+  @stage = :repair
+  @hours_done = 0
+}
+
+pub fn Job.set_down(edit self, at: Spot) { @place = :floor(at) }
+
+pub fn Job.ship(edit self, hour: Int) {
+  proved require @stage == :finished
+
+  @place = :shipped(hour)
+}
+
+// A forecast mustn't know about a flaw that no X-ray has found yet.
+pub fn Job.forget_hidden_flaw(edit self) {
+  if @weld == :hidden_flaw { @weld = :sound }
+}
