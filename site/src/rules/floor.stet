@@ -33,25 +33,22 @@ pub fn Floor.with_tank(self, id: Int, tank: Tank?) -> Floor {
   Floor { tanks }
 }
 
-// Whether job `id` could set its tank down like this.
-pub fn Floor.has_room(self, id: Int, tank: Tank) -> Bool {
+// Whether job `id` could set its tank down on this patch.
+pub fn Floor.has_room(self, id: Int, patch: Patch) -> Bool {
   claim result
-    == (fits_hall(tank) and every other, found in @tanks {
-      if other != id and found is some(standing) { not standing.patch().overlaps(tank.patch()) }
+    == (fits_hall(patch) and every other, found in @tanks {
+      if other != id and found is some(standing) { not standing.patch().overlaps(patch) }
     })
 
   for other, found in @tanks {
-    if other != id and found is some(standing) and standing.patch().overlaps(tank.patch()) {
-      return false
-    }
+    if other != id and found is some(standing) and standing.patch().overlaps(patch) { return false }
   }
 
-  fits_hall(tank)
+  fits_hall(patch)
 }
 
-pub fn fits_hall(tank: Tank) -> Bool {
-  hall.area.contains(tank.patch())
-    and hall.fixtures.all(fixture => not fixture.patch.overlaps(tank.patch()))
+pub fn fits_hall(patch: Patch) -> Bool {
+  hall.area.contains(patch) and hall.fixtures.all(fixture => not fixture.patch.overlaps(patch))
 }
 
 // Whether a tank that hangs here would strike the block, however high it was hoisted.

@@ -2,16 +2,16 @@ import ./samples { at, floor_of, tank_at }
 
 test "tanks may touch, but not share floor, however low they are" {
   floor = floor_of([tank_at(0, 6, 3, 1), tank_at(5, 6, 3, 1)])
-  expect floor.has_room(0, tank_at(2, 6, 3, 1))
-  expect not floor.has_room(0, tank_at(3, 8, 3, 1))
+  expect floor.has_room(0, at(2, 6).square(3))
+  expect not floor.has_room(0, at(3, 8).square(3))
 }
 
 test "a tank can't stand on a partition, or partly outside" {
   floor = floor_of([tank_at(0, 6, 3, 1)])
-  expect floor.has_room(0, tank_at(7, 0, 3, 1))
-  expect not floor.has_room(0, tank_at(8, 0, 3, 1))
-  expect not floor.has_room(0, tank_at(28, 7, 3, 1))
-  expect not floor.has_room(0, tank_at(0, -1, 3, 1))
+  expect floor.has_room(0, at(7, 0).square(3))
+  expect not floor.has_room(0, at(8, 0).square(3))
+  expect not floor.has_room(0, at(28, 7).square(3))
+  expect not floor.has_room(0, at(0, -1).square(3))
 }
 
 test "one tank passes over another only if both fit under the hook" {

@@ -1,6 +1,6 @@
 // One order's way through the works, from flat plates to a tank on a truck.
 import ./floor { Tank }
-import ./geometry { Meters, Spot }
+import ./geometry { Meters, Patch, Spot }
 import ./hall
 import ./order { Order, Stage }
 
@@ -20,6 +20,7 @@ pub type Job {
   pub readonly weld: Weld,
   pub readonly place: Place = :yard,
   pub readonly card: List<Stamp> = [],
+  pub readonly parked_until: Int = 0,
 }
   claim 0 <= @hours_done < max(@order.hours_for(@stage), 1)
   claim if @place is :shipped(_) { @stage == :finished }
@@ -80,6 +81,11 @@ pub fn Job.height(self) -> Meters {
     :welding => 2 + (@order.height - 1) * @hours_done / @order.hours_for(:welding)
     else => @order.height
   }
+}
+
+pub fn Job.footprint(self) -> Patch? {
+  :floor(at) = @place else return none
+  at.square(@order.diameter)
 }
 
 // The tank as it stands in the hall.
@@ -160,6 +166,8 @@ fn Job.send_for_repair(edit self, reason: Stamp) {
 }
 
 pub fn Job.set_down(edit self, at: Spot) { @place = :floor(at) }
+
+pub fn Job.park_until(edit self, hour: Int) { @parked_until = hour }
 
 pub fn Job.ship(edit self, hour: Int) {
   proved require @stage == :finished

@@ -1,0 +1,148 @@
+// The whole works at one hour. Only `Shop.lift` can move a tank, and it checks the route itself, so
+// the planners that propose lifts don't have to be trusted.
+import ./floor { Floor, Tank, fits_hall }
+import ./geometry { Patch, Spot }
+import ./hall
+import ./job { Job }
+
+// A parked tank is left alone for a working week.
+pub const parking_hours = 40
+
+// One trip of the crane. If it `ships`, the tank goes out of the door where the route ends.
+pub data Lift { id: Int, route: List<Spot>, ships: Bool = false } where route.size > 0
+
+pub fn Lift.end(self) -> Spot { @route[@route.size - 1] }
+
+// A job's id is its position in `jobs`, and `priority` has the ids with the most urgent first.
+pub type Shop {
+  pub readonly jobs: List<Job>,
+  pub readonly priority: List<Int>,
+  pub readonly hour: Int = 0,
+  pub readonly crane_free_at: Int = 0,
+}
+  // No two tanks overlap, and none overlaps a wall or a machine.
+  claim every i, a in @jobs {
+    every j, b in @jobs { i == j or are_apart(a, b) }
+  }
+  claim every job in @jobs {
+    if job.footprint() is some(patch) { fits_hall(patch) }
+  }
+  claim is_ranking(@priority, @jobs.size)
+
+fn are_apart(a: Job, b: Job) -> Bool {
+  not (a.footprint() is some(mine) and b.footprint() is some(theirs) and mine.overlaps(theirs))
+}
+
+fn is_ranking(ids: [Int], job_count: Size) -> Bool {
+  ids.size == job_count
+    and (ids.all(id => 0 <= id < job_count))
+    and every id in 0..job_count { ids.has(id) }
+}
+
+pub fn Shop.new(take jobs: List<Job>) -> Shop {
+  require every job in jobs { job.place == :yard }
+
+  priority = List<Int>.filled_by(jobs.size, id => id)
+  Shop { jobs, priority }
+}
+
+pub fn Shop.floor(self) -> Floor { Floor { tanks: @jobs.map(job => job.tank()) } }
+
+spec fn Shop.moved_nothing_since(self, before: Shop) -> Bool {
+  @jobs.size == before.jobs.size and every id, job in before.jobs {
+    @jobs[id].place == job.place and @jobs[id].order == job.order
+  }
+}
+
+pub fn Shop.allows(self, lift: Lift) -> Bool {
+  job = @jobs[lift.id]
+  floor = @floor()
+  if job.is_shipped() or not floor.allows_route(lift.id, job.load(), lift.route) { return false }
+  landing = lift.end().square(job.order.diameter)
+  if lift.ships {
+    job.stage == :finished and hall.is_at_door(landing)
+  } else {
+    floor.has_room(lift.id, landing)
+  }
+}
+
+// Makes the lift, and books the crane for an hour. It returns false if the lift isn't allowed.
+pub fn Shop.lift(edit self, lift: Lift) -> Bool {
+  claim result == (old self).allows(lift)
+  claim result or identical(self, old self)
+  claim if result {
+    (old self).floor().is_clear_route(lift.id, (old @jobs)[lift.id].load(), lift.route)
+  }
+
+  claim if result and not lift.ships { @jobs[lift.id].place == :floor(lift.end()) }
+  claim if result and lift.ships {
+    @jobs[lift.id].is_shipped()
+      and hall.is_at_door(lift.end().square(@jobs[lift.id].order.diameter))
+  }
+
+  claim every id, job in old @jobs { id == lift.id or identical(@jobs[id], job) }
+
+  if not @allows(lift) { return false }
+  if lift.ships { @jobs[lift.id].ship(@hour) } else { @jobs[lift.id].set_down(lift.end()) }
+  @crane_free_at = max(@crane_free_at, @hour) + 1
+  true
+}
+
+// Lifts that set the scene don't keep the crane busy once the clock starts.
+pub fn Shop.free_crane(edit self) { @crane_free_at = @hour }
+
+// The jobs that have a crew. Each bay's crews go to the most urgent tanks that stand in it.
+pub fn Shop.staffed(self) -> List<Int> {
+  var staffed = List<Int>()
+  for id in @priority {
+    bay = @jobs[id].stage.bay else continue
+    busy_crews = staffed.count(other => @jobs[other].stage.bay == bay)
+    if @jobs[id].is_in_its_bay() and busy_crews < bay.crews { staffed.push(id) }
+  }
+
+  staffed
+}
+
+pub fn Shop.work_an_hour(edit self) {
+  claim @moved_nothing_since(old self)
+
+  staffed = @staffed()
+  for id in staffed {
+    invariant @jobs.size == (old @jobs).size
+    invariant every i, job in old @jobs {
+      @jobs[i].place == job.place and @jobs[i].order == job.order
+    }
+
+    @jobs[id].work(@hour)
+  }
+
+  @hour += 1
+}
+
+pub fn Shop.fail_weld(edit self, id: Int) {
+  claim @moved_nothing_since(old self)
+
+  @jobs[id].fail_weld(@hour)
+}
+
+pub fn Shop.set_parked(edit self, id: Int, is_parked: Bool) {
+  claim @moved_nothing_since(old self)
+
+  @jobs[id].park_until(if is_parked { @hour + parking_hours } else { @hour })
+}
+
+pub fn Shop.is_parked(self, id: Int) -> Bool { @hour < @jobs[id].parked_until }
+
+pub fn Shop.set_priority(edit self, take priority: List<Int>) {
+  require is_ranking(priority, @jobs.size)
+
+  @priority = priority
+}
+
+pub fn Shop.forget_hidden_flaws(edit self) {
+  claim @moved_nothing_since(old self)
+
+  for edit job in @jobs { job.forget_hidden_flaw() }
+}
+
+pub fn Shop.is_done(self) -> Bool { @jobs.all(job => job.is_shipped()) }

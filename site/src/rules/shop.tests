@@ -1,0 +1,51 @@
+import ./samples { at, job_at, shop_of }
+
+fn eastward(id: Int, from: Int, to: Int, ships: Bool = false) -> Lift {
+  Lift { id, route: List.filled_by(to - from + 1, step => at(from + step, 7)), ships }
+}
+
+test "a tall tank can be brought up to another, but not onto it or past it" {
+  var shop = shop_of([(job_at(:finished), at(10, 7)), (job_at(:polishing), at(15, 7))])
+  expect not shop.lift(eastward(0, 10, 13))
+  expect not shop.lift(eastward(0, 10, 20))
+  expect shop.lift(eastward(0, 10, 12))
+  expect shop.jobs[0].place == :floor(at(12, 7)) and shop.crane_free_at == 1
+}
+
+test "a rolled shell can be lifted over a tall tank, but not set down on it" {
+  var shop = shop_of([(job_at(:welding), at(10, 7)), (job_at(:polishing), at(15, 7))])
+  expect not shop.lift(eastward(0, 10, 17))
+  expect shop.lift(eastward(0, 10, 18))
+}
+
+test "a tank ships only when it's finished, only by the door, and only once" {
+  var shop = shop_of([(job_at(:finished, height: 4), at(10, 7)), (job_at(:water_test), at(15, 7))])
+  expect not shop.lift(eastward(1, 15, 27, ships: true))
+  expect not shop.lift(eastward(0, 10, 26, ships: true))
+  expect shop.lift(eastward(0, 10, 27, ships: true))
+  expect not shop.lift(eastward(0, 27, 27, ships: true)) and not shop.lift(eastward(0, 27, 27))
+}
+
+test "the two welding crews go to the most urgent of three tanks" {
+  var shop = shop_of([0, 3, 6].map(x => (job_at(:welding), at(x, 0))))
+  shop.work_an_hour()
+  shop.set_priority([2, 0, 1])
+  for _ in 0..2 { shop.work_an_hour() }
+
+  expect shop.jobs.map(job => job.hours_done) == [3, 1, 2]
+}
+
+test "an urgent tank that's outside its bay takes no crew" {
+  shop = shop_of([(job_at(:polishing), at(12, 12)), (job_at(:polishing), at(17, 0))])
+  expect shop.staffed() == [1]
+}
+
+test "parking runs out after forty working hours" {
+  var shop = shop_of([(job_at(:polishing), at(12, 12))])
+  shop.set_parked(0, true)
+  for _ in 0..39 { shop.work_an_hour() }
+
+  expect shop.is_parked(0)
+  shop.work_an_hour()
+  expect not shop.is_parked(0)
+}
