@@ -74,7 +74,12 @@ pub fn Shop.lift(edit self, lift: Lift) -> Bool {
     (old self).floor().is_clear_route(lift.id, (old @jobs)[lift.id].load(), lift.route)
   }
 
-  claim if result and not lift.ships { @jobs[lift.id].place == :floor(lift.end()) }
+  // The floor ends up just as a warning about this placement supposes that it will.
+  claim if result and not lift.ships {
+    @floor()
+      == (old self).floor().with_tank(lift.id, (old @jobs)[lift.id].load().moved_to(lift.end()))
+  }
+
   claim if result and lift.ships {
     @jobs[lift.id].is_shipped()
       and hall.is_at_door(lift.end().square(@jobs[lift.id].order.diameter))
