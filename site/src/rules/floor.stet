@@ -33,6 +33,13 @@ pub fn Floor.with_tank(self, id: Int, tank: Tank?) -> Floor {
   Floor { tanks }
 }
 
+pub fn Floor.without(self, ids: [Int]) -> Floor {
+  var tanks = copy @tanks
+  for id in ids { tanks[id] = none }
+
+  Floor { tanks }
+}
+
 // Whether job `id` could set its tank down on this patch.
 pub fn Floor.has_room(self, id: Int, patch: Patch) -> Bool {
   claim result

@@ -1,4 +1,5 @@
 // Short ways to write the floors, jobs and shops that the tests use.
+import random
 import ./floor { Diameter, Floor, Tank }
 import ./geometry { Spot }
 import ./job { Job }
@@ -38,3 +39,29 @@ pub fn shop_of(placed: [(Job, Spot)]) -> Shop {
   shop.free_crane()
   shop
 }
+
+// Tall tanks at every stage, dumped anywhere that the crane can get them. One that finds no place
+// stays in the yard.
+pub fn cluttered_shop(seed: u64, job_count: Size) -> Shop {
+  var dice = random.new(seed)
+  var jobs = List<Job>()
+  for _ in 0..job_count {
+    jobs.push(
+      job_at(usual_stages[dice.below(usual_stages.size)], 2 + dice.below(3), 5 + dice.below(4))
+    )
+  }
+
+  var shop = Shop(jobs)
+  for id in 0..job_count {
+    load = shop.jobs[id].load()
+    reach = Reach(shop.floor().airspace(id, load), load.at)
+    for _ in 0..20 {
+      route = reach.route_to(at(dice.below(29), dice.below(15))) else continue
+      if shop.lift(Lift { id, route }) { break }
+    }
+  }
+
+  shop
+}
+
+const usual_stages: List<Stage> = Stage.all.filter(stage => stage != :repair)
