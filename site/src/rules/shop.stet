@@ -93,6 +93,8 @@ pub fn Shop.lift(edit self, lift: Lift) -> Bool {
   true
 }
 
+pub fn Shop.is_crane_busy(self) -> Bool { @hour < @crane_free_at }
+
 // Lifts that set the scene don't keep the crane busy once the clock starts.
 pub fn Shop.free_crane(edit self) { @crane_free_at = @hour }
 

@@ -1,0 +1,55 @@
+// What the crane driver does when the foreman leaves him to it.
+import ./goals
+import ./planner
+import ./shop { Lift, Shop }
+
+// The lifts that get the most urgent waiting tank to its next bay, or out of the door. He shifts
+// idle tanks that are in the way, but never one that's parked or has a crew on it.
+pub fn next_lifts(shop: Shop) -> List<Lift> {
+  if shop.is_crane_busy() { return [] }
+  staffed = shop.staffed()
+  idle = shop.priority.filter(
+    id => not (shop.is_parked(id) or staffed.has(id) or shop.jobs[id].is_shipped())
+  )
+
+  // He only stops to think through a hard knot once it has brought the shop to a halt.
+  most_pulls: Size = if staffed.is_empty() { 2 } else { 0 }
+  for id in idle {
+    if not is_due_to_move(shop, id) { continue }
+    if planner.plan(shop, id, goals.next_for(shop.jobs[id]), idle, most_pulls) is some(lifts) {
+      return lifts
+    }
+  }
+
+  []
+}
+
+// A tank is only taken to a bay if it will get a crew there.
+fn is_due_to_move(shop: Shop, id: Int) -> Bool {
+  bay = shop.jobs[id].stage.bay else return true
+  ahead = shop.priority[..shop.priority.find(id) else panic("every job has a priority")]
+
+  // Rolling is quicker than welding, so without this the floor would fill with rolled shells.
+  if bay == :rolling and ahead.any(other => is_waiting_for_welders(shop, other)) { return false }
+  ahead.count(other => shop.jobs[other].stage.bay == bay and shop.jobs[other].is_in_its_bay())
+    < bay.crews
+}
+
+fn is_waiting_for_welders(shop: Shop, id: Int) -> Bool {
+  shop.jobs[id].stage == :welding and not shop.jobs[id].is_in_its_bay() and not shop.is_parked(id)
+}
+
+// Makes lifts that were planned for the shop as it is now.
+pub fn carry_out(edit shop: Shop, lifts: [Lift]) {
+  for lift in lifts {
+    if not shop.lift(lift) { panic("the shop refused a planned lift") }
+  }
+}
+
+// Passes an hour with the driver at work, and returns the lifts that he made.
+pub fn run_an_hour(edit shop: Shop) -> List<Lift> {
+  lifts = next_lifts(shop)
+  carry_out(edit shop, lifts)
+  shop.work_an_hour()
+  lifts
+}

@@ -1,0 +1,40 @@
+import ./samples { at, cluttered_shop, job_at, shop_of }
+
+fn next_moved(shop: Shop) -> List<Int> { next_lifts(shop).map(lift => lift.id) }
+
+test "the most urgent tank gets the bay, and the other waits" {
+  var shop = shop_of([(job_at(:polishing), at(12, 12)), (job_at(:polishing), at(16, 12))])
+  shop.set_priority([1, 0])
+  expect run_an_hour(edit shop).map(lift => lift.id) == [1]
+  expect next_moved(shop) == []
+  shop.set_priority([0, 1])
+  expect next_moved(shop) == [0]
+}
+
+test "the driver shifts an idle blocker, but not a parked one" {
+  var shop = shop_of([(job_at(:finished), at(27, 0)), (job_at(:polishing), at(27, 7))])
+  expect next_moved(shop) == [1, 0]
+  shop.set_parked(1, true)
+  expect next_moved(shop) == []
+}
+
+test "the driver doesn't take a tank from its crew" {
+  shop = shop_of([(job_at(:finished), at(11, 0)), (job_at(:inspection), at(12, 3))])
+  expect next_moved(shop) == []
+}
+
+test "two lifts keep the crane busy for two hours" {
+  var shop = shop_of([
+    (job_at(:finished), at(27, 0)), (job_at(:finished), at(0, 0)), (job_at(:polishing), at(27, 7)),
+  ])
+  expect run_an_hour(edit shop).size == 2
+  expect run_an_hour(edit shop).size == 0
+  expect run_an_hour(edit shop).size == 1
+}
+
+test "left alone, the driver ships everything from a cluttered floor" (seed: u64) {
+  var shop = cluttered_shop(seed, 12)
+  while not shop.is_done() and shop.hour < 1000 { _ = run_an_hour(edit shop) }
+
+  expect shop.is_done()
+}
