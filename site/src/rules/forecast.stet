@@ -1,0 +1,44 @@
+// Delivery dates come from running a copy of the shop to its end, with the driver left to it.
+import ./driver
+import ./order { Stage }
+import ./shop { Shop }
+
+// A stretch of hours in which a crew works on a tank.
+pub data Span { stage: Stage, from: Int, to: Int }
+
+// `ships_at` is none if the driver would get stuck before the tank had left.
+pub data Outlook { spans: List<Span> = [], ships_at: Int? = none }
+
+// An outlook for each job.
+pub fn of(take shop: Shop) -> List<Outlook> {
+  shop.forget_hidden_flaws()
+  var outlooks = List.filled(shop.jobs.size, Outlook {})
+  loop {
+    lifts = driver.next_lifts(shop)
+    driver.carry_out(edit shop, lifts)
+    if is_at_a_standstill(shop) { break }
+    for id in shop.staffed() { outlooks[id].add_hour(shop.jobs[id].stage, shop.hour) }
+
+    shop.work_an_hour()
+  }
+
+  for id, job in shop.jobs {
+    if job.place is :shipped(hour) { outlooks[id].ships_at = hour }
+  }
+
+  outlooks
+}
+
+fn is_at_a_standstill(shop: Shop) -> Bool {
+  not shop.is_crane_busy()
+    and shop.staffed().is_empty()
+    and not shop.priority.any(id => shop.is_parked(id))
+}
+
+fn Outlook.add_hour(edit self, stage: Stage, hour: Int) {
+  if edit @spans.last() is some(span) and span.stage == stage and span.to == hour {
+    span.to += 1
+  } else {
+    @spans.push(Span { stage, from: hour, to: hour + 1 })
+  }
+}

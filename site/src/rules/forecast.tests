@@ -1,0 +1,43 @@
+import ./job { Job, Place }
+import ./samples { at, cluttered_shop, job_at, order_of, shop_of }
+
+test "a lone tank ships after the sum of its stages" {
+  outlook = of(Shop([job_at(:rolling)]))[0]
+  expect outlook.spans.map(span => (span.from, span.to))
+    == [(0, 8), (8, 34), (34, 40), (40, 52), (52, 63)]
+  expect outlook.ships_at == 63
+}
+
+test "a tank parked in the doorway holds up a finished one until its week is over" {
+  var shop = shop_of([(job_at(:finished), at(27, 0)), (job_at(:polishing), at(27, 7))])
+  expect of(shop)[0].ships_at == 0
+  shop.set_parked(1, true)
+  expect of(shop)[0].ships_at == 40
+}
+
+test "failing a finished tank's weld costs a repair, an inspection, a polish and a water test" {
+  var shop = shop_of([(job_at(:finished), at(27, 0))])
+  shop.fail_weld(0)
+  expect of(shop)[0].ships_at == 8 + 6 + 12 + 11
+}
+
+test "a flaw counts from when the X-ray shows it, and failing the weld then saves time" {
+  var shop = Shop([Job(order_of(3, 6), :hidden_flaw)])
+  expect of(shop)[0].ships_at == 63
+  while shop.jobs[0].weld != :porous { _ = driver.run_an_hour(edit shop) }
+
+  expect of(shop)[0].ships_at == 63 + 37
+  shop.fail_weld(0)
+  expect of(shop)[0].ships_at == 35 + 37
+}
+
+test "if the foreman does nothing, every tank ships at the hour that was forecast" (seed: u64) {
+  var shop = cluttered_shop(seed, 7)
+  shop.set_parked(6, true)
+  outlooks = of(shop)
+  while not shop.is_done() and shop.hour < 1000 { _ = driver.run_an_hour(edit shop) }
+
+  for id, job in shop.jobs {
+    expect outlooks[id].ships_at.map(hour => Place.shipped(hour)) == job.place
+  }
+}
