@@ -12,10 +12,9 @@ import ./warnings
 // The last lift is job `id`'s own. No other job is moved unless it's in `movable`.
 pub fn plan(shop: Shop, id: Int, goal: Goal, movable: [Int], most_pulls: Size = 2) -> List<Lift>? {
   errand = Errand { id, goal }
-  planner = Planner(shop)
-  if not planner.is_possible_without(errand, movable) { return none }
+  if not Planner(shop).is_possible_without(errand, movable) { return none }
   for pulls in 0..=most_pulls {
-    if planner.untangle(errand, movable, pulls) is some(lifts) { return lifts }
+    if Planner(shop).untangle(errand, movable, pulls) is some(lifts) { return lifts }
   }
 
   none
@@ -63,7 +62,7 @@ fn Planner.bring(edit self, errand: Errand, movable: [Int]) -> Bool {
   for id in blockers {
     // It may have been shifted already, to let an earlier blocker out.
     if not crosses(lanes, @tank(id).patch()) { continue }
-    if not @bring(Errand { id, goal: :aside, keep_clear: lanes }, others) { return false }
+    if not @bring(Errand { id, goal: :aside, keep_clear: copy lanes }, others) { return false }
   }
 
   @lift_directly(errand)

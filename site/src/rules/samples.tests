@@ -4,7 +4,6 @@ import ./floor { Diameter, Floor, Tank }
 import ./geometry { Spot }
 import ./job { Job }
 import ./order { Height, Order, Stage }
-import ./routes { Reach }
 import ./shop { Lift, Shop }
 
 pub fn at(x: Int, y: Int) -> Spot { Spot { x, y } }
@@ -30,10 +29,8 @@ pub fn job_at(stage: Stage, diameter: Diameter = 3, height: Height = 6) -> Job {
 // Carries each job in from the yard, in turn.
 pub fn shop_of(placed: [(Job, Spot)]) -> Shop {
   var shop = Shop(placed.map(((job, _)) => job))
-  for id, (job, spot) in placed {
-    reach = Reach(shop.floor().airspace(id, job.load()), job.load().at)
-    route = reach.route_to(spot) else panic("job {id} has no route")
-    if not shop.lift(Lift { id, route }) { panic("job {id} has no room") }
+  for id, (_, spot) in placed {
+    _ = shop.lift(shop.lift_to(id, spot) else panic("job {id} can't get to its place"))
   }
 
   shop.free_crane()
@@ -53,8 +50,7 @@ pub fn cluttered_shop(seed: u64, job_count: Size) -> Shop {
 
   var shop = Shop(jobs)
   for id in 0..job_count {
-    load = shop.jobs[id].load()
-    reach = Reach(shop.floor().airspace(id, load), load.at)
+    reach = shop.reach(id)
     for _ in 0..20 {
       route = reach.route_to(at(dice.below(29), dice.below(15))) else continue
       if shop.lift(Lift { id, route }) { break }

@@ -4,6 +4,7 @@ import ./floor { Floor, Tank, fits_hall }
 import ./geometry { Patch, Spot }
 import ./hall
 import ./job { Job }
+import ./routes { Reach }
 
 // A parked tank is left alone for a working week.
 pub const parking_hours = 40
@@ -64,6 +65,19 @@ pub fn Shop.allows(self, lift: Lift) -> Bool {
   } else {
     floor.has_room(lift.id, landing)
   }
+}
+
+// The lift that sets a tank down at `spot` by the shortest route, if the shop would allow one.
+pub fn Shop.lift_to(self, id: Int, spot: Spot) -> Lift? {
+  claim if result is some(lift) { lift.id == id and lift.end() == spot and @allows(lift) }
+
+  lift = Lift { id, route: try @reach(id).route_to(spot) }
+  if @allows(lift) { lift } else { none }
+}
+
+pub fn Shop.reach(self, id: Int) -> Reach {
+  load = @jobs[id].load()
+  Reach(@floor().airspace(id, load), load.at)
 }
 
 // Makes the lift, and books the crane for an hour. It returns false if the lift isn't allowed.
