@@ -1,4 +1,3 @@
-import ./hall
 import ./samples { at, cluttered_shop, job_at, shop_of }
 import ./traps
 

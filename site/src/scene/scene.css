@@ -1,0 +1,6 @@
+svg { display: block; width: 100%; user-select: none; text-rendering: geometricPrecision }
+
+.cradle { fill: rgb(0 0 0 / 0.3); stroke: rgb(255 255 255 / 0.25); stroke-width: 0.05 }
+
+.tag rect { fill: #151a1f; stroke: #77838f }
+.tag text { fill: white; font-size: 15px; font-weight: 700; text-anchor: middle }

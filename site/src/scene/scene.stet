@@ -1,0 +1,52 @@
+// The picture of the hall.
+import ../state/session
+import ../words
+import ./building { Area, Building, Fixture }
+import ./camera
+import ./figures { Pose }
+import ./vessel { Steels, Vessel }
+
+live poses = session.shop.floor().ids().map(id => figures.resting_pose(id, session.shop.jobs[id]))
+live staffed = session.shop.staffed()
+
+pub view Scene() {
+  <svg
+    id="hall"
+    viewBox="0 0 {camera.width} {camera.height}"
+    role="group"
+    aria-label="The shop floor"
+  >
+    <Steels/>
+    <g aria-hidden="true"><Building/></g>
+    <g transform={camera.on_floor}>
+      for id, job in session.shop.jobs key id {
+        if job.footprint() is some(patch) { <Area class="cradle" patch={patch}/> }
+      }
+    </g>
+    for figure in figures.in_drawing_order(@poses) {
+      match figure.subject {
+        :fixture(block) => <Fixture block={block}/>
+        :tank(id, pose) => <TankFigure id={id} pose={pose}/>
+      }
+    }
+    // The tags go over everything, so that a tank that's hidden behind another can still be found.
+    for id, found in @poses key id {
+      if found is some(pose) { <Tag id={id} pose={pose}/> }
+    }
+  </svg>
+}
+
+view TankFigure(id: Int, pose: Pose) {
+  <g class="tank" data-tank={words.tag(id)} transform={pose.at.pixel(pose.altitude).translation()}>
+    <Vessel job={session.shop.jobs[id]} has_crew={@staffed.has(id)}/>
+  </g>
+}
+
+view Tag(id: Int, pose: Pose) {
+  top = pose.altitude + F64(session.shop.jobs[id].height())
+
+  <g class="tag" transform={pose.at.pixel(top + 0.3).translation()}>
+    <rect x="-21" y="-12" width="42" height="24" rx="6"/>
+    <text y="5.5">{words.tag(id)}</text>
+  </g>
+}
