@@ -15,3 +15,6 @@
 .tone-polishing { --tone: #e8df9a }
 .tone-water_test { --tone: #5cb8f5 }
 .tone-parking, .tone-finished { --tone: #a9b6c3 }
+
+/* Sparks fly only while time passes. */
+.is-running { --work-state: running }

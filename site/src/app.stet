@@ -1,7 +1,10 @@
+import ./panels/top_bar { TopBar }
 import ./scene/scene { Scene }
+import ./state/clock
 
 view Page() {
-  <div class="console dark">
+  <div class="console dark" class.is-running={clock.is_running}>
+    <TopBar/>
     <main><Scene/></main>
   </div>
 }

@@ -89,7 +89,7 @@ pub fn Floor.airspace(self, id: Int, tank: Tank) -> Airspace {
 }
 
 // Everything solid in the hall, apart from job `id`'s own tank.
-fn Floor.blocks_around(self, id: Int) -> List<Block> {
+pub fn Floor.blocks_around(self, id: Int) -> List<Block> {
   claim every tank: Tank {
     @can_hang(id, tank)
       == (hall.area.contains(tank.patch()) and every block in result { not tank.strikes(block) })

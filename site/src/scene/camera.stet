@@ -27,6 +27,14 @@ pub fn center(patch: Patch) -> Point {
   Point { x: F64(patch.x) + F64(patch.width) / 2.0, y: F64(patch.y) + F64(patch.depth) / 2.0 }
 }
 
+pub fn blend(from: F64, to: F64, share: F64) -> F64 { from + (to - from) * share }
+
+pub fn Point.toward(self, other: Point, share: F64) -> Point {
+  Point { x: blend(@x, other.x, share), y: blend(@y, other.y, share) }
+}
+
+pub fn Point.distance_to(self, other: Point) -> F64 { (other.x - @x).hypot(other.y - @y) }
+
 // Things that are nearer the eye have to be drawn later.
 pub fn Point.nearness(self) -> F64 { @x * sin + @y * cos }
 

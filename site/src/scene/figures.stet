@@ -7,6 +7,9 @@ import ./camera { Point }
 // Where a tank is drawn, by the middle of its base.
 pub data Pose { at: Point, altitude: F64 = 0.0 }
 
+// The eye looks down, so a load that's passing over something is nearer than it.
+fn Pose.nearness(self) -> F64 { @at.nearness() + 0.7 * @altitude }
+
 pub type Subject = fixture(Block) | tank(id: Int, pose: Pose)
 pub data Figure { key name: Text, subject: Subject, nearness: F64 }
 
@@ -37,11 +40,7 @@ pub fn in_drawing_order(poses: [Pose?]) -> List<Figure> {
 
   for id, found in poses {
     pose = found else continue
-    figures.push(Figure {
-      name: "tank {id}",
-      subject: :tank(id, pose),
-      nearness: pose.at.nearness(),
-    })
+    figures.push(Figure { name: "tank {id}", subject: :tank(id, pose), nearness: pose.nearness() })
   }
 
   figures.sorted_by(figure => figure.nearness)

@@ -1,13 +1,32 @@
 // The picture of the hall.
+import ../state/crane
 import ../state/session
 import ../words
 import ./building { Area, Building, Fixture }
 import ./camera
 import ./figures { Pose }
+import ./machines { Gantry, GantryLeg, Truck }
 import ./vessel { Steels, Vessel }
 
-live poses = session.shop.floor().ids().map(id => figures.resting_pose(id, session.shop.jobs[id]))
+live poses = session.shop.floor().ids().map(id => pose_of(id))
 live staffed = session.shop.staffed()
+
+// A tank that's waiting for its lift to be played is still drawn where that lift begins.
+fn pose_of(id: Int) -> Pose? {
+  match crane.flights.find_where(flight => flight.id == id) {
+    none => figures.resting_pose(id, session.shop.jobs[id])
+    some(0) => crane.frame?.load
+    some(turn) => crane.flights[turn].frame_at(0.0).load
+  }
+}
+
+live load_top = if crane.flights.first() is some(flight)
+    and crane.frame is some(frame)
+    and frame.hook == frame.load.at {
+  some(frame.load.altitude + F64(session.shop.jobs[flight.id].height()))
+} else {
+  none
+}
 
 pub view Scene() {
   <svg
@@ -23,12 +42,15 @@ pub view Scene() {
         if job.footprint() is some(patch) { <Area class="cradle" patch={patch}/> }
       }
     </g>
+    <GantryLeg x={crane.hook.x} y={0.0}/>
+    <Truck travel={crane.frame?.truck_travel else 0.0}/>
     for figure in figures.in_drawing_order(@poses) {
       match figure.subject {
         :fixture(block) => <Fixture block={block}/>
         :tank(id, pose) => <TankFigure id={id} pose={pose}/>
       }
     }
+    <Gantry hook={crane.hook} load_top={@load_top}/>
     // The tags go over everything, so that a tank that's hidden behind another can still be found.
     for id, found in @poses key id {
       if found is some(pose) { <Tag id={id} pose={pose}/> }

@@ -1,0 +1,47 @@
+// The name of the works, its clock, and the controls that aren't about one tank.
+import icons { Icon }
+import ../rules/calendar
+import ../state/clock { Speed }
+import ../state/session
+
+pub view TopBar() {
+  hour = session.shop.hour
+
+  <header>
+    <h1><Icon name={icons.cylinder}/>"Tank Shop Floor"</h1>
+    <p class="now">
+      <strong>"{calendar.date(calendar.day_of(hour))}, {calendar.time_of_day(hour)}"</strong>
+      <small class="muted">"Week {calendar.week_of(hour) + 1}"</small>
+    </p>
+    <ClockControls/>
+    <label>
+      <input
+        type="checkbox"
+        role="switch"
+        checked={session.has_driver}
+        on.change={session.set_driver(checked)}
+      />
+      "Crane driver"
+    </label>
+  </header>
+}
+
+view ClockControls() {
+  <div class="row">
+    <button class="primary run" disabled={session.shop.is_done()} on.click={clock.toggle()}>
+      if clock.is_running {
+        <Icon name={icons.pause}/>"Pause"
+      } else {
+        <Icon name={icons.play}/>"Run"
+      }
+    </button>
+    <button disabled={session.shop.is_done()} on.click={session.pass_hour()}>"+1 hour"</button>
+    <div class="segmented" role="group" aria-label="Speed">
+      for speed in Speed.all {
+        <button aria-pressed={speed == clock.speed} on.click={clock.set_speed(speed)}>
+          {speed.label}
+        </button>
+      }
+    </div>
+  </div>
+}
