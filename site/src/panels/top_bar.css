@@ -8,6 +8,7 @@ header {
   background: var(--sidebar);
 }
 
+h1, p { margin: 0 }
 h1 { display: flex; align-items: center; gap: 0.4rem; font-size: 1.1rem; color: var(--safety-yellow) }
 
 .now { display: flex; align-items: baseline; gap: 0.5rem; min-width: 13.5rem; font-variant-numeric: tabular-nums }

@@ -1,0 +1,16 @@
+main {
+  display: grid;
+  grid-template-columns: minmax(0, 1fr) 22rem;
+  grid-template-rows: auto 1fr;
+  align-items: start;
+  gap: 0.6rem 1.2rem;
+  max-width: 110rem;
+  margin-inline: auto;
+  padding: 0.6rem 1rem 1rem;
+}
+
+main > :global(section) { grid-column: 1 }
+
+@media (width < 60rem) {
+  main { grid-template-columns: minmax(0, 1fr); grid-template-rows: none }
+}

@@ -1,0 +1,41 @@
+import test_tabs { css, open_tab }
+import ../steps { order_line, pass_hours, raise }
+
+with test_tabs
+
+test "the trapped order, promised for Tuesday, waits out its blockers' week" {
+  tab = open_tab("/")
+  expect order_line(tab, "T1") == ["Trapped", "Mon 18 Jan", "4 days late"]
+  expect tab.texts(css(".order .status"))[..8]
+    == ["Trapped", "Parked", "Trapped", "Trapped", "Trapped", "In work", "In work", "In the yard"]
+  expect tab.count(css(".order .lateness", text: "On time")) == 3
+  expect tab.texts(css(".score")) == ["3 of 12 on time"]
+}
+
+test "an order that's put first waits for nobody" {
+  tab = open_tab("/")
+  expect order_line(tab, "T11") == ["In the yard", "Fri 5 Feb", "6 days late"]
+  raise(tab, "T11", 10)
+  expect tab.texts(css(".order b"))[..3] == ["T11", "T1", "T2"]
+
+  // It needs 6 + 18 + 6 + 8 + 10 hours, which is six whole days.
+  expect order_line(tab, "T11") == ["In the yard", "Tue 19 Jan", "On time"]
+  expect tab.texts(css("[data-order=T11] .shift")) == ["−13d"]
+}
+
+test "the timeline, which is 200 hours long, shows the work that's left and the promise" {
+  tab = open_tab("/")
+  pass_hours(tab, 4)
+
+  // T5 is welded until hour 14, and promised by the end of its twelfth day.
+  expect tab.attribute(css("[data-order=T5] .tone-welding"), "style") == "left: 2%; width: 5%;"
+  expect tab.attribute(css("[data-order=T5] .promise"), "style") == "left: 48%;"
+}
+
+test "dates slip while the driver is off and a tank waits for him" {
+  tab = open_tab("/")
+  raise(tab, "T11", 10)
+  tab.click("Crane driver")
+  pass_hours(tab, 8)
+  expect order_line(tab, "T11") == ["In the yard", "Wed 20 Jan", "On time"]
+}

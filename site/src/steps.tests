@@ -1,0 +1,19 @@
+// Steps and readings that the page tests share.
+import test_tabs { BrowserTab, css }
+
+// An order's status, delivery date and lateness, as the order book has them.
+pub fn order_line(tab: BrowserTab, tag: Str) -> List<Text> {
+  tab.texts(css("[data-order={tag}] :is(.status, .ships, .lateness)"))
+}
+
+pub fn pass_hours(tab: BrowserTab, count: Int) {
+  for _ in 0..count { tab.click("+1 hour") }
+}
+
+// Moves an order up the book with the keyboard.
+pub fn raise(tab: BrowserTab, tag: Str, places: Int) {
+  tab.press_in("Move {tag}", "space")
+  for _ in 0..places { tab.press("up") }
+
+  tab.press("space")
+}
