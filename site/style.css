@@ -18,3 +18,16 @@
 
 /* Sparks fly only while time passes. */
 .is-running { --work-state: running }
+
+/* A box for something that needs the foreman's attention. */
+.notice {
+  padding: 0.6rem 0.75rem;
+  border: 1px solid color-mix(in srgb, var(--ink) 40%, transparent);
+  border-radius: var(--radius);
+  background: color-mix(in srgb, var(--ink) 10%, var(--card));
+  font-size: 0.85rem;
+}
+section.notice { display: grid; gap: 0.5rem }
+.notice > * { margin: 0 }
+.notice h3 { color: var(--ink); font-size: 0.9rem }
+.is-warning { --ink: var(--warning) }

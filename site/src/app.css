@@ -10,7 +10,9 @@ main {
 }
 
 main > :global(section) { grid-column: 1 }
+aside { --gap: 0.5rem; grid-area: 1 / 2 / span 2 }
 
 @media (width < 60rem) {
   main { grid-template-columns: minmax(0, 1fr); grid-template-rows: none }
+  aside { grid-area: auto }
 }

@@ -1,16 +1,25 @@
+import widgets/toasts
 import widgets/tooltips
+import ./panels/alerts { Alerts }
+import ./panels/job_card { JobCard }
 import ./panels/order_book { OrderBook }
 import ./panels/top_bar { TopBar }
 import ./scene/scene { Scene }
 import ./state/clock
+import ./state/session
 
 view Page() {
   <div class="console dark" class.is-running={clock.is_running}>
     <TopBar/>
     <main>
       <section class="floor"><Scene/></section>
+      <aside class="stack">
+        <JobCard id={session.selected}/>
+        <Alerts/>
+      </aside>
       <OrderBook/>
     </main>
+    <toasts.ToastList/>
     <tooltips.Tooltips/>
   </div>
 }

@@ -17,3 +17,5 @@ pub fn raise(tab: BrowserTab, tag: Str, places: Int) {
 
   tab.press("space")
 }
+
+pub fn select(tab: BrowserTab, tag: Str) { tab.click(css("[data-order={tag}] .name")) }

@@ -3,6 +3,7 @@ import extra/sortable { Sortable }
 import ../rules/calendar
 import ../rules/order { Stage }
 import ../state/dates
+import ../state/foreman
 import ../state/session
 import ../words
 import ./badges { LatenessBadge, StatusBadge }
@@ -21,7 +22,7 @@ fn offset(hour: Int) -> F64 {
 fn reorder(move: sortable.Move<Int>) {
   var priority = copy session.shop.priority
   move.apply(edit priority, id => id)
-  session.set_priority(priority)
+  foreman.set_priority(priority)
 }
 
 pub view OrderBook() {
@@ -103,7 +104,7 @@ view Timeline(id: Int) {
 
   <div class="timeline" aria-hidden="true">
     <span class="past" style.width="{offset(now)}%"></span>
-    for span in dates.outlooks[id].spans key span.from {
+    for span in session.outlooks[id].spans key span.from {
       if span.to <= now { continue }
       from = offset(max(span.from, now))
       <span

@@ -1,8 +1,9 @@
 // The name of the works, its clock, and the controls that aren't about one tank.
 import icons { Icon }
 import ../rules/calendar
-import ../state/clock { Speed }
+import ../state/clock
 import ../state/session
+import ../state/settings { Speed }
 
 pub view TopBar() {
   hour = session.shop.hour
@@ -10,7 +11,7 @@ pub view TopBar() {
   <header>
     <h1><Icon name={icons.cylinder}/>"Tank Shop Floor"</h1>
     <p class="now">
-      <strong>"{calendar.date(calendar.day_of(hour))}, {calendar.time_of_day(hour)}"</strong>
+      <strong>{calendar.moment(hour)}</strong>
       <small class="muted">"Week {calendar.week_of(hour) + 1}"</small>
     </p>
     <ClockControls/>
@@ -18,8 +19,8 @@ pub view TopBar() {
       <input
         type="checkbox"
         role="switch"
-        checked={session.has_driver}
-        on.change={session.set_driver(checked)}
+        checked={settings.has_driver}
+        on.change={settings.set_driver(checked)}
       />
       "Crane driver"
     </label>
@@ -35,10 +36,10 @@ view ClockControls() {
         <Icon name={icons.play}/>"Run"
       }
     </button>
-    <button disabled={session.shop.is_done()} on.click={session.pass_hour()}>"+1 hour"</button>
+    <button disabled={session.shop.is_done()} on.click={clock.pass_hour()}>"+1 hour"</button>
     <div class="segmented" role="group" aria-label="Speed">
       for speed in Speed.all {
-        <button aria-pressed={speed == clock.speed} on.click={clock.set_speed(speed)}>
+        <button aria-pressed={speed == settings.speed} on.click={settings.set_speed(speed)}>
           {speed.label}
         </button>
       }

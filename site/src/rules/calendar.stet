@@ -26,11 +26,14 @@ pub fn short_date(day: Int) -> Text {
 // Such as "Mon 11 Jan".
 pub fn date(day: Int) -> Text { "{weekdays[day.floor_mod(days_a_week)]} {short_date(day)}" }
 
-pub fn time_of_day(hour: Int) -> Text {
+fn time_of_day(hour: Int) -> Text {
   worked = hour.floor_mod(hours_a_day)
   lunch = if worked < 4 { 0 } else { 1 }
   "{(8 + worked + lunch).zero_pad(2)}:00"
 }
+
+// Such as "Mon 11 Jan, 08:00".
+pub fn moment(hour: Int) -> Text { "{date(day_of(hour))}, {time_of_day(hour)}" }
 
 expect [-1, 0, 4, 5, 15].map(date)
   == ["Fri 8 Jan", "Mon 11 Jan", "Fri 15 Jan", "Mon 18 Jan", "Mon 1 Feb"]

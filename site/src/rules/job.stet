@@ -102,6 +102,17 @@ pub fn Job.load(self) -> Tank {
 
 pub fn Job.is_shipped(self) -> Bool { @place is :shipped(_) }
 
+// The present stage, and those after it.
+pub fn Job.stages_left(self) -> List<Stage> {
+  var stages = List<Stage>(), stage = @stage
+  while stage != :finished {
+    stages.push(stage)
+    stage = stage.next
+  }
+
+  stages
+}
+
 // Whether it stands wholly inside the bay that its stage needs.
 pub fn Job.is_in_its_bay(self) -> Bool {
   @place is :floor(at)
@@ -145,6 +156,8 @@ fn Job.advance(edit self, hour: Int) {
 pub fn Job.can_fail_weld(self) -> Bool {
   @stage is :inspection | :polishing | :water_test | :finished and not @is_shipped()
 }
+
+pub fn Job.has_unanswered_pores(self) -> Bool { @weld == :porous and @can_fail_weld() }
 
 pub fn Job.fail_weld(edit self, hour: Int) {
   claim @place == old @place and @order == old @order

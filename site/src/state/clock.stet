@@ -1,17 +1,13 @@
-// Makes time pass.
+// Makes time pass, and stops it when there's something for the foreman to decide.
+import widgets/toasts
+import ../rules/driver
+import ../rules/news { Kind, News }
+import ../words
 import ./crane
 import ./session
+import ./settings
 
-pub table Speed | label: Str | hour_lasts: Duration | crane_pace: F64 {
-  steady        | "1×"       | 600ms                | 1.0
-  brisk         | "3×"       | 200ms                | 2.0
-  racing        | "10×"      | 60ms                 | 6.0
-}
-
-pub var speed = Speed.steady
 pub var is_running = false
-
-pub fn set_speed(chosen: Speed) { @speed = chosen }
 
 pub fn toggle() { @is_running = not @is_running and not session.shop.is_done() }
 
@@ -22,7 +18,57 @@ task tick {
   run while @is_running and not crane.is_moving
 
   loop {
-    await sleep(@speed.hour_lasts)
-    session.pass_hour()
+    await sleep(settings.speed.hour_lasts)
+    pass_hour()
+  }
+}
+
+pub fn pass_hour() {
+  if session.shop.is_done() { return }
+  var next = copy session.shop
+  lifts = driver.next_lifts(next)
+  crane.skip_to_end()
+  if settings.has_driver { crane.carry_out(edit next, lifts) }
+  next.work_an_hour()
+  happenings = news.between(session.shop, next)
+
+  // The forecast expects the driver's lifts, and doesn't expect pores.
+  has_missed_lifts = not settings.has_driver and not lifts.is_empty()
+  if has_missed_lifts or happenings.any(it => it.kind == :pores_found) {
+    session.amend(next)
+  } else {
+    session.advance(next)
+  }
+
+  announce(happenings)
+}
+
+pub fn announce(happenings: [News]) {
+  for happening in happenings {
+    show_toast(happening)
+    if needs_foreman(happening.kind, settings.has_driver) {
+      stop()
+      session.select(happening.id)
+    }
+  }
+
+  if session.shop.is_done() { stop() }
+}
+
+table needs_foreman(kind: Kind, has_driver: Bool) -> Bool {
+  :pores_found or :finished_but_trapped | _     => true
+  :stage_done or :leaked                | false => true
+  _                                     | _     => false
+}
+
+fn show_toast(happening: News) {
+  tag = words.tag(happening.id)
+  customer = session.shop.jobs[happening.id].order.customer
+  match happening.kind {
+    :shipped => toasts.show("{tag} has left for {customer}.", kind: :success)
+    :leaked => toasts.show("{tag} leaked in its water test, and needs a repair.", kind: :error)
+    :pores_found => toasts.show("The X-ray shows pores in {tag}'s weld.", kind: :warning)
+    :finished_but_trapped => toasts.show("{tag} is finished, but can't get out.", kind: :warning)
+    :stage_done => {}
   }
 }

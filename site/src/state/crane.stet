@@ -3,7 +3,7 @@ import ../rules/driver
 import ../rules/shop { Lift, Shop }
 import ../scene/camera { Point }
 import ../scene/flight { Flight }
-import ./clock
+import ./settings
 
 pub var flights: List<Flight> = []
 var seconds_played = 0.0
@@ -13,13 +13,14 @@ pub live is_moving = not @flights.is_empty()
 pub live frame = @flights.first()?.frame_at(@seconds_played)
 pub live hook = @frame?.hook else @resting_hook
 
-// `shop` is as it was before the first of the lifts.
-pub fn show(take shop: Shop, lifts: [Lift]) {
-  if Window.matches_media("(prefers-reduced-motion: reduce)") { return }
+// Makes the lifts at once, and queues them to be played.
+pub fn carry_out(edit shop: Shop, lifts: [Lift]) {
   for lift in lifts {
     @flights.push(Flight(shop, lift, @flights.last()?.end().hook else @resting_hook))
     driver.carry_out(edit shop, [lift])
   }
+
+  if Window.matches_media("(prefers-reduced-motion: reduce)") { skip_to_end() }
 }
 
 pub fn skip_to_end() {
@@ -39,7 +40,7 @@ task play {
     now = await Window.next_frame()
 
     // A hidden tab gets no frames, so limit the gap.
-    @seconds_played += (now - last_frame).clamp(0.0, 250.0) / 1000.0 * clock.speed.crane_pace
+    @seconds_played += (now - last_frame).clamp(0.0, 250.0) / 1000.0 * settings.speed.crane_pace
     last_frame = now
     if @flights.first() is some(flight) and @seconds_played >= flight.seconds() { finish_flight() }
   }

@@ -1,27 +1,17 @@
-// The delivery dates, and how they compare with the promises.
+// The delivery dates, and how they compare with the promises. Days are working days.
 import ../rules/calendar
-import ../rules/forecast
+import ../rules/forecast { Outlook }
 import ./session
 
-// A forecast takes too long to make every hour, and holds until something unexpected happens.
-pub var outlooks = forecast.of(session.shop)
-var days_before_change: List<Int?> = []
-
-pub live ship_days = @outlooks.map(outlook => outlook.ships_at.map(calendar.day_of))
+pub live ship_days = session.outlooks.map(ship_day)
 pub live on_time = session.shop.priority.count(id => days_late(id) == 0)
 
-pub fn revise() {
-  @days_before_change = @ship_days
-  @outlooks = forecast.of(session.shop)
-}
+fn ship_day(outlook: Outlook) -> Int? { outlook.ships_at.map(calendar.day_of) }
 
-// How many working days later the last change has made a delivery.
+// How much later the last change has made a delivery.
 pub fn shift(id: Int) -> Int {
-  if @ship_days[id] is some(now) and @days_before_change.get(id) is some(some(before)) {
-    now - before
-  } else {
-    0
-  }
+  earlier = session.earlier_outlooks.get(id) else return 0
+  if @ship_days[id] is some(now) and ship_day(earlier) is some(before) { now - before } else { 0 }
 }
 
 pub fn days_late(id: Int) -> Int? {

@@ -1,0 +1,63 @@
+// Everything about the selected tank.
+import ../rules/calendar
+import ../state/dates
+import ../state/foreman
+import ../state/session
+import ../words
+import ./badges { LatenessBadge, StatusBadge }
+import ./radiograph { Radiograph }
+import ./stage_list { StageList }
+
+pub view JobCard(id: Int) {
+  job = session.shop.jobs[id]
+  order = job.order
+
+  <article class="card stack job-card" aria-label="Selected tank" tabindex="-1">
+    <header>
+      <h2><b>{words.tag(id)}</b>" {order.customer}"</h2>
+      <StatusBadge id={id}/>
+      <p class="muted size">
+        "{order.product} · {order.diameter} m wide, {order.height} m tall · {order.hectoliters()} hl"
+      </p>
+    </header>
+    <dl>
+      <div><dt>"Promised"</dt><dd>{calendar.date(order.due_day)}</dd></div>
+      <div>
+        <dt>
+          if job.is_shipped() { "Shipped" } else { "Ships" }
+        </dt>
+        <dd>{words.ship_date(dates.ship_days[id])}</dd>
+      </div>
+      <div><dt class="sr-only">"Against the promise"</dt><dd><LatenessBadge id={id}/></dd></div>
+    </dl>
+    if job.has_unanswered_pores() { <Radiograph/> }
+    <StageList job={job}/>
+    if not job.is_shipped() { <Actions id={id}/> }
+  </article>
+}
+
+view Actions(id: Int) {
+  job = session.shop.jobs[id]
+  is_parked = session.shop.is_parked(id)
+
+  if is_parked {
+    <small class="warning parking">
+      "Parked: the driver won't touch it until {calendar.moment(job.parked_until)}."
+    </small>
+  }
+  <div class="actions">
+    <button disabled={session.shop.priority[0] == id} on.click={foreman.rush(id)}>
+      "Put it first"
+    </button>
+    <button on.click={foreman.set_parked(id, not is_parked)}>
+      if is_parked { "Release it" } else { "Park for a week" }
+    </button>
+    <button
+      class.danger={job.has_unanswered_pores()}
+      disabled={not job.can_fail_weld()}
+      on.click={foreman.fail_weld(id)}
+    >
+      "Fail the weld"
+    </button>
+  </div>
+}

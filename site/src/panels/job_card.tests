@@ -1,0 +1,63 @@
+import test_tabs { css, open_tab, wait }
+import ../steps { order_line, pass_hours, select }
+
+with test_tabs
+
+test "the card has the selected order's size, dates and stages" {
+  tab = open_tab("/")
+  select(tab, "T4")
+  expect tab.is_visible("Milk silo · 3 m wide, 5 m tall · 353 hl")
+  expect tab.texts(css(".job-card dd")) == ["Fri 15 Jan", "Thu 21 Jan", "4 days late"]
+  expect tab.texts(css(".stages small"))
+    == ["Mon 4 Jan", "Thu 7 Jan", "Fri 8 Jan", "3 of 10 h", "10 h"]
+}
+
+test "a finished tank whose weld is failed has to be inspected and tested again" {
+  tab = open_tab("/")
+  tab.click("Fail the weld")
+  expect tab.texts(css(".stages .failed span")) == ["Weld failed"]
+  expect tab.texts(css(".stages .to-do span"))
+    == ["Weld repair", "Inspection", "Polishing", "Water test"]
+  expect tab.is_disabled("Fail the weld")
+
+  // It's trapped for 40 hours, and needs 8 + 6 + 17 + 12 of work. It's too wide to share a bay with
+  // the tanks that are in work, and waits 18 + 8 + 6 for them, so it ships at hour 115.
+  expect order_line(tab, "T1") == ["Trapped", "Fri 29 Jan", "13 days late"]
+  expect tab.texts(css("[data-order=T1] .shift")) == ["+9d"]
+}
+
+test "the clock stops when an X-ray shows pores, and the dates allow for the leak" {
+  tab = open_tab("/")
+  expect order_line(tab, "T5")[2] == "On time"
+  tab.set_frame_rate(4)
+  tab.click("Run")
+  wait(60s)
+  expect tab.is_visible("Tue 12 Jan, 16:00") and tab.is_visible("The X-ray shows pores")
+  expect order_line(tab, "T5")[2] == "7 days late"
+  select(tab, "T1")
+  tab.click("T5 has a porous weld")
+  tab.click("Fail the weld")
+  expect order_line(tab, "T5")[2] == "2 days late" and not tab.is_visible("The X-ray shows pores")
+}
+
+test "releasing the tanks by the door lets the driver free the finished one" {
+  tab = open_tab("/")
+  for tag in ["T2", "T3"] {
+    select(tab, tag)
+    expect tab.is_visible("Parked: the driver won't touch it until Mon 18 Jan, 08:00.")
+    tab.click("Release it")
+  }
+
+  expect tab.is_visible("T1 is finished, but trapped")
+  pass_hours(tab, 1)
+  expect order_line(tab, "T1") == ["Shipped", "Mon 11 Jan", "On time"]
+  expect tab.is_visible("T1 has left for Cantina Bellombra.")
+}
+
+test "an order can be put first from its card" {
+  tab = open_tab("/")
+  select(tab, "T3")
+  tab.click("Put it first")
+  expect tab.texts(css(".order b"))[..4] == ["T3", "T1", "T2", "T4"]
+    and tab.is_disabled("Put it first")
+}

@@ -1,0 +1,34 @@
+// A job's stages: those that are stamped on its card, the present one, and those to come.
+import ../rules/calendar
+import ../rules/job { Job, Mark }
+
+fn describe(mark: Mark) -> Text {
+  match mark {
+    :done(stage) => stage.label
+    :weld_failed => "Weld failed"
+    :leaked => "Leaked under water"
+  }
+}
+
+pub view StageList(job: Job) {
+  <ol class="stages" aria-label="Stages">
+    for i, stamp in job.card key i {
+      <li class={if stamp.mark is :done(_) { "done" } else { "failed" }}>
+        <span>{describe(stamp.mark)}</span>
+        <small>{calendar.date(calendar.day_of(stamp.hour))}</small>
+      </li>
+    }
+    for stage in job.stages_left() {
+      hours = job.order.hours_for(stage)
+      <li class="to-do tone-{stage.name}" aria-current={stage == job.stage}>
+        <span>{stage.label}</span>
+        if stage == job.stage {
+          <progress aria-label={stage.label} max={hours} value={job.hours_done}></progress>
+          <small>"{job.hours_done} of {hours} h"</small>
+        } else {
+          <small>"{hours} h"</small>
+        }
+      </li>
+    }
+  </ol>
+}
