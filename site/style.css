@@ -31,3 +31,5 @@ section.notice { display: grid; gap: 0.5rem }
 .notice > * { margin: 0 }
 .notice h3 { color: var(--ink); font-size: 0.9rem }
 .is-warning { --ink: var(--warning) }
+.is-good { --ink: var(--success) }
+.is-bad { --ink: var(--destructive) }

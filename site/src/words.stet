@@ -1,5 +1,8 @@
 // How the page names things.
 import ./rules/calendar
+import ./rules/geometry { Patch }
+import ./rules/hall { Bay }
+import ./rules/warnings { Warning }
 
 // The number that's painted on a tank.
 pub fn tag(id: Int) -> Text { "T{id + 1}" }
@@ -7,3 +10,29 @@ pub fn tag(id: Int) -> Text { "T{id + 1}" }
 pub fn days(count: Int) -> Text { count.with_noun("day", "days") }
 
 pub fn ship_date(day: Int?) -> Text { day.map(calendar.date) else "No date" }
+
+// Such as "T1, T2 and T5".
+pub fn tags(ids: [Int]) -> Text {
+  var names = ids.map(tag)
+  last = names.pop() else return ""
+  if names.is_empty() { last } else { "{names.join(", ")} and {last}" }
+}
+
+pub fn place(patch: Patch) -> Text {
+  if hall.bay_around(patch) is some(bay) { return "the {bay.label}" }
+  if hall.is_at_door(patch) { return "the doorway" }
+  if hall.aisle.overlaps(patch) { "the aisle" } else { "the floor between bays" }
+}
+
+pub fn warning_lines(warning: Warning) -> List<Text> {
+  var lines = List<Text>()
+  if not warning.now.is_empty() { lines.push("This shuts in {tags(warning.now)}.") }
+  if not warning.later.is_empty() {
+    lines.push("Once the welding is done, this shuts in {tags(warning.later)}.")
+  }
+
+  lines
+}
+
+expect warning_lines(Warning { now: [0, 1, 4], later: [2] })
+  == ["This shuts in T1, T2 and T5.", "Once the welding is done, this shuts in T3."]

@@ -7,6 +7,7 @@ import ../words
 import ./badges { LatenessBadge, StatusBadge }
 import ./radiograph { Radiograph }
 import ./stage_list { StageList }
+import ./way_out { WayOut }
 
 pub view JobCard(id: Int) {
   job = session.shop.jobs[id]
@@ -31,6 +32,7 @@ pub view JobCard(id: Int) {
       <div><dt class="sr-only">"Against the promise"</dt><dd><LatenessBadge id={id}/></dd></div>
     </dl>
     if job.has_unanswered_pores() { <Radiograph/> }
+    <WayOut id={id}/>
     <StageList job={job}/>
     if not job.is_shipped() { <Actions id={id}/> }
   </article>

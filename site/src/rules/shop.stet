@@ -14,6 +14,8 @@ pub data Lift { id: Int, route: List<Spot>, ships: Bool = false } where route.si
 
 pub fn Lift.end(self) -> Spot { @route[@route.size - 1] }
 
+pub fn Lift.meters(self) -> Int { @route.size - 1 }
+
 // A job's id is its position in `jobs`, and `priority` has the ids with the most urgent first.
 pub type Shop {
   pub readonly jobs: List<Job>,

@@ -4,3 +4,5 @@ svg { display: block; width: 100%; user-select: none; text-rendering: geometricP
 
 .tag rect { fill: #151a1f; stroke: #77838f }
 .tag text { fill: white; font-size: 15px; font-weight: 700; text-anchor: middle }
+.tag.is-trapped rect { fill: #b8281c; stroke: #ffb3ab }
+.tag.is-selected rect { stroke: var(--safety-yellow); stroke-width: 3 }

@@ -4,6 +4,7 @@ import ../state/session
 import ../words
 import ./building { Area, Building, Fixture }
 import ./camera
+import ./chalk { ExitMarks }
 import ./figures { Pose }
 import ./machines { Gantry, GantryLeg, Truck }
 import ./vessel { Steels, Vessel }
@@ -41,6 +42,7 @@ pub view Scene() {
       for id, job in session.shop.jobs key id {
         if job.footprint() is some(patch) { <Area class="cradle" patch={patch}/> }
       }
+      if not crane.is_moving { <ExitMarks exit={session.selected_exit}/> }
     </g>
     <GantryLeg x={crane.hook.x} y={0.0}/>
     <Truck travel={crane.frame?.truck_travel else 0.0}/>
@@ -67,7 +69,12 @@ view TankFigure(id: Int, pose: Pose) {
 view Tag(id: Int, pose: Pose) {
   top = pose.altitude + F64(session.shop.jobs[id].height())
 
-  <g class="tag" transform={pose.at.pixel(top + 0.3).translation()}>
+  <g
+    class="tag"
+    class.is-selected={session.selected == id}
+    class.is-trapped={session.statuses[id] == :trapped}
+    transform={pose.at.pixel(top + 0.3).translation()}
+  >
     <rect x="-21" y="-12" width="42" height="24" rx="6"/>
     <text y="5.5">{words.tag(id)}</text>
   </g>

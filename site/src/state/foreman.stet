@@ -1,11 +1,16 @@
 // What the foreman can do to the shop.
-import ../rules/shop { Shop }
+import ../rules/news
+import ../rules/shop { Lift, Shop }
+import ./clock
+import ./crane
 import ./session
 
 fn decide(change: fn(edit Shop)) {
   var next = copy session.shop
   change(edit next)
+  happenings = news.between(session.shop, next)
   session.amend(next)
+  clock.announce(happenings)
 }
 
 pub fn set_priority(priority: List<Int>) { decide(it => it.set_priority(copy priority)) }
@@ -17,3 +22,11 @@ pub fn rush(id: Int) {
 pub fn set_parked(id: Int, is_parked: Bool) { decide(it => it.set_parked(id, is_parked)) }
 
 pub fn fail_weld(id: Int) { decide(it => it.fail_weld(id)) }
+
+// A tank that's moved by a plan is handed back to the driver.
+pub fn make_lifts(lifts: [Lift]) {
+  decide(it => {
+    crane.carry_out(edit it, lifts)
+    for lift in lifts { it.set_parked(lift.id, false) }
+  })
+}

@@ -1,4 +1,5 @@
 // The shop as it is now, its forecast, and the tank that the foreman is looking at.
+import ../rules/exit
 import ../rules/forecast { Outlook }
 import ../rules/opening
 import ../rules/shop { Shop }
@@ -12,6 +13,7 @@ pub var outlooks = forecast.of(@shop)
 pub var earlier_outlooks: List<Outlook> = []
 
 pub live statuses = @shop.floor().ids().map(id => status.of(@shop, id))
+pub live selected_exit = exit.of(@shop, @selected)
 
 pub fn select(id: Int) { @selected = id }
 

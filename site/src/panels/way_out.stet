@@ -1,0 +1,58 @@
+// Whether the selected tank can reach the door, and the moves that would free it.
+import ../rules/exit { Rescue, Step }
+import ../state/foreman
+import ../state/session
+import ../words
+
+pub view WayOut(id: Int) {
+  is_finished = session.shop.jobs[id].stage == :finished
+
+  match session.selected_exit {
+    :outside => {}
+    :clear(lift) => {
+      <section class="notice is-good way-out">
+        <h3>"The route to the door is clear, {lift.meters()} m"</h3>
+        if is_finished {
+          <button class="primary" on.click={foreman.make_lifts([lift])}>"Ship it"</button>
+        }
+      </section>
+    }
+    :trapped(rescue) => {
+      <section class="notice is-bad way-out">
+        <h3>
+          if is_finished {
+            "Finished, but with no route to the door"
+          } else {
+            "No route to the door"
+          }
+        </h3>
+        <Moves id={id} rescue={rescue}/>
+      </section>
+    }
+    :stuck => {
+      <section class="notice is-bad way-out">
+        <h3>"No route to the door"</h3>
+        <p>"No moves were found that free it. Try shifting the tanks around it by hand."</p>
+      </section>
+    }
+  }
+}
+
+view Moves(id: Int, rescue: Rescue) {
+  <p>"To free {words.tag(id)}:"</p>
+  <ol>
+    for i, step in rescue.steps key i { <Move step={step}/> }
+  </ol>
+  <button class="primary" on.click={foreman.make_lifts(rescue.steps.map(step => step.lift))}>
+    if rescue.steps.size == 1 { "Make this move" } else { "Make these {rescue.steps.size} moves" }
+  </button>
+}
+
+view Move(step: Step) {
+  landing = step.lift.end().square(session.shop.jobs[step.lift.id].order.diameter)
+
+  <li>
+    <span>"Lift {words.tag(step.lift.id)} to {words.place(landing)}, {step.lift.meters()} m"</span>
+    for line in words.warning_lines(step.warning) { <p class="warning">{line}</p> }
+  </li>
+}

@@ -1,0 +1,30 @@
+import test_tabs { css, open_tab }
+import ../steps { order_line, select }
+
+with test_tabs
+
+test "the listed moves free the finished tank, which then ships on time" {
+  tab = open_tab("/")
+
+  // T2 goes over the office from (27, 7) to (12, 13), and T3 from (25, 8) to (11, 0).
+  expect tab.texts(css(".way-out li"))
+    == ["Lift T2 to the parking bay, 21 m", "Lift T3 to the inspection bay, 22 m"]
+  expect tab.count(css(".landing[x='11'][y='0'], .landing[x='12'][y='13']")) == 2
+  expect tab.texts(css(".tag.is-trapped")) == ["T1", "T3", "T4", "T5"]
+  expect not tab.is_visible("Ship it")
+  tab.click("Make these 2 moves")
+  expect tab.count(css(".tag.is-trapped")) == 0
+  expect order_line(tab, "T1") == ["Needs a lift", "Mon 11 Jan", "On time"]
+  expect order_line(tab, "T2")[0] == "Needs a lift"
+  expect tab.is_visible("The route to the door is clear, 8 m")
+  tab.click("Ship it")
+  expect order_line(tab, "T1") == ["Shipped", "Mon 11 Jan", "On time"]
+  expect tab.count(css(".way-out, .actions")) == 0
+}
+
+test "an unfinished tank's route is drawn, but it can't be shipped" {
+  tab = open_tab("/")
+  select(tab, "T2")
+  expect tab.attribute(css(".is-good .route"), "points") == "28.5,8.5 33.6,8.5"
+  expect not tab.is_visible("Ship it")
+}
