@@ -6,10 +6,15 @@ import ./panels/order_book { OrderBook }
 import ./panels/top_bar { TopBar }
 import ./scene/scene { Scene }
 import ./state/clock
+import ./state/placing
 import ./state/session
 
 view Page() {
-  <div class="console dark" class.is-running={clock.is_running}>
+  <div
+    class="console dark"
+    class.is-running={clock.is_running}
+    on.keydown.escape={placing.cancel()}
+  >
     <TopBar/>
     <main>
       <section class="floor"><Scene/></section>

@@ -19,3 +19,11 @@ pub fn raise(tab: BrowserTab, tag: Str, places: Int) {
 }
 
 pub fn select(tab: BrowserTab, tag: Str) { tab.click(css("[data-order={tag}] .name")) }
+
+// Whether the tank's cradle is drawn with its northwest corner here.
+pub fn is_standing_at(tab: BrowserTab, tag: Str, x: Int, y: Int) -> Bool {
+  tab.count(css("[data-cradle={tag}][x='{x}'][y='{y}']")) == 1
+}
+
+// What the card says of the placement that's being tried.
+pub fn verdict(tab: BrowserTab) -> List<Text> { tab.texts(css(".verdict > *")) }

@@ -2,6 +2,9 @@
 import ./rules/calendar
 import ./rules/geometry { Patch }
 import ./rules/hall { Bay }
+import ./rules/job { Job }
+import ./rules/placement { Refusal }
+import ./rules/shop { Lift }
 import ./rules/warnings { Warning }
 
 // The number that's painted on a tank.
@@ -12,13 +15,28 @@ pub fn days(count: Int) -> Text { count.with_noun("day", "days") }
 pub fn ship_date(day: Int?) -> Text { day.map(calendar.date) else "No date" }
 
 // Such as "T1, T2 and T5".
-pub fn tags(ids: [Int]) -> Text {
+fn tags(ids: [Int]) -> Text {
   var names = ids.map(tag)
   last = names.pop() else return ""
   if names.is_empty() { last } else { "{names.join(", ")} and {last}" }
 }
 
-pub fn place(patch: Patch) -> Text {
+pub fn lift(trip: Lift, job: Job) -> Text {
+  goal = if trip.ships { "the truck" } else { place(trip.end().square(job.order.diameter)) }
+  "Lift {tag(trip.id)} to {goal}, {trip.meters()} m"
+}
+
+pub fn refusal(reason: Refusal, id: Int, job: Job) -> Text {
+  headroom = hall.hook_height - job.height()
+  match reason {
+    :already_there => "{tag(id)} is there already."
+    :outside => "A tank leaves only when it's finished, and only by the door."
+    :no_room => "There's no room for {tag(id)} there."
+    :no_route => "{tag(id)} has no route there. It can't pass over anything above {headroom} m."
+  }
+}
+
+fn place(patch: Patch) -> Text {
   if hall.bay_around(patch) is some(bay) { return "the {bay.label}" }
   if hall.is_at_door(patch) { return "the doorway" }
   if hall.aisle.overlaps(patch) { "the aisle" } else { "the floor between bays" }

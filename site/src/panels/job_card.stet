@@ -2,9 +2,11 @@
 import ../rules/calendar
 import ../state/dates
 import ../state/foreman
+import ../state/placing
 import ../state/session
 import ../words
 import ./badges { LatenessBadge, StatusBadge }
+import ./proposal { Proposal }
 import ./radiograph { Radiograph }
 import ./stage_list { StageList }
 import ./way_out { WayOut }
@@ -32,7 +34,11 @@ pub view JobCard(id: Int) {
       <div><dt class="sr-only">"Against the promise"</dt><dd><LatenessBadge id={id}/></dd></div>
     </dl>
     if job.has_unanswered_pores() { <Radiograph/> }
-    <WayOut id={id}/>
+    if placing.verdict is some(verdict) {
+      <Proposal id={id} verdict={verdict}/>
+    } else {
+      <WayOut id={id}/>
+    }
     <StageList job={job}/>
     if not job.is_shipped() { <Actions id={id}/> }
   </article>
@@ -48,6 +54,7 @@ view Actions(id: Int) {
     </small>
   }
   <div class="actions">
+    <button on.click={placing.suggest(id)}>"Suggest a place"</button>
     <button disabled={session.shop.priority[0] == id} on.click={foreman.rush(id)}>
       "Put it first"
     </button>

@@ -49,10 +49,8 @@ view Moves(id: Int, rescue: Rescue) {
 }
 
 view Move(step: Step) {
-  landing = step.lift.end().square(session.shop.jobs[step.lift.id].order.diameter)
-
   <li>
-    <span>"Lift {words.tag(step.lift.id)} to {words.place(landing)}, {step.lift.meters()} m"</span>
+    <span>{words.lift(step.lift, session.shop.jobs[step.lift.id])}</span>
     for line in words.warning_lines(step.warning) { <p class="warning">{line}</p> }
   </li>
 }

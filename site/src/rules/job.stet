@@ -113,12 +113,12 @@ pub fn Job.stages_left(self) -> List<Stage> {
   stages
 }
 
-// Whether it stands wholly inside the bay that its stage needs.
-pub fn Job.is_in_its_bay(self) -> Bool {
-  @place is :floor(at)
-    and @stage.bay is some(bay)
-    and bay.patch.contains(at.square(@order.diameter))
+// A tank has to stand wholly inside the bay that its stage needs.
+pub fn Job.can_be_worked_at(self, spot: Spot) -> Bool {
+  @stage.bay is some(bay) and bay.patch.contains(spot.square(@order.diameter))
 }
+
+pub fn Job.is_in_its_bay(self) -> Bool { @place is :floor(at) and @can_be_worked_at(at) }
 
 // Does an hour's work, if the tank is where that can be done.
 pub fn Job.work(edit self, hour: Int) {

@@ -1,6 +1,9 @@
 // Routes and landing places, marked on the floor.
 import ../rules/exit { Exit }
+import ../rules/geometry { Spot }
+import ../rules/placement
 import ../rules/shop { Lift }
+import ../state/placing
 import ../state/session
 import ./building { Area }
 import ./camera
@@ -15,6 +18,24 @@ pub view ExitMarks(exit: Exit) {
     }
     :outside | :stuck => {}
   }
+}
+
+// The floor that the selected tank could be set down on, and the bay that it needs.
+pub view Options() {
+  job = session.shop.jobs[session.selected]
+  side = job.order.diameter
+  squares = placement.landings(session.shop, session.selected)
+    .map(spot => "M{spot.x} {spot.y}h{side}v{side}h-{side}z")
+
+  <path class="within-reach" d={squares.join("")}/>
+  if job.stage.bay is some(bay) { <Area class="needed tone-{bay.name}" patch={bay.patch}/> }
+}
+
+pub view PlacementMarks(spot: Spot) {
+  <g class={placing.tone}>
+    if placing.verdict is some(:allowed(lift, _)) { <Route lift={lift}/> }
+    <Area class="landing" patch={spot.square(session.shop.jobs[session.selected].order.diameter)}/>
+  </g>
 }
 
 view NumberedMove(number: Int, lift: Lift) {

@@ -6,3 +6,10 @@ svg { display: block; width: 100%; user-select: none; text-rendering: geometricP
 .tag text { fill: white; font-size: 15px; font-weight: 700; text-anchor: middle }
 .tag.is-trapped rect { fill: #b8281c; stroke: #ffb3ab }
 .tag.is-selected rect { stroke: var(--safety-yellow); stroke-width: 3 }
+.tag.is-threatened rect { fill: var(--warning); stroke: white; stroke-width: 2 }
+.tag.is-threatened text { fill: black }
+
+/* While a place is being tried, the floor shows through the tanks. */
+.tank { transition: opacity 0.15s }
+.is-placing .tank { opacity: 0.5 }
+.ghost-tank { opacity: 0.85; pointer-events: none }

@@ -1,10 +1,12 @@
 // The picture of the hall.
+import ../rules/geometry { Spot }
 import ../state/crane
+import ../state/placing
 import ../state/session
 import ../words
 import ./building { Area, Building, Fixture }
 import ./camera
-import ./chalk { ExitMarks }
+import ./chalk { ExitMarks, Options, PlacementMarks }
 import ./figures { Pose }
 import ./machines { Gantry, GantryLeg, Truck }
 import ./vessel { Steels, Vessel }
@@ -32,6 +34,7 @@ live load_top = if crane.flights.first() is some(flight)
 pub view Scene() {
   <svg
     id="hall"
+    class.is-placing={session.aim is not none}
     viewBox="0 0 {camera.width} {camera.height}"
     role="group"
     aria-label="The shop floor"
@@ -40,9 +43,16 @@ pub view Scene() {
     <g aria-hidden="true"><Building/></g>
     <g transform={camera.on_floor}>
       for id, job in session.shop.jobs key id {
-        if job.footprint() is some(patch) { <Area class="cradle" patch={patch}/> }
+        if job.footprint() is some(patch) {
+          <Area class="cradle" data-cradle={words.tag(id)} patch={patch}/>
+        }
       }
-      if not crane.is_moving { <ExitMarks exit={session.selected_exit}/> }
+      if session.aim is some(spot) {
+        <Options/>
+        <PlacementMarks spot={spot}/>
+      } else if not crane.is_moving {
+        <ExitMarks exit={session.selected_exit}/>
+      }
     </g>
     <GantryLeg x={crane.hook.x} y={0.0}/>
     <Truck travel={crane.frame?.truck_travel else 0.0}/>
@@ -52,6 +62,7 @@ pub view Scene() {
         :tank(id, pose) => <TankFigure id={id} pose={pose}/>
       }
     }
+    if session.aim is some(spot) { <Ghost spot={spot}/> }
     <Gantry hook={crane.hook} load_top={@load_top}/>
     // The tags go over everything, so that a tank that's hidden behind another can still be found.
     for id, found in @poses key id {
@@ -66,11 +77,28 @@ view TankFigure(id: Int, pose: Pose) {
   </g>
 }
 
+// The selected tank, as it would stand at the place that's being tried.
+view Ghost(spot: Spot) {
+  job = session.shop.jobs[session.selected]
+
+  <g
+    class="ghost-tank"
+    transform={camera.center(spot.square(job.order.diameter)).pixel().translation()}
+  >
+    <Vessel job={job}/>
+  </g>
+}
+
 view Tag(id: Int, pose: Pose) {
   top = pose.altitude + F64(session.shop.jobs[id].height())
 
   <g
     class="tag"
+    role="button"
+    tabindex="0"
+    aria-label="{words.tag(id)} on the floor plan"
+    on.keydown={placing.press(id, event)}
+    class.is-threatened={placing.threatened.has(id)}
     class.is-selected={session.selected == id}
     class.is-trapped={session.statuses[id] == :trapped}
     transform={pose.at.pixel(top + 0.3).translation()}

@@ -13,9 +13,10 @@ pub fn toggle() { @is_running = not @is_running and not session.shop.is_done() }
 
 pub fn stop() { @is_running = false }
 
-// The clock waits for the crane, or the picture would fall further and further behind.
+// The clock waits for the crane, or the picture would fall further and further behind. It also
+// waits for a placement, so that its warning stays true while the foreman reads it.
 task tick {
-  run while @is_running and not crane.is_moving
+  run while @is_running and not crane.is_moving and session.aim is none
 
   loop {
     await sleep(settings.speed.hour_lasts)

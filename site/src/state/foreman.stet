@@ -30,3 +30,11 @@ pub fn make_lifts(lifts: [Lift]) {
     for lift in lifts { it.set_parked(lift.id, false) }
   })
 }
+
+// A tank that's put down outside its bay is parked, or the driver would take it straight back.
+pub fn place(lift: Lift) {
+  decide(it => {
+    crane.carry_out(edit it, [lift])
+    it.set_parked(lift.id, not lift.ships and not it.jobs[lift.id].is_in_its_bay())
+  })
+}

@@ -1,0 +1,42 @@
+// What the place that's being tried would mean, with the buttons to take it or leave it.
+import ../rules/placement { Verdict }
+import ../rules/shop { Lift }
+import ../rules/warnings { Warning }
+import ../state/placing
+import ../state/session
+import ../words
+
+pub view Proposal(id: Int, verdict: Verdict) {
+  <section
+    id="placement"
+    class="notice {placing.tone}"
+    aria-label="Placement"
+    tabindex="-1"
+    on.keydown={placing.press(id, event)}
+  >
+    <div class="verdict" role="status">
+      match verdict {
+        :allowed(lift, warning) => <Outcome lift={lift} warning={warning}/>
+        :refused(refusal) => <h3>{words.refusal(refusal, id, session.shop.jobs[id])}</h3>
+      }
+    </div>
+    <div class="row">
+      <button class="primary" disabled={verdict is :refused(_)} on.click={placing.confirm()}>
+        if placing.threatened.is_empty() { "Lift it" } else { "Lift it anyway" }
+      </button>
+      <button on.click={placing.cancel()}>"Cancel"</button>
+    </div>
+    <small class="muted wide-only">"The arrow keys adjust the place. The clock waits."</small>
+  </section>
+}
+
+view Outcome(lift: Lift, warning: Warning) {
+  job = session.shop.jobs[lift.id]
+
+  <h3>{words.lift(lift, job)}</h3>
+  for line in words.warning_lines(warning) { <p><strong>{line}</strong></p> }
+  if warning.count() == 0 { <p>"It shuts nobody in."</p> }
+  if not lift.ships and not job.can_be_worked_at(lift.end()) {
+    <p>"No work can be done on it there, so it will be parked for a week."</p>
+  }
+}

@@ -1,0 +1,68 @@
+import test_tabs { css, open_tab, wait }
+import ../steps { is_standing_at, order_line, select, verdict }
+
+with test_tabs
+
+test "a suggestion moves nothing until it's confirmed" {
+  tab = open_tab("/")
+  select(tab, "T3")
+  tab.click("Suggest a place")
+  expect verdict(tab) == ["Lift T3 to the inspection bay, 22 m", "It shuts nobody in."]
+  expect is_standing_at(tab, "T3", 25, 8)
+  tab.click("Lift it")
+  expect is_standing_at(tab, "T3", 11, 0) and tab.is_visible("Park for a week")
+}
+
+test "a tank that's in its bay gets no suggestion" {
+  tab = open_tab("/")
+  select(tab, "T6")
+  tab.click("Suggest a place")
+  expect tab.is_visible("One lift can't take T6 anywhere better than where it is.")
+}
+
+test "a placement by the arrow keys names and marks the tanks that it would shut in" {
+  tab = open_tab("/")
+  tab.click("Make these 2 moves")
+  tab.focus("T2 on the floor plan")
+  for key in List.filled(6, "up") + List.filled(15, "right") { tab.press(key) }
+
+  // T6 is 4 m tall so far, so for now it can still pass over T2's 6 m.
+  expect verdict(tab) == [
+    "Lift T2 to the doorway, 21 m",
+    "This shuts in T1, T3, T4 and T5.",
+    "Once the welding is done, this shuts in T6.",
+    "No work can be done on it there, so it will be parked for a week.",
+  ]
+  expect tab.texts(css(".tag.is-threatened")) == ["T1", "T3", "T4", "T5", "T6"]
+  tab.press("enter")
+  expect tab.texts(css(".tag.is-trapped")) == ["T1", "T3", "T4", "T5"]
+  expect order_line(tab, "T1") == ["Trapped", "Mon 18 Jan", "4 days late"]
+}
+
+test "a refused placement can't be confirmed" {
+  tab = open_tab("/")
+  tab.press_in(css(".tag", text: "T1"), "left")
+  expect verdict(tab) == ["There's no room for T1 there."] and tab.is_disabled("Lift it")
+  tab.press("enter")
+  expect is_standing_at(tab, "T1", 24, 0)
+}
+
+test "a placement is dropped by anything that could make it out of date" {
+  tab = open_tab("/")
+  select(tab, "T3")
+  tab.click("Suggest a place")
+  tab.click(each("Cancel", "+1 hour", "Fail the weld", "T2 Frantoio Serralta"))
+  expect verdict(tab).is_empty() and is_standing_at(tab, "T3", 25, 8)
+}
+
+test "the clock waits while a placement is open" {
+  tab = open_tab("/")
+  select(tab, "T3")
+  tab.click("Suggest a place")
+  tab.click("Run")
+  wait(5s)
+  expect tab.is_visible("Mon 11 Jan, 08:00")
+  tab.press("escape")
+  wait(700ms)
+  expect tab.is_visible("Mon 11 Jan, 09:00")
+}

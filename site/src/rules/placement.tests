@@ -1,0 +1,36 @@
+import ./samples { at, cluttered_shop, job_at, shop_of }
+
+test "a refusal says what's wrong" {
+  shop = shop_of([(job_at(:finished), at(11, 0)), (job_at(:inspection), at(12, 3))])
+  expect assess(shop, 0, at(11, 0)) == :refused(:already_there)
+  expect assess(shop, 0, at(11, 1)) == :refused(:no_room)
+  expect assess(shop, 0, at(11, -1)) == :refused(:outside)
+  expect assess(shop, 0, at(20, 7)) == :refused(:no_route)
+  expect assess(shop, 0, at(32, 7)) == :refused(:no_route)
+  expect assess(shop, 1, at(32, 7)) == :refused(:outside)
+}
+
+test "the suggestion is the tank's own bay, or else the parking bay, or else nothing" {
+  shop = shop_of([
+    (job_at(:inspection, 4), at(11, 0)),
+    (job_at(:inspection), at(0, 0)),
+    (job_at(:polishing), at(4, 0)),
+    (job_at(:inspection), at(20, 12)),
+  ])
+  expect shop.priority.map(id => suggest(shop, id)) == [none, at(12, 13), at(17, 0), none]
+}
+
+test "no tank ever loses its way out without a warning" (seed: u64, pick: u16) {
+  var shop = cluttered_shop(seed, 9)
+  before = shop.floor()
+  id = Int(pick % 9)
+  spots = landings(shop, id)
+  :allowed(lift, warning) =
+    assess(shop, id, spots.get(pick % max(spots.size, 1)) else return) else return
+  expect shop.lift(lift)
+  for other in shop.priority {
+    if traps.is_trapped(shop.floor(), other) {
+      expect traps.is_trapped(before, other) or warning.now.has(other)
+    }
+  }
+}

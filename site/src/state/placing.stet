@@ -1,0 +1,78 @@
+// Trying out a place for the selected tank. Nothing moves until the foreman confirms it.
+import widgets/toasts
+import ../rules/geometry { Spot }
+import ../rules/hall
+import ../rules/placement
+import ../words
+import ./crane
+import ./foreman
+import ./session
+
+pub live verdict = session.aim.map(spot => placement.assess(session.shop, session.selected, spot))
+
+// The tanks that the placement would shut in.
+pub live threatened: List<Int> = match @verdict {
+  some(:allowed(_, warning)) => warning.now + warning.later
+  else => []
+}
+
+// The class that colors the placement, on the floor and on the card.
+pub live tone: Literal = if @verdict is some(:refused(_)) {
+  "is-bad"
+} else if @threatened.is_empty() {
+  "is-good"
+} else {
+  "is-warning"
+}
+
+pub fn begin(id: Int) {
+  session.select(id)
+  if session.shop.jobs[id].is_shipped() { return }
+  crane.skip_to_end()
+  session.aim_at(session.shop.jobs[id].load().at)
+}
+
+pub fn cancel() { session.aim_at(none) }
+
+pub fn suggest(id: Int) {
+  spot = placement.suggest(session.shop, id) else {
+    toasts.show("One lift can't take {words.tag(id)} anywhere better than where it is.")
+    return
+  }
+
+  begin(id)
+  session.aim_at(spot)
+  Window.focus("placement")
+}
+
+pub fn confirm() {
+  if @verdict is some(:allowed(lift, _)) { foreman.place(lift) }
+}
+
+// The arrow keys move job `id`'s placement a meter at a time, and Enter confirms it.
+pub fn press(id: Int, event: KeyEvent) {
+  is_placing = session.selected == id and session.aim is not none
+  match event.key {
+    "ArrowLeft" => nudge(id, -1, 0)
+    "ArrowRight" => nudge(id, 1, 0)
+    "ArrowUp" => nudge(id, 0, -1)
+    "ArrowDown" => nudge(id, 0, 1)
+    "Enter" | " " if event.target_is_self => if is_placing { confirm() } else { session.select(id) }
+    else => return
+  }
+
+  event.prevent_default()
+  event.stop_propagation()
+}
+
+fn nudge(id: Int, east: Int, south: Int) {
+  if session.selected != id or session.aim is none { begin(id) }
+  from = session.aim else return
+  side = session.shop.jobs[id].order.diameter
+
+  // One step past the east wall is the truck.
+  session.aim_at(Spot {
+    x: (from.x + east).clamp(0, hall.width - side + 1),
+    y: (from.y + south).clamp(0, hall.depth - side),
+  })
+}
