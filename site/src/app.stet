@@ -1,3 +1,4 @@
+import extra/zoomable { Zoomable }
 import widgets/toasts
 import widgets/tooltips
 import ./panels/alerts { Alerts }
@@ -17,7 +18,7 @@ view Page() {
   >
     <TopBar/>
     <main>
-      <section class="floor"><Scene/></section>
+      <section class="floor"><Zoomable label="Floor plan" most={4.0}><Scene/></Zoomable></section>
       <aside class="stack">
         <JobCard id={session.selected}/>
         <Alerts/>

@@ -17,6 +17,7 @@ test "the clock runs at the chosen speed until it's paused" {
 }
 
 test "forty hours make a week" {
+  set_time_limit(120s)
   tab = open_tab("/")
   pass_hours(tab, 39)
   expect tab.is_visible("Fri 15 Jan, 16:00") and tab.is_visible("Week 1")

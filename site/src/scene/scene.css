@@ -13,3 +13,5 @@ svg { display: block; width: 100%; user-select: none; text-rendering: geometricP
 .tank { transition: opacity 0.15s }
 .is-placing .tank { opacity: 0.5 }
 .ghost-tank { opacity: 0.85; pointer-events: none }
+
+.tank, .tag { cursor: grab; touch-action: none }

@@ -8,6 +8,7 @@ import ./building { Area, Building, Fixture }
 import ./camera
 import ./chalk { ExitMarks, Options, PlacementMarks }
 import ./figures { Pose }
+import ./grip
 import ./machines { Gantry, GantryLeg, Truck }
 import ./vessel { Steels, Vessel }
 
@@ -34,6 +35,7 @@ live load_top = if crane.flights.first() is some(flight)
 pub view Scene() {
   <svg
     id="hall"
+    on.touchmove={if grip.drag.is_pressed { event.prevent_default() }}
     class.is-placing={session.aim is not none}
     viewBox="0 0 {camera.width} {camera.height}"
     role="group"
@@ -72,7 +74,12 @@ pub view Scene() {
 }
 
 view TankFigure(id: Int, pose: Pose) {
-  <g class="tank" data-tank={words.tag(id)} transform={pose.at.pixel(pose.altitude).translation()}>
+  <g
+    class="tank"
+    on.pointerdown={grip.press(id, event)}
+    data-tank={words.tag(id)}
+    transform={pose.at.pixel(pose.altitude).translation()}
+  >
     <Vessel job={session.shop.jobs[id]} has_crew={@staffed.has(id)}/>
   </g>
 }
@@ -94,6 +101,7 @@ view Tag(id: Int, pose: Pose) {
 
   <g
     class="tag"
+    on.pointerdown={grip.press(id, event)}
     role="button"
     tabindex="0"
     aria-label="{words.tag(id)} on the floor plan"

@@ -1,0 +1,94 @@
+import test_tabs { BrowserTab, css, open_tab, wait }
+import ../steps { is_standing_at, order_line, verdict }
+
+with test_tabs
+
+fn open_wide() -> BrowserTab {
+  tab = open_tab("/")
+  tab.resize(1440, 950)
+  tab.set_frame_rate(5)
+  tab
+}
+
+// Takes a tank of this height by its top, and carries its middle from one point to another.
+fn carry(tab: BrowserTab, height: F64, from: (F64, F64), to: (F64, F64)) {
+  start = Point { x: from.0, y: from.1 }.pixel(height)
+  end = Point { x: to.0, y: to.1 }.pixel(height)
+  tab.point_at(css("#hall"), start.x, start.y)
+  tab.pointer_down()
+  tab.point_at(css("#hall"), end.x, end.y)
+}
+
+test "a tank that's dragged to its bay is worked on there" {
+  tab = open_wide()
+  carry(tab, 6.0, (26.0, 9.0), (14.0, 3.0))
+  tab.pointer_up()
+  expect is_standing_at(tab, "T3", 13, 2)
+  tab.click("+1 hour")
+  expect tab.is_visible("1 of 6 h")
+}
+
+test "plates are dragged in from the yard, over the tanks in the doorway" {
+  tab = open_wide()
+  carry(tab, 1.0, (33.0, 0.8), (8.0, 15.0))
+  tab.pointer_up()
+  expect is_standing_at(tab, "T8", 6, 12) and order_line(tab, "T8")[0] == "Needs a crew"
+}
+
+test "a drop that's refused moves nothing, and says why" {
+  tab = open_wide()
+  refusals = [
+    ((19.5, 2.5), "There's no room for T1 there."),
+    ((33.0, 8.5), "T1 has no route there. It can't pass over anything above 3 m."),
+    ((15.0, 20.0), "A tank leaves only when it's finished, and only by the door."),
+  ]
+  for (to, reason) in refusals {
+    carry(tab, 7.0, (26.0, 2.0), to)
+    tab.pointer_up()
+    expect tab.is_visible(reason) and is_standing_at(tab, "T1", 24, 0) and verdict(tab).is_empty()
+  }
+}
+
+test "a drop that would shut a tank in has to be confirmed, and a drop on the truck ships" {
+  tab = open_wide()
+  tab.click("Make these 2 moves")
+  wait(6s)
+  carry(tab, 7.0, (26.0, 2.0), (28.0, 8.0))
+  tab.pointer_up()
+  expect verdict(tab)[1] == "This shuts in T2, T3, T4, T5 and T6."
+    and is_standing_at(tab, "T1", 24, 0)
+  tab.click("Lift it anyway")
+  expect is_standing_at(tab, "T1", 26, 6)
+  wait(3s)
+  carry(tab, 7.0, (28.0, 8.0), (33.5, 8.5))
+  tab.pointer_up()
+  expect order_line(tab, "T1")[0] == "Shipped"
+}
+
+test "Escape abandons a drag" {
+  tab = open_wide()
+  carry(tab, 6.0, (26.0, 9.0), (14.0, 3.0))
+  expect tab.count(css(".ghost-tank")) == 1
+  tab.press("escape")
+  tab.pointer_up()
+  expect is_standing_at(tab, "T3", 25, 8) and tab.count(css(".ghost-tank")) == 0
+}
+
+test "a finger drags a tank too, unless the touch is interrupted" {
+  is_interrupted = each(false, true)
+  tab = open_wide()
+  (start, end) = (Point { x: 26.0, y: 9.0 }.pixel(2.0), Point { x: 14.0, y: 3.0 }.pixel(2.0))
+  tab.finger_down(css("#hall"), start.x, start.y)
+  tab.finger_move(css("#hall"), end.x, end.y)
+  if is_interrupted { tab.cancel_touch() } else { tab.finger_up() }
+  expect is_standing_at(tab, "T3", 13, 2) != is_interrupted and verdict(tab).is_empty()
+}
+
+test "a drag lands in the same place when the picture is zoomed in" {
+  tab = open_wide()
+  tab.click("Zoom in")
+  wait(1s)
+  carry(tab, 1.0, (19.5, 2.5), (14.5, 2.5))
+  tab.pointer_up()
+  expect is_standing_at(tab, "T4", 13, 1)
+}
