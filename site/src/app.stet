@@ -1,4 +1,5 @@
 import extra/zoomable { Zoomable }
+import widgets/dialog
 import widgets/toasts
 import widgets/tooltips
 import ./panels/alerts { Alerts }
@@ -25,6 +26,7 @@ view Page() {
       </aside>
       <OrderBook/>
     </main>
+    <dialog.ConfirmDialog/>
     <toasts.ToastList/>
     <tooltips.Tooltips/>
   </div>

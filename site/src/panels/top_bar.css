@@ -14,3 +14,4 @@ h1 { display: flex; align-items: center; gap: 0.4rem; font-size: 1.1rem; color: 
 .now { display: flex; align-items: baseline; gap: 0.5rem; min-width: 13.5rem; font-variant-numeric: tabular-nums }
 .now strong { font-size: 1.1rem }
 .run { min-width: 5.5rem }
+.tools { --gap: 0.2rem; margin-left: auto }

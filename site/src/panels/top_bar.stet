@@ -1,9 +1,22 @@
 // The name of the works, its clock, and the controls that aren't about one tank.
 import icons { Icon }
+import widgets/dialog
 import ../rules/calendar
 import ../state/clock
 import ../state/session
 import ../state/settings { Speed }
+
+fn start_over() {
+  clock.stop()
+  if await dialog.confirm(
+    "Go back to the first Monday?",
+    detail: "This can't be undone.",
+    accept: "Go back",
+    is_destructive: true,
+  ) {
+    session.start_over()
+  }
+}
 
 pub view TopBar() {
   hour = session.shop.hour
@@ -24,6 +37,27 @@ pub view TopBar() {
       />
       "Crane driver"
     </label>
+    <div class="row tools">
+      <button
+        class="ghost icon"
+        aria-label="Undo"
+        data-tip="Go back to before your last decision"
+        disabled={not session.can_undo}
+        on.click={session.undo_decision()}
+      >
+        <Icon name={icons.undo_2}/>
+      </button>
+      <button
+        class="ghost icon"
+        aria-label="Redo"
+        data-tip="Redo"
+        disabled={not session.can_redo}
+        on.click={session.redo_decision()}
+      >
+        <Icon name={icons.redo_2}/>
+      </button>
+      <button class="ghost" on.click={await start_over()}>"Start over"</button>
+    </div>
   </header>
 }
 

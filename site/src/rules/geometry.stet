@@ -1,9 +1,11 @@
 // The floor is a grid of whole meters. x runs east toward the door, and y runs south.
+import json { Json }
 
 // This is far larger than the hall, and lets a claim range over every spot without overflow.
 pub type Meters = Int where -1000 <= it <= 1000
 
 pub data Spot { x: Meters, y: Meters }
+pub Spot is Json
 
 // A rectangle of floor, given by its northwest corner.
 pub data Patch { x: Meters, y: Meters, width: Meters, depth: Meters }

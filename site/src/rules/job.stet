@@ -1,4 +1,5 @@
 // One order's way through the works, from flat plates to a tank on a truck.
+import json { Json }
 import ./floor { Tank }
 import ./geometry { Meters, Patch, Spot }
 import ./hall
@@ -38,6 +39,8 @@ pub type Job {
   }
   claim if @stage == :finished { @weld == :sound }
   claim ends_as_it_should(@card, @stage)
+
+pub Job is Json
 
 fn is_retested_after(card: [Stamp], repair: Size) -> Bool {
   any i in repair + 1..card.size {

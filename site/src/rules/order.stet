@@ -1,4 +1,5 @@
 // What a customer has asked for, and the stages that it takes to build.
+import json { Json }
 import ./floor { Diameter }
 import ./hall { Bay }
 
@@ -7,6 +8,7 @@ pub type Height = Int where 3 <= it <= 8
 
 // `due_day` counts working days, as the calendar does.
 pub data Order { customer: Text, product: Text, diameter: Diameter, height: Height, due_day: Int }
+pub Order is Json
 
 pub table Stage | label: Str    | bay: Bay?   | next: Stage {
   rolling       | "Rolling"     | :rolling    | :welding
@@ -17,6 +19,8 @@ pub table Stage | label: Str    | bay: Bay?   | next: Stage {
   water_test    | "Water test"  | :water_test | :finished
   finished      | "Finished"    | none        | :finished
 }
+
+pub Stage is Json
 
 pub fn Order.hours_for(self, stage: Stage) -> Int {
   match stage {

@@ -1,5 +1,6 @@
 // The whole works at one hour. Only `Shop.lift` can move a tank, and it checks the route itself, so
 // the planners that propose lifts don't have to be trusted.
+import json { Json }
 import ./floor { Floor, Tank, fits_hall }
 import ./geometry { Patch, Spot }
 import ./hall
@@ -31,6 +32,9 @@ pub type Shop {
     if job.footprint() is some(patch) { fits_hall(patch) }
   }
   claim is_ranking(@priority, @jobs.size)
+
+// A saved shop that breaks one of the claims isn't read.
+pub Shop is Json
 
 fn are_apart(a: Job, b: Job) -> Bool {
   not (a.footprint() is some(mine) and b.footprint() is some(theirs) and mine.overlaps(theirs))

@@ -24,6 +24,13 @@ task tick {
   }
 }
 
+task halt_after_jump {
+  restart on session.jumps
+
+  stop()
+  crane.skip_to_end()
+}
+
 pub fn pass_hour() {
   if session.shop.is_done() { return }
   var next = copy session.shop

@@ -9,7 +9,7 @@ fn decide(change: fn(edit Shop)) {
   var next = copy session.shop
   change(edit next)
   happenings = news.between(session.shop, next)
-  session.amend(next)
+  session.decide(next)
   clock.announce(happenings)
 }
 

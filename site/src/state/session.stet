@@ -1,4 +1,6 @@
 // The shop as it is now, its forecast, and the tank that the foreman is looking at.
+import storage
+import extra/undo
 import ../rules/exit
 import ../rules/forecast { Outlook }
 import ../rules/geometry { Spot }
@@ -6,7 +8,10 @@ import ../rules/opening
 import ../rules/shop { Shop }
 import ../rules/status
 
-pub var shop = opening.shop()
+live saved = storage.slot("shop", opening.shop(), on.outside_change: follow_other_tab())
+var history = undo.History<Shop>.new(max_steps: 200)
+
+pub var shop = @saved.value
 pub var selected = 0
 
 // The place that's being tried for the selected tank. It's dropped if that or the shop changes.
@@ -16,6 +21,11 @@ pub var aim: Spot? = none
 pub var outlooks = forecast.of(@shop)
 pub var earlier_outlooks: List<Outlook> = []
 
+// How often the shop has been swapped for another, which is the cue for the clock to stop.
+pub var jumps = 0
+
+pub live can_undo = @history.can_undo()
+pub live can_redo = @history.can_redo()
 pub live statuses = @shop.floor().ids().map(id => status.of(@shop, id))
 pub live selected_exit = exit.of(@shop, @selected)
 
@@ -28,6 +38,7 @@ pub fn aim_at(spot: Spot?) { @aim = spot }
 
 // Moves on to a state that the forecast expected.
 pub fn advance(take next: Shop) {
+  @saved.set(next)
   @shop = next
   @aim = none
 }
@@ -35,6 +46,47 @@ pub fn advance(take next: Shop) {
 // Moves to a state that the forecast didn't expect.
 pub fn amend(take next: Shop) {
   advance(next)
+  revise_forecast()
+}
+
+fn revise_forecast() {
   @earlier_outlooks = @outlooks
   @outlooks = forecast.of(@shop)
+}
+
+// Like `amend`, but it can be undone. That also turns the clock back to the decision.
+pub fn decide(take next: Shop) {
+  @history.record(@shop)
+  amend(next)
+}
+
+pub fn undo_decision() {
+  var earlier = copy @shop
+  if @history.undo(edit earlier) { jump_to(earlier) }
+}
+
+pub fn redo_decision() {
+  var later = copy @shop
+  if @history.redo(edit later) { jump_to(later) }
+}
+
+pub fn start_over() {
+  @history.clear()
+  jump_to(opening.shop())
+  @earlier_outlooks = []
+  select(0)
+}
+
+// Undo would otherwise erase what was done in the other tab.
+fn follow_other_tab() {
+  @history.clear()
+  @jumps += 1
+  @shop = @saved.value
+  @aim = none
+  revise_forecast()
+}
+
+fn jump_to(take next: Shop) {
+  @jumps += 1
+  amend(next)
 }
