@@ -10,6 +10,7 @@ main {
 }
 
 main > :global(section) { grid-column: 1 }
+.floor { position: relative }
 aside { --gap: 0.5rem; grid-area: 1 / 2 / span 2 }
 
 @media (width < 60rem) {

@@ -33,15 +33,15 @@ test "a placement by the arrow keys names and marks the tanks that it would shut
     "Once the welding is done, this shuts in T6.",
     "No work can be done on it there, so it will be parked for a week.",
   ]
-  expect tab.texts(css(".tag.is-threatened")) == ["T1", "T3", "T4", "T5", "T6"]
+  expect tab.texts(css(".is-threatened .tag-name")) == ["T1", "T3", "T4", "T5", "T6"]
   tab.press("enter")
-  expect tab.texts(css(".tag.is-trapped")) == ["T1", "T3", "T4", "T5"]
+  expect tab.texts(css(".is-trapped .tag-name")) == ["T1", "T3", "T4", "T5"]
   expect order_line(tab, "T1") == ["Trapped", "Mon 18 Jan", "4 days late"]
 }
 
 test "a refused placement can't be confirmed" {
   tab = open_tab("/")
-  tab.press_in(css(".tag", text: "T1"), "left")
+  tab.press_in("T1 on the floor plan", "left")
   expect verdict(tab) == ["There's no room for T1 there."] and tab.is_disabled("Lift it")
   tab.press("enter")
   expect is_standing_at(tab, "T1", 24, 0)

@@ -10,7 +10,7 @@ test "the listed moves free the finished tank, which then ships on time" {
   expect tab.texts(css(".way-out li"))
     == ["Lift T2 to the parking bay, 21 m", "Lift T3 to the inspection bay, 22 m"]
   expect tab.count(css(".landing[x='11'][y='0'], .landing[x='12'][y='13']")) == 2
-  expect tab.texts(css(".tag.is-trapped")) == ["T1", "T3", "T4", "T5"]
+  expect tab.texts(css(".is-trapped .tag-name")) == ["T1", "T3", "T4", "T5"]
   expect not tab.is_visible("Ship it")
   tab.click("Make these 2 moves")
   expect tab.count(css(".tag.is-trapped")) == 0

@@ -7,7 +7,8 @@ svg { display: block; width: 100%; user-select: none; text-rendering: geometricP
 .tag.is-trapped rect { fill: #b8281c; stroke: #ffb3ab }
 .tag.is-selected rect { stroke: var(--safety-yellow); stroke-width: 3 }
 .tag.is-threatened rect { fill: var(--warning); stroke: white; stroke-width: 2 }
-.tag.is-threatened text { fill: black }
+.tag .height { font-size: 13px; stroke: #151a1f; stroke-width: 3.5; stroke-linejoin: round; paint-order: stroke }
+.tag.is-threatened .tag-name { fill: black }
 
 /* While a place is being tried, the floor shows through the tanks. */
 .tank { transition: opacity 0.15s }

@@ -97,7 +97,8 @@ view Ghost(spot: Spot) {
 }
 
 view Tag(id: Int, pose: Pose) {
-  top = pose.altitude + F64(session.shop.jobs[id].height())
+  height = session.shop.jobs[id].height()
+  top = pose.altitude + F64(height)
 
   <g
     class="tag"
@@ -112,6 +113,7 @@ view Tag(id: Int, pose: Pose) {
     transform={pose.at.pixel(top + 0.3).translation()}
   >
     <rect x="-21" y="-12" width="42" height="24" rx="6"/>
-    <text y="5.5">{words.tag(id)}</text>
+    <text class="tag-name" y="5.5">{words.tag(id)}</text>
+    if height > 1 { <text class="height" y="27">"{height} m"</text> }
   </g>
 }

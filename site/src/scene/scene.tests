@@ -10,4 +10,5 @@ test "each tank is drawn where it stands, with a seam between each two meters of
     == Point { x: 26.0, y: 2.0 }.pixel().translation()
   expect ["T1", "T6", "T7", "T8"].map(tag => tab.count(css("[data-tank={tag}] .seam")))
     == [6, 3, 1, 0]
+  expect tab.texts(css(".tag .height")) == ["7 m", "6 m", "6 m", "5 m", "6 m", "4 m", "2 m"]
 }

@@ -1,0 +1,27 @@
+// The keyboard shortcuts that work anywhere on the page.
+import widgets/shortcuts { Command }
+import ./clock
+import ./placing
+import ./session
+
+pub type Action = run | step | cancel | undo | redo
+
+pub live commands = [
+  Command { id: Action.run, label: "Run or pause", keys: "p" },
+  Command { id: Action.step, label: "Pass an hour", keys: "h" },
+  Command { id: Action.cancel, label: "Cancel a placement", keys: "escape" },
+  Command { id: Action.undo, label: "Undo a decision", keys: "mod+z" },
+  Command { id: Action.redo, label: "Redo a decision", keys: "mod+shift+z" },
+]
+
+var listener = shortcuts.Listener()
+
+pub fn press(event: KeyEvent) {
+  match @listener.press(event, @commands) else return {
+    :run => clock.toggle()
+    :step => clock.pass_hour()
+    :cancel => placing.cancel()
+    :undo => session.undo_decision()
+    :redo => session.redo_decision()
+  }
+}
