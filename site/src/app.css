@@ -16,4 +16,7 @@ aside { --gap: 0.5rem; grid-area: 1 / 2 / span 2 }
 @media (width < 60rem) {
   main { grid-template-columns: minmax(0, 1fr); grid-template-rows: none }
   aside { grid-area: auto }
+
+  /* This leaves the zoom buttons a strip of their own. */
+  .floor :global(#hall) { margin-bottom: 2.6rem }
 }

@@ -18,7 +18,8 @@ view Page() {
     <TopBar/>
     <main>
       <section class="floor">
-        <Zoomable label="Floor plan" most={4.0}><Scene/></Zoomable><Caption/>
+        <Zoomable label="Floor plan" most={4.0}><Scene/></Zoomable>
+        <Caption/>
       </section>
       <aside class="stack">
         <JobCard id={session.selected}/>

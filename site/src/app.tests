@@ -49,8 +49,10 @@ test "the listed keys work, and each lift books the crane for an hour" {
   expect tab.texts(css(".run")) == ["Pause"] and is_standing_at(tab, "T2", 12, 13)
 }
 
-test "the page fits a phone" {
+test "the picture fills its column, and the page fits a phone" {
   tab = open_tab("/")
+  tab.resize(1440, 950)
+  expect tab.bounding_box(css("#hall")).width > 1000.0
   tab.resize(390, 800)
   expect not tab.overflows_horizontally(css("html"))
 }

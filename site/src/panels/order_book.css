@@ -29,6 +29,7 @@ h2 { font-size: 1rem }
 .order-book :global(li:has(.is-selected)) { background: var(--selected) }
 
 .order { flex: 1; min-width: 0 }
+.is-shipped { color: var(--muted-foreground) }
 .name { display: block; overflow: hidden; text-align: start; text-overflow: ellipsis; white-space: nowrap }
 .name b { display: inline-block; width: 1.8rem }
 .when { display: flex; align-items: baseline; gap: 0.4rem; white-space: nowrap }

@@ -71,7 +71,12 @@ view Headings() {
 }
 
 view OrderRow(id: Int) {
-  <div class="order" class.is-selected={session.selected == id} data-order={words.tag(id)}>
+  <div
+    class="order"
+    class.is-shipped={session.shop.jobs[id].is_shipped()}
+    class.is-selected={session.selected == id}
+    data-order={words.tag(id)}
+  >
     <button class="plain name" aria-pressed={session.selected == id} on.click={session.select(id)}>
       <b>{words.tag(id)}</b>
       " {session.shop.jobs[id].order.customer}"

@@ -13,6 +13,6 @@ pub view Radiograph() {
       for (x, y, radius) in pores key x { <circle cx={x} cy={y} r={radius} fill="#16222e"/> }
       <ellipse cx="135" cy="27" rx="36" ry="20" fill="none" stroke="#ff6b5e" stroke-width="2"/>
     </svg>
-    <p>"Fail the weld now, or the tank will be polished and filled for nothing, and leak."</p>
+    <p>"This weld will leak in its water test. The sooner you fail it, the less work is wasted."</p>
   </section>
 }

@@ -15,3 +15,7 @@ h1 { display: flex; align-items: center; gap: 0.4rem; font-size: 1.1rem; color: 
 .now strong { font-size: 1.1rem }
 .run { min-width: 5.5rem }
 .tools { --gap: 0.2rem; margin-left: auto }
+
+@media (width >= 60rem) {
+  header { position: sticky; top: 0; z-index: 2 }
+}

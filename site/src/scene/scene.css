@@ -13,6 +13,11 @@ svg { display: block; width: 100%; user-select: none; text-rendering: geometricP
 /* While a place is being tried, the floor shows through the tanks. */
 .tank { transition: opacity 0.15s }
 .is-placing .tank { opacity: 0.5 }
-.ghost-tank { opacity: 0.85; pointer-events: none }
+.ghost-tank { opacity: 0.85; filter: drop-shadow(0 0 5px var(--ink)); pointer-events: none }
 
 .tank, .tag { cursor: grab; touch-action: none }
+
+@media (width < 40rem) {
+  .tag > * { scale: 1.7 }
+  .height { display: none }
+}

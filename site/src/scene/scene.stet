@@ -89,7 +89,7 @@ view Ghost(spot: Spot) {
   job = session.shop.jobs[session.selected]
 
   <g
-    class="ghost-tank"
+    class="ghost-tank {placing.tone}"
     transform={camera.center(spot.square(job.order.diameter)).pixel().translation()}
   >
     <Vessel job={job}/>

@@ -1,4 +1,4 @@
-import test_tabs { open_blank_tab, open_tab, wait }
+import test_tabs { css, open_blank_tab, open_tab, wait }
 import ../steps { is_standing_at, order_line, pass_hours }
 
 with test_tabs
@@ -38,7 +38,9 @@ test "of two tabs that are running, one follows the other, and can't undo its wo
   second.click("Run")
   wait(1700ms)
   expect first.is_visible("Mon 11 Jan, 11:00") and second.is_visible("Mon 11 Jan, 11:00")
-  expect first.is_visible("Weld failed") and second.is_visible("Run") and second.is_disabled("Undo")
+  expect first.is_visible("Weld failed")
+    and second.texts(css(".run")) == ["Run"]
+    and second.is_disabled("Undo")
 }
 
 test "a saved shop whose tanks overlap isn't opened" {
