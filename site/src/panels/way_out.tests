@@ -1,4 +1,6 @@
-import test_tabs { css, open_tab }
+import json
+import test_tabs { css, open_blank_tab, open_tab }
+import ../rules/samples { cluttered_shop }
 import ../steps { order_line, select }
 
 with test_tabs
@@ -27,4 +29,22 @@ test "an unfinished tank's route is drawn, but it can't be shipped" {
   select(tab, "T2")
   expect tab.attribute(css(".is-good .route"), "points") == "28.5,8.5 33.6,8.5"
   expect not tab.is_visible("Ship it")
+}
+
+test "a listed move that would shut another tank in says so" {
+  for seed in 0..100 {
+    shop = cluttered_shop(u64(seed), 12)
+    for id in shop.priority {
+      :trapped(rescue) = exit.of(shop, id) else continue
+      [victim] = rescue.steps[0].warning.now else continue
+      tab = open_blank_tab()
+      tab.store(:local, "shop", json.encode(shop))
+      tab.visit("/")
+      select(tab, "T{id + 1}")
+      expect tab.texts(css(".way-out li:first-child .warning"))[0] == "This shuts in T{victim + 1}."
+      return
+    }
+  }
+
+  panic("no floor had such a move")
 }

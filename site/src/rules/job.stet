@@ -79,6 +79,9 @@ pub fn Job.new(take order: Order, weld: Weld = :sound, hours_worked: Size = 0) -
 
 // Plates lie flat, a rolled shell is one ring, and welding stacks more rings on it.
 pub fn Job.height(self) -> Meters {
+  claim 1 <= result <= @order.height
+  claim @stage is :rolling | :welding or result == @order.height
+
   match @stage {
     :rolling => if @hours_done == 0 { 1 } else { 2 }
     :welding => 2 + (@order.height - 1) * @hours_done / @order.hours_for(:welding)
@@ -165,7 +168,7 @@ pub fn Job.has_unanswered_pores(self) -> Bool { @weld == :porous and @can_fail_w
 pub fn Job.fail_weld(edit self, hour: Int) {
   claim @place == old @place and @order == old @order
   claim if (old self).can_fail_weld() {
-    @stage == :repair and @hours_done == 0
+    @stage == :repair and @hours_done == 0 and @card == old @card + [Stamp { mark: :weld_failed, hour }]
   } else {
     identical(self, old self)
   }

@@ -25,6 +25,7 @@ pub type Shop {
   pub readonly crane_free_at: Int = 0,
 }
   // No two tanks overlap, and none overlaps a wall or a machine.
+  // allow(slow-guard): The order book has a dozen jobs.
   claim every i, a in @jobs {
     every j, b in @jobs { i == j or are_apart(a, b) }
   }
@@ -105,6 +106,14 @@ pub fn Shop.lift(edit self, lift: Lift) -> Bool {
       and hall.is_at_door(lift.end().square(@jobs[lift.id].order.diameter))
   }
 
+  // Two tanks that are both over 5 m never pass through one another, whatever "clear" means.
+  claim if result and (old @jobs)[lift.id].height() > 5 {
+    every id, other in old @jobs {
+      if id != lift.id and other.height() > 5 and other.footprint() is some(patch) {
+        every spot in lift.route { not patch.overlaps(spot.square(@jobs[lift.id].order.diameter)) }
+      }
+    }
+  }
   claim every id, job in old @jobs { id == lift.id or identical(@jobs[id], job) }
 
   if not @allows(lift) { return false }
@@ -116,7 +125,11 @@ pub fn Shop.lift(edit self, lift: Lift) -> Bool {
 pub fn Shop.is_crane_busy(self) -> Bool { @hour < @crane_free_at }
 
 // Lifts that set the scene don't keep the crane busy once the clock starts.
-pub fn Shop.free_crane(edit self) { @crane_free_at = @hour }
+pub fn Shop.free_crane(edit self) {
+  claim @moved_nothing_since(old self)
+
+  @crane_free_at = @hour
+}
 
 // The jobs that have a crew. Each bay's crews go to the most urgent tanks that stand in it.
 pub fn Shop.staffed(self) -> List<Int> {
@@ -162,6 +175,7 @@ pub fn Shop.is_parked(self, id: Int) -> Bool { @hour < @jobs[id].parked_until }
 
 pub fn Shop.set_priority(edit self, take priority: List<Int>) {
   require is_ranking(priority, @jobs.size)
+  claim @moved_nothing_since(old self)
 
   @priority = priority
 }

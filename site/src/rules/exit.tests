@@ -1,0 +1,26 @@
+import ./samples { cluttered_shop }
+
+// Makes a rescue's moves, and returns how many tanks they shut in along the way.
+fn check_warnings(take shop: Shop, rescue: Rescue) -> Int {
+  var total = 0
+  for step in rescue.steps {
+    free = shop.priority.filter(id => not traps.is_trapped(shop.floor(), id))
+    expect shop.lift(step.lift)
+    expect step.warning.now == free.filter(id => traps.is_trapped(shop.floor(), id))
+    total += step.warning.now.size
+  }
+
+  total
+}
+
+test "each move of a rescue warns of just the tanks that it shuts in" {
+  var shut_in = 0
+  for seed in 0..100 {
+    shop = cluttered_shop(u64(seed), 12)
+    for id in shop.priority {
+      if of(shop, id) is :trapped(rescue) { shut_in += check_warnings(copy shop, rescue) }
+    }
+  }
+
+  expect shut_in > 0
+}
