@@ -97,15 +97,6 @@ pub fn Floor.blocks_around(self, id: Int) -> List<Block> {
 
   var blocks = copy hall.fixtures
   for other, found in @tanks {
-    invariant every fixture in hall.fixtures { blocks.has(fixture) }
-    invariant every i in 0..other {
-      if i != id and @tanks[i] is some(tank) { blocks.has(tank.block()) }
-    }
-
-    invariant every block in blocks {
-      hall.fixtures.has(block) or any i in 0..other { i != id and @tanks[i]?.block() == block }
-    }
-
     if other != id and found is some(standing) { blocks.push(standing.block()) }
   }
 

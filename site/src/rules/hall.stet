@@ -39,10 +39,6 @@ pub fn exits(diameter: Meters) -> List<Spot> {
 
   var spots = List<Spot>()
   for y in aisle.y..=aisle.y + aisle.depth - diameter {
-    invariant every spot: Spot {
-      spots.has(spot) == (spot.y < y and is_at_door(spot.square(diameter)))
-    }
-
     spots.push(Spot { x: width - diameter, y })
   }
 

@@ -168,7 +168,9 @@ pub fn Job.has_unanswered_pores(self) -> Bool { @weld == :porous and @can_fail_w
 pub fn Job.fail_weld(edit self, hour: Int) {
   claim @place == old @place and @order == old @order
   claim if (old self).can_fail_weld() {
-    @stage == :repair and @hours_done == 0 and @card == old @card + [Stamp { mark: :weld_failed, hour }]
+    @stage == :repair
+      and @hours_done == 0
+      and @card == old @card + [Stamp { mark: :weld_failed, hour }]
   } else {
     identical(self, old self)
   }

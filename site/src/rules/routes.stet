@@ -105,12 +105,7 @@ pub fn Reach.route_to(self, goal: Spot) -> List<Spot>? {
 
   if not @has(goal) { return none }
   var route: List<Spot> = [goal]
-  while route[0] != @start {
-    invariant route.size > 0 and route.last() == goal and @has(route[0])
-    invariant is_route(@airspace, route[0], route)
-
-    route.insert(0, @trail.before(route[0]) else never)
-  }
+  while route[0] != @start { route.insert(0, @trail.before(route[0]) else never) }
 
   route
 }

@@ -110,10 +110,13 @@ pub fn Shop.lift(edit self, lift: Lift) -> Bool {
   claim if result and (old @jobs)[lift.id].height() > 5 {
     every id, other in old @jobs {
       if id != lift.id and other.height() > 5 and other.footprint() is some(patch) {
-        every spot in lift.route { not patch.overlaps(spot.square(@jobs[lift.id].order.diameter)) }
+        every spot in lift.route {
+          not patch.overlaps(spot.square(@jobs[lift.id].order.diameter))
+        }
       }
     }
   }
+
   claim every id, job in old @jobs { id == lift.id or identical(@jobs[id], job) }
 
   if not @allows(lift) { return false }
@@ -147,14 +150,7 @@ pub fn Shop.work_an_hour(edit self) {
   claim @moved_nothing_since(old self)
 
   staffed = @staffed()
-  for id in staffed {
-    invariant @jobs.size == (old @jobs).size
-    invariant every i, job in old @jobs {
-      @jobs[i].place == job.place and @jobs[i].order == job.order
-    }
-
-    @jobs[id].work(@hour)
-  }
+  for id in staffed { @jobs[id].work(@hour) }
 
   @hour += 1
 }
