@@ -1,5 +1,13 @@
 // Steps and readings that the page tests share.
-import test_tabs { BrowserTab, css }
+import test_tabs { BrowserTab, css, open_blank_tab }
+
+// Opens the page in a browser that has this text as its saved shop.
+pub fn open_saved(text: Str) -> BrowserTab {
+  tab = open_blank_tab()
+  tab.store(:local, "shop", text)
+  tab.visit("/")
+  tab
+}
 
 // An order's status, delivery date and lateness, as the order book has them.
 pub fn order_line(tab: BrowserTab, tag: Str) -> List<Text> {

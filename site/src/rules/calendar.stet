@@ -5,6 +5,9 @@ import time
 pub const hours_a_day = 8
 pub const days_a_week = 5
 
+// Dates and weekdays repeat every 400 years, so a date that has no year can be given for any day.
+const days_a_cycle = 20_871 * days_a_week
+
 const first_monday = time.Date { year: 2027, month: 1, day: 11 }
 const weekdays: List<Text> = ["Mon", "Tue", "Wed", "Thu", "Fri"]
 
@@ -18,8 +21,10 @@ pub fn week_of(hour: Int) -> Int { day_of(hour).floor_div(days_a_week) }
 
 // Such as "11 Jan".
 pub fn short_date(day: Int) -> Text {
-  days_on = 7 * day.floor_div(days_a_week) + day.floor_mod(days_a_week)
-  date = first_monday.plus_days(days_on) else panic("the calendar has run out")
+  claim never panics
+
+  days_on = 7 * (day.floor_mod(days_a_cycle) / days_a_week) + day.floor_mod(days_a_week)
+  date = first_monday.plus_days(days_on) else never
   "{date.day} {months[date.month - 1]}"
 }
 
@@ -42,3 +47,6 @@ expect [-1, 0, 3, 4, 7, 8].map(time_of_day)
   == ["16:00", "08:00", "11:00", "13:00", "16:00", "08:00"]
 
 expect [-1, 7, 8].map(day_of) == [-1, 0, 1] and [39, 40].map(week_of) == [0, 1]
+
+// 29 February 2028 is 59 weeks and a day on, and so is the same day 400 or 40,000 years later.
+expect [0, 1, 100].map(cycles => date(296 + cycles * days_a_cycle)) == List.filled(3, "Tue 29 Feb")

@@ -5,10 +5,17 @@ import ../rules/exit
 import ../rules/forecast { Outlook }
 import ../rules/geometry { Spot }
 import ../rules/opening
+import ../rules/saving
 import ../rules/shop { Shop }
 import ../rules/status
 
-live saved = storage.slot("shop", opening.shop(), on.outside_change: follow_other_tab())
+live saved = storage.slot(
+  "shop",
+  opening.shop(),
+  from_text: saving.read,
+  on.outside_change: follow_other_tab(),
+)
+
 var history = undo.History<Shop>.new(max_steps: 200)
 
 pub var shop = @saved.value
@@ -82,7 +89,7 @@ fn follow_other_tab() {
   @history.clear()
   @jumps += 1
   @shop = @saved.value
-  @aim = none
+  select(if @selected < @shop.jobs.size { @selected } else { 0 })
   revise_forecast()
 }
 

@@ -1,5 +1,8 @@
+import json
 import test_tabs { css, open_blank_tab, open_tab, wait }
-import ../steps { is_standing_at, order_line, pass_hours }
+import ../rules/driver
+import ../rules/samples { at, job_at, shop_of }
+import ../steps { is_standing_at, open_saved, order_line, pass_hours }
 
 with test_tabs
 
@@ -52,4 +55,58 @@ test "a saved shop whose tanks overlap isn't opened" {
   other.store(:local, "shop", text.replace(`"x":25,"y":8`, `"x":` + "{x}" + `,"y":8`))
   other.visit("/")
   expect other.is_visible("Mon 11 Jan, {time}")
+}
+
+// The shop after an hour in which T1 was freed and shipped, so that it has every kind of number.
+fn text_after_an_hour() -> Text {
+  var played = opening.shop()
+  for id in [1, 2] { played.set_parked(id, false) }
+
+  _ = driver.run_an_hour(edit played)
+  played.set_parked(3, true)
+  json.encode(played)
+}
+
+// Sets the number that follows `before`, wherever that appears.
+fn with_number(text: Str, before: Str, was: Int, now: Int) -> Text {
+  expect text.contains("{before}{was}")
+  text.replace("{before}{was}", "{before}{now}")
+}
+
+test "a saved shop with no jobs, or more than the book has, gives way to the first Monday" {
+  tab = open_saved(json.encode(Shop(List.filled(each(0, 13), job_at(:rolling)))))
+  expect tab.count(css(".order")) == 12 and is_standing_at(tab, "T2", 27, 7)
+}
+
+test "a saved shop with a number that's out of all reason gives way to the first Monday" {
+  (before, was, now) = each(
+    (`],"hour":`, 1, 999_999_999_999),
+    (`"parked_until":`, 41, 999_999_999),
+    (`"crane_free_at":`, 3, 999_999_999),
+    (`"crane_free_at":`, 3, Int.min_value()),
+    (`"due_day":`, 21, Int.max_value()),
+    (`"shipped":`, 0, Int.max_value()),
+  )
+  tab = open_saved(with_number(text_after_an_hour(), before, was, now))
+  expect tab.is_visible("Mon 11 Jan, 08:00") and is_standing_at(tab, "T2", 27, 7)
+}
+
+test "a saved shop at every limit at once is opened, and goes on" {
+  var text = with_number(text_after_an_hour(), `],"hour":`, 1, 1_000_000_000)
+  text = with_number(text, `"parked_until":`, 41, 1_000_000_040)
+  text = with_number(text, `"crane_free_at":`, 3, 1_000_010_000)
+  text = with_number(text, `"due_day":`, 21, each(-1_000_000_000, 1_000_000_000))
+  text = with_number(text, `"hour":`, -72, each(Int.min_value(), Int.max_value()))
+  tab = open_saved(text)
+  pass_hours(tab, 1)
+  expect tab.is_visible("Week 25000001") and tab.is_visible("Crane booked for 9999 h")
+  expect tab.count(css(".order .ships")) == 12 and tab.count(css(".stages .done")) == 5
+}
+
+test "if another tab saves a shop without the selected tank, the first one is selected" {
+  tab = open_tab("/")
+  tab.click("Make these 2 moves")
+  steps.select(tab, "T12")
+  tab.store(:local, "shop", json.encode(shop_of([(job_at(:finished), at(0, 0))])))
+  expect tab.texts(css(".job-card h2")) == ["T1 Cantina Prova"] and tab.count(css(".tank")) == 1
 }

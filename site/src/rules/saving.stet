@@ -1,0 +1,38 @@
+// Which saved shops the page opens. A shop can keep all of its claims, and still have numbers in it
+// that would overflow, or that a forecast would take minutes to wait out.
+import json
+import ./job { Job }
+import ./shop { Shop, parking_hours }
+
+// The order book has twelve orders, and each further one multiplies the planner's work.
+const most_jobs = 12
+
+// Play doesn't come near either of these. It would take two years of running at the top speed, or
+// ten thousand lifts by hand with the clock stopped.
+const last_hour = 1_000_000_000
+const longest_booking = 10_000
+
+pub fn read(text: Str) -> Shop? {
+  // The page has a tank to select, and a forecast has only so long to wait for any of them.
+  claim if result is some(shop) {
+    1 <= shop.jobs.size <= most_jobs
+      and 0 <= shop.hour <= last_hour
+      and shop.crane_free_at - shop.hour <= longest_booking
+      and every job in shop.jobs { job.parked_until - shop.hour <= parking_hours }
+  }
+
+  shop = try json.try_decode<Shop>(text)
+  if is_within_reason(shop) { shop } else { none }
+}
+
+fn is_within_reason(shop: Shop) -> Bool {
+  1 <= shop.jobs.size <= most_jobs
+    and 0 <= shop.hour <= last_hour
+    and 0 <= shop.crane_free_at <= shop.hour + longest_booking
+    and shop.jobs.all(job => has_likely_dates(job, shop.hour))
+}
+
+fn has_likely_dates(job: Job, now: Int) -> Bool {
+  if job.place is :shipped(hour) and not 0 <= hour <= now { return false }
+  job.parked_until <= now + parking_hours and -last_hour <= job.order.due_day <= last_hour
+}

@@ -1,0 +1,54 @@
+import ./driver
+import ./opening
+import ./placement
+import ./samples { at, job_at, shop_of }
+
+type Id = Int where 0 <= it < 12
+type Event = hours(u8) | park(Id, Bool) | fail_weld(Id) | suggested_lift(Id)
+type Events = List<Event> where it.size <= 12
+
+fn play(edit shop: Shop, event: Event) {
+  match event {
+    :hours(count) => for _ in 0..count { _ = driver.run_an_hour(edit shop) }
+    :park(id, is_parked) => shop.set_parked(id, is_parked)
+    :fail_weld(id) => shop.fail_weld(id)
+    :suggested_lift(id) => {
+      spot = placement.suggest(shop, id) else return
+      expect shop.lift(shop.lift_to(id, spot) else return)
+    }
+  }
+}
+
+test "whatever is played, the shop reads back as it was saved" (events: Events) {
+  var shop = opening.shop()
+  for event in events {
+    play(edit shop, event)
+    expect read(json.encode(shop)) == shop
+  }
+}
+
+test "a number is read at its limit, and not one past it" {
+  var shop = shop_of([(job_at(:finished), at(27, 7))])
+  _ = driver.run_an_hour(edit shop)
+  text = json.encode(shop)
+  (before, was, limit, step) = each(
+    (`[0],"hour":`, 1, 1_000_000_000, 1),
+    (`[0],"hour":`, 1, 0, -1),
+    (`"crane_free_at":`, 1, 10_001, 1),
+    (`"crane_free_at":`, 1, 0, -1),
+    (`"parked_until":`, 0, 41, 1),
+    (`"due_day":`, 10, 1_000_000_000, 1),
+    (`"due_day":`, 10, -1_000_000_000, -1),
+    (`"shipped":`, 0, 1, 1),
+    (`"shipped":`, 0, 0, -1),
+  )
+  expect read(text.replace("{before}{was}", "{before}{limit}")) is not none
+  expect read(text.replace("{before}{was}", "{before}{limit + step}")) is none
+}
+
+test "a shop has from one to twelve jobs" {
+  sizes = [0, 1, 12, 13].filter(
+    size => read(json.encode(Shop(List.filled(size, job_at(:rolling))))) is not none
+  )
+  expect sizes == [1, 12]
+}
