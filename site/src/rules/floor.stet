@@ -28,6 +28,13 @@ pub fn Floor.ids(self) -> List<Int> {
 }
 
 pub fn Floor.with_tank(self, id: Int, tank: Tank?) -> Floor {
+  require 0 <= id < @tanks.size
+  claim never panics
+  claim result.tanks.size == @tanks.size
+  claim every other, found in @tanks {
+    result.tanks[other] == if other == id { tank } else { found }
+  }
+
   var tanks = copy @tanks
   tanks[id] = tank
   Floor { tanks }

@@ -39,8 +39,21 @@ pub type Job {
   }
   claim if @stage == :finished { @weld == :sound }
   claim ends_as_it_should(@card, @stage)
+  // The claims above read the card, so nothing may be taken off it, or be done without a stamp.
+  claim every method { @carries_on_from(old self) }
+  // Only a crew's work stamps a stage as done.
+  claim every method except [work, advance, send_for_repair] {
+    every stamp in @card[old @card.size..] { stamp.mark is not :done(_) }
+  }
 
 pub Job is Json
+
+pub spec fn Job.carries_on_from(self, before: Job) -> Bool {
+  @order == before.order
+    and @card.size >= before.card.size
+    and (every i, stamp in before.card { @card[i] == stamp })
+    and (@stage == before.stage or @card.size > before.card.size)
+}
 
 fn is_retested_after(card: [Stamp], repair: Size) -> Bool {
   any i in repair + 1..card.size {
@@ -90,18 +103,29 @@ pub fn Job.height(self) -> Meters {
 }
 
 pub fn Job.footprint(self) -> Patch? {
+  claim (result is not none) == (@place is :floor(_))
+
   :floor(at) = @place else return none
   at.square(@order.diameter)
 }
 
 // The tank as it stands in the hall.
 pub fn Job.tank(self) -> Tank? {
+  // Routes are checked against the very floor and height that the tank takes up.
+  claim match result {
+    some(tank) => @footprint() == tank.block().patch and @height() == tank.block().height
+    none => @footprint() is none
+  }
+
   :floor(at) = @place else return none
   Tank { at, diameter: @order.diameter, height: @height() }
 }
 
 // The tank as the crane picks it up, which for a job in the yard is at the door.
 pub fn Job.load(self) -> Tank {
+  claim result.diameter == @order.diameter and result.height == @height()
+  claim if @place is :floor(at) { result.at == at } else { hall.is_at_door(result.patch()) }
+
   @tank()
     else Tank { at: hall.entrance(@order.diameter), diameter: @order.diameter, height: @height() }
 }
@@ -130,6 +154,11 @@ pub fn Job.is_in_its_bay(self) -> Bool { @place is :floor(at) and @can_be_worked
 pub fn Job.work(edit self, hour: Int) {
   claim @place == old @place and @order == old @order
   claim (old self).is_in_its_bay() or identical(self, old self)
+  claim if (old self).is_in_its_bay() {
+    @hours_done == old @hours_done + 1 or @card.size == old @card.size + 1
+  }
+
+  claim @height() >= (old self).height()
 
   if @is_in_its_bay() { @advance(hour) }
 }
@@ -160,6 +189,8 @@ fn Job.advance(edit self, hour: Int) {
 
 // A weld can be failed from when it's offered for inspection until the tank has left.
 pub fn Job.can_fail_weld(self) -> Bool {
+  claim result == not (@stage is :rolling | :welding | :repair or @place is :shipped(_))
+
   @stage is :inspection | :polishing | :water_test | :finished and not @is_shipped()
 }
 

@@ -4,7 +4,7 @@ import json { Json }
 import ./floor { Floor, Tank, fits_hall }
 import ./geometry { Patch, Spot }
 import ./hall
-import ./job { Job }
+import ./job { Job, Mark }
 import ./routes { Reach }
 
 // A parked tank is left alone for a working week.
@@ -33,6 +33,11 @@ pub type Shop {
     if job.footprint() is some(patch) { fits_hall(patch) }
   }
   claim is_ranking(@priority, @jobs.size)
+  claim every method except [lift] { @moved_nothing_since(old self) }
+  // No job is swapped for another, which would wipe a repair off its card.
+  claim every method {
+    @jobs.size == old @jobs.size and every id, job in old @jobs { @jobs[id].carries_on_from(job) }
+  }
 
 // A saved shop that breaks one of the claims isn't read.
 pub Shop is Json
@@ -54,7 +59,12 @@ pub fn Shop.new(take jobs: List<Job>) -> Shop {
   Shop { jobs, priority }
 }
 
-pub fn Shop.floor(self) -> Floor { Floor { tanks: @jobs.map(job => job.tank()) } }
+pub fn Shop.floor(self) -> Floor {
+  claim result.tanks.size == @jobs.size
+  claim every id, job in @jobs { result.tanks[id] == job.tank() }
+
+  Floor { tanks: @jobs.map(job => job.tank()) }
+}
 
 spec fn Shop.moved_nothing_since(self, before: Shop) -> Bool {
   @jobs.size == before.jobs.size and every id, job in before.jobs {
@@ -128,11 +138,7 @@ pub fn Shop.lift(edit self, lift: Lift) -> Bool {
 pub fn Shop.is_crane_busy(self) -> Bool { @hour < @crane_free_at }
 
 // Lifts that set the scene don't keep the crane busy once the clock starts.
-pub fn Shop.free_crane(edit self) {
-  claim @moved_nothing_since(old self)
-
-  @crane_free_at = @hour
-}
+pub fn Shop.free_crane(edit self) { @crane_free_at = @hour }
 
 // The jobs that have a crew. Each bay's crews go to the most urgent tanks that stand in it.
 pub fn Shop.staffed(self) -> List<Int> {
@@ -147,8 +153,6 @@ pub fn Shop.staffed(self) -> List<Int> {
 }
 
 pub fn Shop.work_an_hour(edit self) {
-  claim @moved_nothing_since(old self)
-
   staffed = @staffed()
   for id in staffed { @jobs[id].work(@hour) }
 
@@ -156,13 +160,17 @@ pub fn Shop.work_an_hour(edit self) {
 }
 
 pub fn Shop.fail_weld(edit self, id: Int) {
-  claim @moved_nothing_since(old self)
+  claim if (old @jobs)[id].can_fail_weld() {
+    @jobs[id].stage == :repair and @jobs[id].card.last()?.mark == Mark.weld_failed
+  }
+
+  claim every other, job in old @jobs { other == id or identical(@jobs[other], job) }
 
   @jobs[id].fail_weld(@hour)
 }
 
 pub fn Shop.set_parked(edit self, id: Int, is_parked: Bool) {
-  claim @moved_nothing_since(old self)
+  claim @is_parked(id) == is_parked
 
   @jobs[id].park_until(if is_parked { @hour + parking_hours } else { @hour })
 }
@@ -171,15 +179,29 @@ pub fn Shop.is_parked(self, id: Int) -> Bool { @hour < @jobs[id].parked_until }
 
 pub fn Shop.set_priority(edit self, take priority: List<Int>) {
   require is_ranking(priority, @jobs.size)
-  claim @moved_nothing_since(old self)
+  claim @priority == priority
 
   @priority = priority
 }
 
 pub fn Shop.forget_hidden_flaws(edit self) {
-  claim @moved_nothing_since(old self)
-
   for edit job in @jobs { job.forget_hidden_flaw() }
 }
 
 pub fn Shop.is_done(self) -> Bool { @jobs.all(job => job.is_shipped()) }
+
+// This says that nothing overlaps without leaning on `overlaps`, `footprint` or `fits_hall`.
+pub proof fn a_tank_has_its_floor_to_itself(shop: Shop, id: Int, spot: Spot) {
+  require 0 <= id < shop.jobs.size and stands_on(shop.jobs[id], spot)
+  claim every other, job in shop.jobs { other == id or not stands_on(job, spot) }
+  claim 0 <= spot.x < hall.width and 0 <= spot.y < hall.depth
+  claim every fixture in hall.partitions + [hall.rolls, hall.office] {
+    not fixture.patch.contains(spot.square(1))
+  }
+}
+
+spec fn stands_on(job: Job, spot: Spot) -> Bool {
+  job.place is :floor(corner)
+    and 0 <= spot.x - corner.x < job.order.diameter
+    and 0 <= spot.y - corner.y < job.order.diameter
+}
