@@ -117,6 +117,11 @@ pub spec fn Floor.is_clear_route(self, id: Int, tank: Tank, route: [Spot]) -> Bo
     and every spot in route { @can_hang(id, tank.moved_to(spot)) }
 }
 
+// This speaks of every route that there could be, and not of what a search finds.
+pub spec fn Floor.has_route(self, id: Int, tank: Tank, goal: Spot) -> Bool {
+  any route: List<Spot> { @is_clear_route(id, tank, route) and route.last() == goal }
+}
+
 pub fn Floor.allows_route(self, id: Int, tank: Tank, route: [Spot]) -> Bool {
   claim result == @is_clear_route(id, tank, route)
 

@@ -2,6 +2,7 @@
 import ./geometry { Spot }
 import ./goals { Goal }
 import ./hall
+import ./job { Job }
 import ./planner
 import ./shop { Lift, Shop }
 import ./traps { has_no_way_out }
@@ -10,10 +11,38 @@ import ./warnings { Warning }
 pub type Refusal = already_there | outside | no_room | no_route
 pub type Verdict = allowed(Lift, Warning) | refused(Refusal)
 
+// Anywhere past the door's end of the hall stands for the truck.
+spec fn is_the_truck(job: Job, spot: Spot) -> Bool { spot.x + job.order.diameter > hall.width }
+
+// What's wrong with a place, if anything. Of several things, the foreman is told the first.
+spec fn objection(shop: Shop, id: Int, spot: Spot) -> Refusal? {
+  (job, floor) = (shop.jobs[id], shop.floor())
+  if is_the_truck(job, spot) {
+    if job.stage != :finished or job.place is not :floor(_) { return :outside }
+    return if has_no_way_out(floor, id) { :no_route } else { none }
+  }
+
+  if job.place == :floor(spot) { return :already_there }
+  if spot.x < 0 or spot.y < 0 or spot.y + job.order.diameter > hall.depth { return :outside }
+  if not floor.has_room(id, spot.square(job.order.diameter)) { return :no_room }
+  if job.is_shipped() or not floor.has_route(id, job.load(), spot) { :no_route } else { none }
+}
+
 pub fn assess(shop: Shop, id: Int, spot: Spot) -> Verdict {
   spec placed = shop.floor().with_tank(id, shop.jobs[id].load().moved_to(spot))
+  claim match result {
+    :allowed(lift, _) => objection(shop, id, spot) is none
+      and shop.would_allow(lift)
+      and lift.id == id
+      and lift.ships == is_the_truck(shop.jobs[id], spot)
+      and (lift.ships or lift.end() == spot)
+    :refused(refusal) => objection(shop, id, spot) == refusal
+  }
+
+  // Nothing that the shop would do is refused, unless it would move nothing.
+  claim if shop.can_set_down(id, spot) { result is :allowed(_, _) | :refused(:already_there) }
   claim if result is :allowed(lift, warning) and not lift.ships {
-    lift.id == id and lift.end() == spot and every other in 0..shop.jobs.size {
+    every other in 0..shop.jobs.size {
       warning.now.has(other)
         == (has_no_way_out(placed, other) and not has_no_way_out(shop.floor(), other))
     }
@@ -28,7 +57,6 @@ pub fn assess(shop: Shop, id: Int, spot: Spot) -> Verdict {
   :allowed(lift, warnings.for_placing(shop.jobs, shop.floor(), id, spot))
 }
 
-// Anywhere past the door's end of the hall stands for the truck.
 fn assess_shipping(shop: Shop, id: Int) -> Verdict {
   if shop.jobs[id].stage != :finished { return :refused(:outside) }
   tank = shop.jobs[id].tank() else return :refused(:outside)
@@ -52,7 +80,21 @@ pub fn suggest(shop: Shop, id: Int) -> Spot? {
 
 // Every spot that one lift could set the tank down on.
 pub fn landings(shop: Shop, id: Int) -> List<Spot> {
+  claim every spot: Spot { result.has(spot) == shop.can_set_down(id, spot) }
+
+  if shop.jobs[id].is_shipped() { return [] }
   (reach, floor, side) = (shop.reach(id), shop.floor(), shop.jobs[id].order.diameter)
-  hall.area.spots_for(side)
-    .filter(spot => reach.has(spot) and floor.has_room(id, spot.square(side)))
+  var spots = List<Spot>()
+  candidates = hall.area.spots_for(side)
+  for i, spot in candidates {
+    invariant every other: Spot {
+      spots.has(other) == (candidates[..i].has(other) and shop.can_set_down(id, other))
+    }
+
+    if floor.has_room(id, spot.square(side)) and reach.route_to(spot) is not none {
+      spots.push(spot)
+    }
+  }
+
+  spots
 }

@@ -34,3 +34,16 @@ test "no tank ever loses its way out without a warning" (seed: u64, pick: u16) {
     }
   }
 }
+
+test "a finished tank with a way out is shipped by a drop anywhere past the east wall" {
+  var shop = shop_of([(job_at(:finished), at(27, 0))])
+  :allowed(lift, warning) = assess(shop, 0, at(each(28, 50), each(-5, 7))) else panic("it's clear")
+  expect lift.ships and lift.meters() == 6 and warning.count() == 0
+  expect shop.lift(lift) and shop.is_done()
+  expect landings(shop, 0).is_empty()
+}
+
+test "a tall tank that's penned in its bay can only be set down inside it" {
+  shop = shop_of([(job_at(:finished, 4), at(11, 0)), (job_at(:finished, 4), at(11, 5))])
+  expect landings(shop, 0) == [at(11, 0), at(12, 0), at(11, 1), at(12, 1)]
+}

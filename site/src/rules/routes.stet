@@ -1,6 +1,6 @@
 // Finding routes. The search is proved both ways: a route that it finds is clear, and if it finds
 // none, there is none.
-import ./floor { Airspace }
+import ./floor { Airspace, Floor, Tank }
 import ./geometry { Spot }
 import ./hall
 
@@ -108,6 +108,27 @@ pub fn Reach.route_to(self, goal: Spot) -> List<Spot>? {
   while route[0] != @start { route.insert(0, @trail.before(route[0]) else never) }
 
   route
+}
+
+// Everywhere that job `id`'s tank can be carried on this floor.
+pub fn search(floor: Floor, id: Int, tank: Tank) -> Reach {
+  claim result.is_for(floor, id, tank)
+  claim every spot: Spot { result.has(spot) or not floor.has_route(id, tank, spot) }
+
+  reach = Reach(floor.airspace(id, tank), tank.at)
+  prove every route: List<Spot> {
+    if floor.is_clear_route(id, tank, route) { reach.has(route[route.size - 1]) }
+  } by {
+    search_misses_nothing(reach, route)
+  }
+
+  reach
+}
+
+pub spec fn Reach.is_for(self, floor: Floor, id: Int, tank: Tank) -> Bool {
+  @start == tank.at and every spot: Spot {
+    @airspace.is_open(spot) == floor.can_hang(id, tank.moved_to(spot))
+  }
 }
 
 pub proof fn search_misses_nothing(reach: Reach, route: [Spot]) {

@@ -17,6 +17,15 @@ pub fn Lift.end(self) -> Spot { @route[@route.size - 1] }
 
 pub fn Lift.meters(self) -> Int { @route.size - 1 }
 
+// Whether the crane could make this lift on this floor, whatever stage the job has reached.
+pub spec fn Lift.is_clear(self, jobs: [Job], floor: Floor) -> Bool {
+  if not 0 <= @id < jobs.size or jobs[@id].is_shipped() { return false }
+  tank = floor.tanks[@id] else jobs[@id].load()
+  landing = @end().square(tank.diameter)
+  floor.is_clear_route(@id, tank, @route)
+    and if @ships { hall.is_at_door(landing) } else { floor.has_room(@id, landing) }
+}
+
 // A job's id is its position in `jobs`, and `priority` has the ids with the most urgent first.
 pub type Shop {
   pub readonly jobs: List<Job>,
@@ -72,7 +81,20 @@ spec fn Shop.moved_nothing_since(self, before: Shop) -> Bool {
   }
 }
 
+// Whether there's any lift that would set the tank down here.
+pub spec fn Shop.can_set_down(self, id: Int, spot: Spot) -> Bool {
+  not @jobs[id].is_shipped()
+    and @floor().has_room(id, spot.square(@jobs[id].order.diameter))
+    and @floor().has_route(id, @jobs[id].load(), spot)
+}
+
+pub spec fn Shop.would_allow(self, lift: Lift) -> Bool {
+  lift.is_clear(@jobs, @floor()) and (not lift.ships or @jobs[lift.id].stage == :finished)
+}
+
 pub fn Shop.allows(self, lift: Lift) -> Bool {
+  claim result == @would_allow(lift)
+
   job = @jobs[lift.id]
   floor = @floor()
   if job.is_shipped() or not floor.allows_route(lift.id, job.load(), lift.route) { return false }
@@ -86,20 +108,20 @@ pub fn Shop.allows(self, lift: Lift) -> Bool {
 
 // The lift that sets a tank down at `spot` by the shortest route, if the shop would allow one.
 pub fn Shop.lift_to(self, id: Int, spot: Spot) -> Lift? {
-  claim if result is some(lift) { lift.id == id and lift.end() == spot and @allows(lift) }
+  claim (result is not none) == @can_set_down(id, spot)
+  claim if result is some(lift) {
+    lift.id == id and lift.end() == spot and not lift.ships and @would_allow(lift)
+  }
 
   lift = Lift { id, route: try @reach(id).route_to(spot) }
   if @allows(lift) { lift } else { none }
 }
 
-pub fn Shop.reach(self, id: Int) -> Reach {
-  load = @jobs[id].load()
-  Reach(@floor().airspace(id, load), load.at)
-}
+pub fn Shop.reach(self, id: Int) -> Reach { routes.search(@floor(), id, @jobs[id].load()) }
 
 // Makes the lift, and books the crane for an hour. It returns false if the lift isn't allowed.
 pub fn Shop.lift(edit self, lift: Lift) -> Bool {
-  claim result == (old self).allows(lift)
+  claim result == (old self).would_allow(lift)
   claim result or identical(self, old self)
   claim if result {
     (old self).floor().is_clear_route(lift.id, (old @jobs)[lift.id].load(), lift.route)
