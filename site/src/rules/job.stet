@@ -102,6 +102,16 @@ pub fn Job.height(self) -> Meters {
   }
 }
 
+// How tall the tank will get, if it's set down here and never moved again.
+pub fn Job.height_if_left_at(self, spot: Spot) -> Meters {
+  claim @height() <= result <= @order.height
+  claim @can_be_worked_at(spot) or result == @height()
+  claim if @stage == :welding and @can_be_worked_at(spot) { result == @order.height }
+
+  if not @can_be_worked_at(spot) { return @height() }
+  if @stage == :rolling { 2 } else { @order.height }
+}
+
 pub fn Job.footprint(self) -> Patch? {
   claim (result is not none) == (@place is :floor(_))
 
@@ -159,6 +169,7 @@ pub fn Job.work(edit self, hour: Int) {
   }
 
   claim @height() >= (old self).height()
+  claim if @place is :floor(at) { @height_if_left_at(at) == (old self).height_if_left_at(at) }
 
   if @is_in_its_bay() { @advance(hour) }
 }

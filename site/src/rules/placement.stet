@@ -29,7 +29,6 @@ spec fn objection(shop: Shop, id: Int, spot: Spot) -> Refusal? {
 }
 
 pub fn assess(shop: Shop, id: Int, spot: Spot) -> Verdict {
-  spec placed = shop.floor().with_tank(id, shop.jobs[id].load().moved_to(spot))
   claim match result {
     :allowed(lift, _) => objection(shop, id, spot) is none
       and shop.would_allow(lift)
@@ -41,11 +40,8 @@ pub fn assess(shop: Shop, id: Int, spot: Spot) -> Verdict {
 
   // Nothing that the shop would do is refused, unless it would move nothing.
   claim if shop.can_set_down(id, spot) { result is :allowed(_, _) | :refused(:already_there) }
-  claim if result is :allowed(lift, warning) and not lift.ships {
-    every other in 0..shop.jobs.size {
-      warning.now.has(other)
-        == (has_no_way_out(placed, other) and not has_no_way_out(shop.floor(), other))
-    }
+  claim if result is :allowed(lift, warning) {
+    warning.is_exact(shop.jobs, shop.floor(), lift.outcome(shop.jobs, shop.floor()))
   }
 
   patch = spot.square(shop.jobs[id].order.diameter)
@@ -61,7 +57,8 @@ fn assess_shipping(shop: Shop, id: Int) -> Verdict {
   if shop.jobs[id].stage != :finished { return :refused(:outside) }
   tank = shop.jobs[id].tank() else return :refused(:outside)
   route = traps.way_out(shop.floor(), id, tank) else return :refused(:no_route)
-  :allowed(Lift { id, route, ships: true }, Warning { now: [], later: [] })
+  proof warnings.leaving_shuts_nobody_in(shop.jobs, shop.floor(), id)
+  :allowed(Lift { id, route, ships: true }, warnings.nobody)
 }
 
 // A place that one lift can reach, in the bay that the tank needs or else in the parking bay.
@@ -97,4 +94,37 @@ pub fn landings(shop: Shop, id: Int) -> List<Spot> {
   }
 
   spots
+}
+
+// The harm that warnings are for. However long the crews work after a placement, a tank that's then
+// trapped was named in its warning, unless it was going to be trapped without that placement.
+pub fn nobody_is_trapped_unwarned(
+  shop: Shop,
+  id: Int,
+  spot: Spot,
+  hours: Size,
+  victim: Int,
+) -> ProofOnly<Bool> {
+  require 0 <= victim < shop.jobs.size
+  claim result
+
+  :allowed(lift, warning) = assess(shop, id, spot) else return proof_only(true)
+  spec placed = lift.outcome(shop.jobs, shop.floor())
+  spec full_grown = warnings.grown(shop.jobs, placed)
+  var later = copy shop
+  _ = later.lift(lift)
+  for _ in 0..hours {
+    invariant later.jobs.size == shop.jobs.size
+    invariant warnings.grown(later.jobs, later.floor()) == full_grown
+
+    later.work_an_hour()
+  }
+
+  proof traps.more_steel_frees_nobody(later.floor(), full_grown, victim)
+  proof_only(
+    not has_no_way_out(later.floor(), victim)
+      or warning.now.has(victim)
+      or warning.later.has(victim)
+      or has_no_way_out(warnings.grown(shop.jobs, shop.floor()), victim)
+  )
 }

@@ -26,6 +26,11 @@ pub spec fn Lift.is_clear(self, jobs: [Job], floor: Floor) -> Bool {
     and if @ships { hall.is_at_door(landing) } else { floor.has_room(@id, landing) }
 }
 
+// The floor that the lift would leave behind.
+pub fn Lift.outcome(self, jobs: [Job], floor: Floor) -> Floor {
+  floor.with_tank(@id, if @ships { none } else { jobs[@id].load().moved_to(@end()) })
+}
+
 // A job's id is its position in `jobs`, and `priority` has the ids with the most urgent first.
 pub type Shop {
   pub readonly jobs: List<Job>,
@@ -128,11 +133,7 @@ pub fn Shop.lift(edit self, lift: Lift) -> Bool {
   }
 
   // The floor ends up just as a warning about this placement supposes that it will.
-  claim if result and not lift.ships {
-    @floor()
-      == (old self).floor().with_tank(lift.id, (old @jobs)[lift.id].load().moved_to(lift.end()))
-  }
-
+  claim if result { @floor() == lift.outcome(old @jobs, (old self).floor()) }
   claim if result and lift.ships {
     @jobs[lift.id].is_shipped()
       and hall.is_at_door(lift.end().square(@jobs[lift.id].order.diameter))
@@ -175,6 +176,11 @@ pub fn Shop.staffed(self) -> List<Int> {
 }
 
 pub fn Shop.work_an_hour(edit self) {
+  // No tank outgrows the height that a warning allowed for.
+  claim every id, job in old @jobs {
+    if job.place is :floor(at) { @jobs[id].height_if_left_at(at) == job.height_if_left_at(at) }
+  }
+
   staffed = @staffed()
   for id in staffed { @jobs[id].work(@hour) }
 

@@ -56,14 +56,35 @@ pub fn is_trapped(floor: Floor, id: Int) -> Bool {
   floor.tanks[id] is some(tank) and way_out(floor, id, tank) is none
 }
 
-// The jobs that are trapped on the floor `after`, and weren't on the floor `before`.
+// Whether a job is trapped on the floor `after`, and wasn't on the floor `before`.
+pub spec fn is_shut_in(before: Floor, after: Floor, id: Int) -> Bool {
+  0 <= id < after.tanks.size and has_no_way_out(after, id) and not has_no_way_out(before, id)
+}
+
 pub fn shut_in(before: Floor, after: Floor) -> List<Int> {
-  claim every id: Int {
-    result.has(id)
-      == (0 <= id < after.tanks.size
-        and has_no_way_out(after, id)
-        and not has_no_way_out(before, id))
-  }
+  claim every id: Int { result.has(id) == is_shut_in(before, after, id) }
 
   after.ids().filter(id => is_trapped(after, id) and not is_trapped(before, id))
+}
+
+// Whether each tank on the floor `low` is on the floor `high` too, in the same place and no lower.
+pub spec fn is_under(low: Floor, high: Floor) -> Bool {
+  low.tanks.size == high.tanks.size and every id, found in low.tanks {
+    if found is some(tank) {
+      high.tanks[id] is some(other)
+        and other.patch() == tank.patch()
+        and other.height >= tank.height
+    }
+  }
+}
+
+pub proof fn more_steel_frees_nobody(low: Floor, high: Floor, id: Int) {
+  require is_under(low, high) and 0 <= id < low.tanks.size
+  claim if has_no_way_out(low, id) { has_no_way_out(high, id) }
+
+  if low.tanks[id] is some(tank) and high.tanks[id] is some(taller) {
+    prove every route: List<Spot> {
+      if leads_out(high, id, taller, route) { leads_out(low, id, tank, route) }
+    }
+  }
 }

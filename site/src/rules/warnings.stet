@@ -1,36 +1,67 @@
 // What setting a tank down would do to the others.
 import ./floor { Floor, Tank }
 import ./geometry { Spot }
-import ./hall { Bay }
 import ./job { Job }
-import ./traps { has_no_way_out }
+import ./traps { is_shut_in }
 
 // The jobs that would be shut in at once, and those that would be once the shells in the welding
 // bay have reached their full height. The tank that's placed can be one of them.
 pub data Warning { now: List<Int>, later: List<Int> }
 
+pub const nobody = Warning { now: [], later: [] }
+
 pub fn Warning.count(self) -> Int { @now.size + @later.size }
 
-pub fn for_placing(jobs: [Job], floor: Floor, id: Int, spot: Spot) -> Warning {
-  spec placed = floor.with_tank(id, jobs[id].load().moved_to(spot))
-  claim every other in 0..floor.tanks.size {
-    result.now.has(other) == (has_no_way_out(placed, other) and not has_no_way_out(floor, other))
+// Whether this is just the warning that's due, when the floor `before` becomes the floor `after`.
+pub spec fn Warning.is_exact(self, jobs: [Job], before: Floor, after: Floor) -> Bool {
+  (every id: Int { @now.has(id) == is_shut_in(before, after, id) }) and every id: Int {
+    @later.has(id) == (is_shut_in(grown(jobs, before), grown(jobs, after), id) and not @now.has(id))
   }
+}
 
-  after = floor.with_tank(id, jobs[id].load().moved_to(spot))
-  now = traps.shut_in(floor, after)
-  once_grown = traps.shut_in(grown(jobs, floor), grown(jobs, after))
+pub fn for_change(jobs: [Job], before: Floor, after: Floor) -> Warning {
+  claim result.is_exact(jobs, before, after)
+
+  now = traps.shut_in(before, after)
+  once_grown = traps.shut_in(grown(jobs, before), grown(jobs, after))
   Warning { now, later: once_grown.filter(other => not now.has(other)) }
 }
 
-// The floor as it will be if every tank stays put until its welding is done.
-fn grown(jobs: [Job], floor: Floor) -> Floor {
-  Floor {
-    tanks: floor.ids().map(id => floor.tanks[id].map(tank => at_final_height(jobs[id], tank))),
-  }
+pub fn for_placing(jobs: [Job], floor: Floor, id: Int, spot: Spot) -> Warning {
+  for_change(jobs, floor, floor.with_tank(id, jobs[id].load().moved_to(spot)))
 }
 
-fn at_final_height(job: Job, tank: Tank) -> Tank {
-  will_grow = job.stage == :welding and Bay.welding.patch.contains(tank.patch())
-  if will_grow { Tank { ..tank, height: job.order.height } } else { tank }
+// The floor as it will be if every tank stays put until its welding is done.
+pub fn grown(jobs: [Job], floor: Floor) -> Floor {
+  require jobs.size == floor.tanks.size
+  claim never panics
+  claim result.tanks.size == floor.tanks.size
+  claim every id, found in floor.tanks {
+    match found {
+      some(tank) => result.tanks[id] == Tank { ..tank, height: jobs[id].height_if_left_at(tank.at) }
+      none => result.tanks[id] is none
+    }
+  }
+
+  var tanks = copy floor.tanks
+  for id, job in jobs {
+    if edit tanks[id] is some(tank) { tank.height = job.height_if_left_at(tank.at) }
+  }
+
+  Floor { tanks }
+}
+
+pub proof fn leaving_shuts_nobody_in(jobs: [Job], floor: Floor, id: Int) {
+  require jobs.size == floor.tanks.size and 0 <= id < jobs.size
+
+  spec after = floor.with_tank(id, none)
+  claim nobody.is_exact(jobs, floor, after)
+
+  prove every other in 0..jobs.size {
+    not is_shut_in(floor, after, other)
+      and not is_shut_in(grown(jobs, floor), grown(jobs, after), other)
+  } by {
+    traps.more_steel_frees_nobody(after, floor, other)
+    traps.more_steel_frees_nobody(grown(jobs, after), grown(jobs, floor), other)
+  }
 }
