@@ -1,11 +1,17 @@
 // What the crane driver does when the foreman leaves him to it.
 import ./goals
 import ./planner
+import ./plans
 import ./shop { Lift, Shop }
 
 // The lifts that get the most urgent waiting tank to its next bay, or out of the door. He shifts
 // idle tanks that are in the way, but never one that's parked or has a crew on it.
 pub fn next_lifts(shop: Shop) -> List<Lift> {
+  claim plans.are_allowed(shop, result)
+  claim every lift in result {
+    not shop.is_parked(lift.id) and not shop.staffed().has(lift.id)
+  }
+
   if shop.is_crane_busy() { return [] }
   staffed = shop.staffed()
   idle = shop.priority.filter(

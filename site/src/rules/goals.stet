@@ -11,8 +11,20 @@ pub fn next_for(job: Job) -> Goal {
   if job.stage.bay is some(bay) { :bay(bay) } else { :door }
 }
 
+pub spec fn Goal.is_met_by(self, patch: Patch) -> Bool {
+  match self {
+    :door => hall.is_at_door(patch)
+    :bay(bay) => bay.patch.contains(patch)
+    :aside => hall.area.contains(patch)
+  }
+}
+
 // The spots that meet the goal, with the best first.
 pub fn Goal.spots(self, job: Job) -> List<Spot> {
+  claim every spot: Spot {
+    result.has(spot) == @is_met_by(spot.square(job.order.diameter))
+  }
+
   side = job.order.diameter
   match self {
     :door => hall.exits(side)

@@ -1,7 +1,6 @@
 // Judges a place that has been proposed for a tank, and suggests one.
 import ./geometry { Spot }
-import ./goals { Goal }
-import ./hall
+import ./hall { Bay }
 import ./job { Job }
 import ./planner
 import ./shop { Lift, Shop }
@@ -64,15 +63,34 @@ fn assess_shipping(shop: Shop, id: Int) -> Verdict {
 // A place that one lift can reach, in the bay that the tank needs or else in the parking bay.
 // There's none if the tank is already as well off as that.
 pub fn suggest(shop: Shop, id: Int) -> Spot? {
+  spec best = best_bay(shop, id)
+  claim (result is none) == (best is none)
+  claim if result is some(spot) and best is some(bay) { planner.fits_in(shop, id, bay, spot) }
+
+  // Whoever takes the suggestion won't be refused, or be sent to the truck.
+  claim if result is some(spot) {
+    objection(shop, id, spot) is none and not is_the_truck(shop.jobs[id], spot)
+  }
+
   job = shop.jobs[id]
   for bay in [job.stage.bay else :parking, :parking] {
     if job.footprint() is some(patch) and bay.patch.contains(patch) { return none }
-    if planner.plan(shop, id, Goal.bay(bay), [], most_pulls: 0) is some([lift]) {
-      return lift.end()
-    }
+    if planner.spot_in(shop, id, bay) is some(spot) { return spot }
   }
 
   none
+}
+
+spec fn best_bay(shop: Shop, id: Int) -> Bay? {
+  job = shop.jobs[id]
+  if job.is_in_its_bay() { return none }
+  if job.stage.bay is some(needed) and can_get_into(shop, id, needed) { return needed }
+  is_in_parking = job.footprint() is some(patch) and Bay.parking.patch.contains(patch)
+  if not is_in_parking and can_get_into(shop, id, :parking) { :parking } else { none }
+}
+
+spec fn can_get_into(shop: Shop, id: Int, bay: Bay) -> Bool {
+  any spot: Spot { planner.fits_in(shop, id, bay, spot) }
 }
 
 // Every spot that one lift could set the tank down on.

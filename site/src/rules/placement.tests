@@ -40,10 +40,30 @@ test "a finished tank with a way out is shipped by a drop anywhere past the east
   :allowed(lift, warning) = assess(shop, 0, at(each(28, 50), each(-5, 7))) else panic("it's clear")
   expect lift.ships and lift.meters() == 6 and warning.count() == 0
   expect shop.lift(lift) and shop.is_done()
-  expect landings(shop, 0).is_empty()
+  expect landings(shop, 0).is_empty() and suggest(shop, 0) is none
 }
 
 test "a tall tank that's penned in its bay can only be set down inside it" {
   shop = shop_of([(job_at(:finished, 4), at(11, 0)), (job_at(:finished, 4), at(11, 5))])
   expect landings(shop, 0) == [at(11, 0), at(12, 0), at(11, 1), at(12, 1)]
+}
+
+fn harm_at(shop: Shop, id: Int, spot: Spot) -> Int? {
+  if assess(shop, id, spot) is :allowed(_, warning) { warning.count() } else { none }
+}
+
+test "no other place in its bay would shut in fewer tanks than the suggested one" {
+  var real_choices = 0
+  for seed in 0..30 {
+    shop = cluttered_shop(u64(seed), 12)
+    for id, job in shop.jobs {
+      spot = suggest(shop, id) else continue
+      bay = hall.bay_around(spot.square(job.order.diameter)) else panic("it's in no bay")
+      harms = bay.patch.spots_for(job.order.diameter).filter_map(it => harm_at(shop, id, it))
+      expect harm_at(shop, id, spot) == harms.min()
+      if harms.min() != harms.max() { real_choices += 1 }
+    }
+  }
+
+  expect real_choices >= 10
 }

@@ -3,14 +3,21 @@
 import ./floor { Floor, Tank }
 import ./geometry { Patch, Spot }
 import ./goals { Goal }
-import ./hall
-import ./job { Job }
+import ./hall { Bay }
+import ./plans
 import ./routes { Reach }
 import ./shop { Lift, Shop }
 import ./warnings
 
 // The last lift is job `id`'s own. No other job is moved unless it's in `movable`.
 pub fn plan(shop: Shop, id: Int, goal: Goal, movable: [Int], most_pulls: Size = 2) -> List<Lift>? {
+  claim if result is some(lifts) {
+    plans.are_clear(shop, lifts)
+      and ends_at_goal(shop, lifts, id, goal)
+      and every lift in lifts { lift.id == id or movable.has(lift.id) }
+  }
+
+  if shop.jobs[id].is_shipped() { return none }
   errand = Errand { id, goal }
   if not Planner(shop).is_possible_without(errand, movable) { return none }
   for pulls in 0..=most_pulls {
@@ -20,10 +27,53 @@ pub fn plan(shop: Shop, id: Int, goal: Goal, movable: [Int], most_pulls: Size = 
   none
 }
 
-// `floor` is as it will be after the lifts so far.
-type Planner { jobs: [Job], floor: Floor, lifts: List<Lift> = [] }
+// The best place in this bay that one lift can take the tank to.
+pub fn spot_in(shop: Shop, id: Int, bay: Bay) -> Spot? {
+  claim if result is some(spot) { fits_in(shop, id, bay, spot) }
+  claim if result is none {
+    every spot: Spot { not fits_in(shop, id, bay, spot) }
+  }
 
-fn Planner.new(shop: Shop) -> Planner { Planner { jobs: shop.jobs, floor: shop.floor() } }
+  if shop.jobs[id].is_shipped() { return none }
+  planner = Planner(shop)
+  (reach, spots) = planner.landings(Errand { id, goal: :bay(bay) }, planner.floor)
+  reach.route_to(try planner.least_harmful(id, spots))?.last()
+}
+
+pub spec fn fits_in(shop: Shop, id: Int, bay: Bay, spot: Spot) -> Bool {
+  bay.patch.contains(spot.square(shop.jobs[id].order.diameter)) and shop.can_set_down(id, spot)
+}
+
+pub spec fn ends_at_goal(shop: Shop, lifts: [Lift], id: Int, goal: Goal) -> Bool {
+  lifts.last() is some(last)
+    and last.id == id
+    and last.ships == (goal == :door)
+    and goal.is_met_by(last.end().square(shop.jobs[id].order.diameter))
+}
+
+// `floor` is as it will be after the lifts so far.
+type Planner { shop: read Shop, floor: Floor, lifts: List<Lift> = [] }
+  claim plans.are_clear(@shop, @lifts) and @floor == plans.floor_after(@shop, @lifts)
+  claim every id, found in @floor.tanks {
+    if found is some(tank) {
+      not @shop.jobs[id].is_shipped() and tank.diameter == @shop.jobs[id].order.diameter
+    }
+  }
+
+fn Planner.new(shop: Shop) -> Planner { Planner { shop, floor: shop.floor() } }
+
+// A plan ends when a tank goes out of the door.
+spec fn Planner.is_open(self) -> Bool {
+  every lift in @lifts { not lift.ships }
+}
+
+spec fn Planner.can_take_on(self, errand: Errand) -> Bool {
+  @is_open() and 0 <= errand.id < @shop.jobs.size and not @shop.jobs[errand.id].is_shipped()
+}
+
+spec fn adds_only(before: [Lift], after: [Lift], id: Int, movable: [Int]) -> Bool {
+  every lift in after { before.has(lift) or lift.id == id or movable.has(lift.id) }
+}
 
 // `keep_clear` has the lanes that other tanks are waiting to use.
 type Errand { id: Int, goal: Goal, keep_clear: List<Patch> = [] }
@@ -31,6 +81,13 @@ type Errand { id: Int, goal: Goal, keep_clear: List<Patch> = [] }
 // Blockers can block each other. Pulling a tank or two out of the knot first usually undoes it, but
 // each pull multiplies the work.
 fn Planner.untangle(take self, errand: Errand, movable: [Int], pulls: Size) -> List<Lift>? {
+  proved require @can_take_on(errand)
+  claim if result is some(lifts) {
+    plans.are_clear(old @shop, lifts)
+      and ends_at_goal(old @shop, lifts, errand.id, errand.goal)
+      and adds_only(old @lifts, lifts, errand.id, movable)
+  }
+
   if pulls == 0 {
     return if @bring(errand, movable) { @lifts } else { none }
   }
@@ -54,12 +111,20 @@ fn Planner.untangle(take self, errand: Errand, movable: [Int], pulls: Size) -> L
 
 // Each level of the recursion has one less tank that it may move.
 fn Planner.bring(edit self, errand: Errand, movable: [Int]) -> Bool {
+  proved require @can_take_on(errand)
+  claim identical(@shop, old @shop) and adds_only(old @lifts, @lifts, errand.id, movable)
+  claim if result { ends_at_goal(@shop, @lifts, errand.id, errand.goal) }
+  claim errand.goal == :door or @is_open()
+
   if @lift_directly(errand) { return true }
   others = movable.filter(id => id != errand.id and @floor.tanks[id] is not none)
   blockers = @blockers(errand, others) else return false
   route = @first_route(errand, @floor.without(blockers)) else return false
   lanes = errand.keep_clear + route.map(spot => spot.square(@tank(errand.id).diameter))
   for id in blockers {
+    invariant identical(@shop, old @shop) and @is_open()
+    invariant adds_only(old @lifts, @lifts, errand.id, movable)
+
     // It may have been shifted already, to let an earlier blocker out.
     if not crosses(lanes, @tank(id).patch()) { continue }
     if not @bring(Errand { id, goal: :aside, keep_clear: copy lanes }, others) { return false }
@@ -68,29 +133,31 @@ fn Planner.bring(edit self, errand: Errand, movable: [Int]) -> Bool {
   @lift_directly(errand)
 }
 
-fn Planner.tank(self, id: Int) -> Tank { @floor.tanks[id] else @jobs[id].load() }
+fn Planner.tank(self, id: Int) -> Tank { @floor.tanks[id] else @shop.jobs[id].load() }
 
 fn crosses(lanes: [Patch], patch: Patch) -> Bool { lanes.any(lane => lane.overlaps(patch)) }
 
 fn Planner.lift_directly(edit self, errand: Errand) -> Bool {
+  proved require @can_take_on(errand)
+  claim identical(@shop, old @shop) and adds_only(old @lifts, @lifts, errand.id, [])
+  claim if result { ends_at_goal(@shop, @lifts, errand.id, errand.goal) }
+  claim (result and errand.goal == :door) or @is_open()
+
   (reach, spots) = @landings(errand, @floor)
   ships = errand.goal == :door
   spot = (if ships { spots.first() } else { @least_harmful(errand.id, spots) }) else return false
-  @lifts.push(Lift {
-    id: errand.id,
-    route: reach.route_to(spot) else panic("it was reached"),
-    ships,
-  })
-
-  @floor.tanks[errand.id] = if ships { none } else { @tank(errand.id).moved_to(spot) }
+  lift = Lift { id: errand.id, route: reach.route_to(spot) else panic("it was reached"), ships }
+  proof plans.one_more_is_clear(@shop, @lifts, lift)
+  @floor = lift.outcome(@shop.jobs, @floor)
+  @lifts.push(lift)
   true
 }
 
 // The spots on this floor that meet the errand, are free and can be reached, with the best first.
 fn Planner.landings(self, errand: Errand, floor: Floor) -> (Reach, List<Spot>) {
   tank = @tank(errand.id)
-  reach = Reach(floor.airspace(errand.id, tank), tank.at)
-  var spots = errand.goal.spots(@jobs[errand.id]).filter(spot => reach.has(spot))
+  reach = routes.search(floor, errand.id, tank)
+  var spots = errand.goal.spots(@shop.jobs[errand.id]).filter(spot => reach.has(spot))
   if errand.goal != :door {
     spots.retain(spot => {
       patch = spot.square(tank.diameter)
@@ -108,9 +175,17 @@ fn Planner.first_route(self, errand: Errand, floor: Floor) -> List<Spot>? {
 
 // The first spot that shuts nobody in, or else the one that shuts in the fewest.
 fn Planner.least_harmful(self, id: Int, spots: [Spot]) -> Spot? {
+  claim if result is some(spot) { spots.has(spot) } else { spots.is_empty() }
+
   var best: Spot? = none, least_harm = Int.max_value()
-  for spot in spots {
-    harm = warnings.for_placing(@jobs, @floor, id, spot).count()
+  for i, spot in spots {
+    invariant if best is some(found) {
+      spots.has(found)
+    } else {
+      i == 0 and least_harm == Int.max_value()
+    }
+
+    harm = warnings.for_placing(@shop.jobs, @floor, id, spot).count()
     if harm == 0 { return spot }
     if harm < least_harm { (best, least_harm) = (some(spot), harm) }
   }
@@ -120,6 +195,10 @@ fn Planner.least_harmful(self, id: Int, spots: [Spot]) -> Spot? {
 
 // Tanks that the errand could be done without, of which none is shifted needlessly.
 fn Planner.blockers(self, errand: Errand, movable: [Int]) -> List<Int>? {
+  claim if result is some(ids) {
+    every id in ids { movable.has(id) }
+  }
+
   if not @is_possible_without(errand, movable) { return none }
   if movable.first_where(id => @is_possible_without(errand, [id])) is some(id) { return [id] }
   var blockers = movable.list()

@@ -28,6 +28,9 @@ pub spec fn Lift.is_clear(self, jobs: [Job], floor: Floor) -> Bool {
 
 // The floor that the lift would leave behind.
 pub fn Lift.outcome(self, jobs: [Job], floor: Floor) -> Floor {
+  require 0 <= @id < jobs.size and jobs.size == floor.tanks.size
+  claim never panics
+
   floor.with_tank(@id, if @ships { none } else { jobs[@id].load().moved_to(@end()) })
 }
 

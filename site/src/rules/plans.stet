@@ -1,0 +1,34 @@
+// What it takes for a list of lifts to be made one after another.
+import ./floor { Floor }
+import ./shop { Lift, Shop }
+
+pub spec fn floor_after(shop: Shop, lifts: [Lift]) -> Floor {
+  claim result.tanks.size == shop.jobs.size
+
+  last = lifts.last() else return shop.floor()
+  before = floor_after(shop, lifts[..lifts.size - 1])
+  if 0 <= last.id < shop.jobs.size { last.outcome(shop.jobs, before) } else { before }
+}
+
+// Each lift is clear on the floor that the earlier ones leave. Only the last may go out of the
+// door.
+pub spec fn are_clear(shop: Shop, lifts: [Lift]) -> Bool {
+  every i, lift in lifts {
+    lift.is_clear(shop.jobs, floor_after(shop, lifts[..i]))
+      and (not lift.ships or i == lifts.size - 1)
+  }
+}
+
+pub spec fn are_allowed(shop: Shop, lifts: [Lift]) -> Bool {
+  are_clear(shop, lifts)
+    and every lift in lifts { not lift.ships or shop.jobs[lift.id].stage == :finished }
+}
+
+pub proof fn one_more_is_clear(shop: Shop, lifts: [Lift], next: Lift) {
+  require are_clear(shop, lifts) and next.is_clear(shop.jobs, floor_after(shop, lifts))
+  require every lift in lifts { not lift.ships }
+  claim are_clear(shop, lifts + [next])
+  claim floor_after(shop, lifts + [next]) == next.outcome(shop.jobs, floor_after(shop, lifts))
+
+  prove every i in 0..=lifts.size { (lifts + [next])[..i] == lifts[..i] }
+}
