@@ -1,5 +1,6 @@
 // Whether the selected tank can reach the door, and the moves that would free it.
-import ../rules/exit { Rescue, Step }
+import ../rules/briefing { Step }
+import ../rules/exit { Rescue }
 import ../state/foreman
 import ../state/session
 import ../words

@@ -1,11 +1,10 @@
 // The whole answer to "can this tank get out?"
+import ./briefing { Step }
+import ./floor { Floor }
 import ./planner
+import ./plans
 import ./shop { Lift, Shop }
-import ./traps
-import ./warnings { Warning }
-
-// One move of a rescue, and whom it would shut in.
-pub data Step { lift: Lift, warning: Warning }
+import ./traps { has_no_way_out }
 
 // `way_out` is the tank's own lift to the door, which is clear once the steps have been made.
 pub data Rescue { steps: List<Step>, way_out: Lift }
@@ -13,8 +12,24 @@ pub data Rescue { steps: List<Step>, way_out: Lift }
 // A tank is `stuck` if it's trapped, and the planner can't see how to free it.
 pub type Exit = outside | clear(Lift) | trapped(Rescue) | stuck
 
+spec fn takes_out(shop: Shop, floor: Floor, id: Int, lift: Lift) -> Bool {
+  floor.tanks[id] is not none and lift.id == id and lift.ships and lift.is_clear(shop.jobs, floor)
+}
+
 pub fn of(shop: Shop, id: Int) -> Exit {
-  claim (result is :trapped(_) | :stuck) == traps.has_no_way_out(shop.floor(), id)
+  claim (result is :trapped(_) | :stuck) == has_no_way_out(shop.floor(), id)
+  claim (result is :outside) == (shop.jobs[id].place is not :floor(_))
+  claim if result is :clear(lift) { takes_out(shop, shop.floor(), id, lift) }
+  claim if result is :trapped(rescue) { briefing.is_true(shop, rescue.steps) }
+
+  // The moves free the tank, and not by shipping it or another.
+  claim if result is :trapped(rescue) {
+    freed = plans.floor_after(shop, rescue.steps.map(step => step.lift))
+    takes_out(shop, freed, id, rescue.way_out)
+      and not has_no_way_out(freed, id)
+      and rescue.steps.size > 0
+      and every step in rescue.steps { not step.lift.ships }
+  }
 
   tank = shop.jobs[id].tank() else return :outside
   if traps.way_out(shop.floor(), id, tank) is some(route) {
@@ -22,19 +37,8 @@ pub fn of(shop: Shop, id: Int) -> Exit {
   }
 
   lifts = planner.plan(shop, id, :door, shop.priority) else return :stuck
-  :trapped(rehearse(shop, lifts))
-}
-
-fn rehearse(take shop: Shop, lifts: [Lift]) -> Rescue {
-  var steps = List<Step>()
-  for lift in lifts[..lifts.size - 1] {
-    steps.push(Step {
-      lift,
-      warning: warnings.for_placing(shop.jobs, shop.floor(), lift.id, lift.end()),
-    })
-
-    if not shop.lift(lift) { panic("the shop refused a planned lift") }
-  }
-
-  Rescue { steps, way_out: lifts[lifts.size - 1] }
+  last = lifts.size - 1
+  proof plans.the_first_few_are_allowed(shop, lifts, last)
+  proof plans.only_shipping_removes_a_tank(shop, lifts[..last], id)
+  :trapped(Rescue { steps: briefing.of(shop, lifts[..last]), way_out: lifts[last] })
 }

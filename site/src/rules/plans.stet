@@ -24,6 +24,13 @@ pub spec fn are_allowed(shop: Shop, lifts: [Lift]) -> Bool {
     and every lift in lifts { not lift.ships or shop.jobs[lift.id].stage == :finished }
 }
 
+pub proof fn the_first_few_are_allowed(shop: Shop, lifts: [Lift], count: Int) {
+  require are_clear(shop, lifts) and 0 <= count < lifts.size
+  claim are_allowed(shop, lifts[..count])
+
+  prove every i in 0..count { lifts[..count][..i] == lifts[..i] }
+}
+
 pub proof fn one_more_is_clear(shop: Shop, lifts: [Lift], next: Lift) {
   require are_clear(shop, lifts) and next.is_clear(shop.jobs, floor_after(shop, lifts))
   require every lift in lifts { not lift.ships }
@@ -31,4 +38,14 @@ pub proof fn one_more_is_clear(shop: Shop, lifts: [Lift], next: Lift) {
   claim floor_after(shop, lifts + [next]) == next.outcome(shop.jobs, floor_after(shop, lifts))
 
   prove every i in 0..=lifts.size { (lifts + [next])[..i] == lifts[..i] }
+}
+
+pub proof fn only_shipping_removes_a_tank(shop: Shop, lifts: [Lift], id: Int) {
+  require 0 <= id < shop.jobs.size and shop.jobs[id].place is :floor(_)
+  require every lift in lifts { not lift.ships }
+  claim floor_after(shop, lifts).tanks[id] is not none
+
+  if lifts.size > 0 {
+    only_shipping_removes_a_tank(shop, lifts[..lifts.size - 1], id)
+  }
 }
