@@ -1,6 +1,7 @@
 // Whether the selected tank can reach the door, and the moves that would free it.
 import ../rules/briefing { Step }
 import ../rules/exit { Rescue }
+import ../rules/warnings
 import ../state/foreman
 import ../state/session
 import ../words
@@ -14,7 +15,9 @@ pub view WayOut(id: Int) {
       <section class="notice is-good way-out">
         <h3>"The route to the door is clear, {lift.meters()} m"</h3>
         if is_finished {
-          <button class="primary" on.click={foreman.make_lifts([lift])}>"Ship it"</button>
+          <button class="primary" on.click={foreman.place(Step { lift, warning: warnings.nobody })}>
+            "Ship it"
+          </button>
         }
       </section>
     }
@@ -44,7 +47,7 @@ view Moves(id: Int, rescue: Rescue) {
   <ol>
     for i, step in rescue.steps key i { <Move step={step}/> }
   </ol>
-  <button class="primary" on.click={foreman.make_lifts(rescue.steps.map(step => step.lift))}>
+  <button class="primary" on.click={foreman.make_moves(rescue.steps)}>
     if rescue.steps.size == 1 { "Make this move" } else { "Make these {rescue.steps.size} moves" }
   </button>
 }

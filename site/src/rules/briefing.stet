@@ -41,3 +41,35 @@ pub fn of(shop: Shop, lifts: [Lift]) -> List<Step> {
 
   steps
 }
+
+pub fn still_holds(shop: Shop, steps: [Step]) -> Bool {
+  claim result == is_true(shop, steps)
+
+  spec lifts = steps.map(step => step.lift)
+  var floor = shop.floor()
+  for i, step in steps {
+    invariant floor == plans.floor_after(shop, lifts[..i])
+    invariant every j in 0..i { is_true_at(shop, steps, j) }
+
+    prove lifts[..i + 1][..i] == lifts[..i]
+    lift = step.lift
+    if not lift.can_be_made(shop.jobs, floor) { return false }
+    if lift.ships and (i < steps.size - 1 or shop.jobs[lift.id].stage != :finished) { return false }
+    after = lift.outcome(shop.jobs, floor)
+    if not step.warning.names_the_same(warnings.for_change(shop.jobs, floor, after)) {
+      return false
+    }
+
+    floor = after
+  }
+
+  true
+}
+
+spec fn is_true_at(shop: Shop, steps: [Step], i: Int) -> Bool {
+  lifts = steps.map(step => step.lift)
+  before = plans.floor_after(shop, lifts[..i])
+  lifts[i].is_clear(shop.jobs, before)
+    and (not lifts[i].ships or (i == steps.size - 1 and shop.jobs[lifts[i].id].stage == :finished))
+    and steps[i].warning.is_exact(shop.jobs, before, plans.floor_after(shop, lifts[..i + 1]))
+}

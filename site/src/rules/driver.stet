@@ -47,15 +47,44 @@ fn is_waiting_for_welders(shop: Shop, id: Int) -> Bool {
 
 // Makes lifts that were planned for the shop as it is now.
 pub fn carry_out(edit shop: Shop, lifts: [Lift]) {
-  for lift in lifts {
+  proved require plans.are_allowed(shop, lifts)
+  claim every Shop.lift(_, _) returned was_made { was_made }
+  claim plans.lead_to(old shop, lifts, shop)
+
+  for i, lift in lifts {
+    invariant plans.lead_to(old shop, lifts[..i], shop)
+    invariant shop.floor() == plans.floor_after(old shop, lifts[..i])
+    invariant every id, job in (old shop).jobs {
+      shop.jobs[id].stage == job.stage and shop.jobs[id].hours_done == job.hours_done
+    }
+
+    invariant every Shop.lift(_, _) returned was_made { was_made }
+
+    prove lifts[..i + 1][..i] == lifts[..i]
+    prove lift.is_clear((old shop).jobs, shop.floor())
+    prove every earlier in lifts[..i] { not earlier.ships }
+    prove not shop.jobs[lift.id].is_shipped()
+    proof plans.only_shipping_removes_a_tank(old shop, lifts[..i], lift.id)
+    prove shop.jobs[lift.id].load()
+      == (shop.floor().tanks[lift.id] else (old shop).jobs[lift.id].load())
+    prove shop.would_allow(lift)
     if not shop.lift(lift) { panic("the shop refused a planned lift") }
   }
+}
+
+pub fn an_hour_on(shop: Shop, lifts: [Lift]) -> Shop {
+  proved require plans.are_allowed(shop, lifts)
+  claim plans.lead_to(shop, lifts, result)
+
+  var next = copy shop
+  carry_out(edit next, lifts)
+  next.work_an_hour()
+  next
 }
 
 // Passes an hour with the driver at work, and returns the lifts that he made.
 pub fn run_an_hour(edit shop: Shop) -> List<Lift> {
   lifts = next_lifts(shop)
-  carry_out(edit shop, lifts)
-  shop.work_an_hour()
+  shop = an_hour_on(shop, lifts)
   lifts
 }

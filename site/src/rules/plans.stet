@@ -24,6 +24,17 @@ pub spec fn are_allowed(shop: Shop, lifts: [Lift]) -> Bool {
     and every lift in lifts { not lift.ships or shop.jobs[lift.id].stage == :finished }
 }
 
+// Whether the shop `after` has these lifts behind it, and no others. Work may have been done too.
+pub spec fn lead_to(before: Shop, lifts: [Lift], after: Shop) -> Bool {
+  after.jobs.size == before.jobs.size and every id, job in before.jobs {
+    has_left = job.is_shipped() or any lift in lifts { lift.id == id and lift.ships }
+    after.jobs[id].carries_on_from(job) and match floor_after(before, lifts).tanks[id] {
+      some(tank) => after.jobs[id].place == :floor(tank.at)
+      none => if has_left { after.jobs[id].is_shipped() } else { after.jobs[id].place == :yard }
+    }
+  }
+}
+
 pub proof fn the_first_few_are_allowed(shop: Shop, lifts: [Lift], count: Int) {
   require are_clear(shop, lifts) and 0 <= count < lifts.size
   claim are_allowed(shop, lifts[..count])
@@ -41,9 +52,9 @@ pub proof fn one_more_is_clear(shop: Shop, lifts: [Lift], next: Lift) {
 }
 
 pub proof fn only_shipping_removes_a_tank(shop: Shop, lifts: [Lift], id: Int) {
-  require 0 <= id < shop.jobs.size and shop.jobs[id].place is :floor(_)
+  require 0 <= id < shop.jobs.size
   require every lift in lifts { not lift.ships }
-  claim floor_after(shop, lifts).tanks[id] is not none
+  claim if shop.jobs[id].place is :floor(_) { floor_after(shop, lifts).tanks[id] is not none }
 
   if lifts.size > 0 {
     only_shipping_removes_a_tank(shop, lifts[..lifts.size - 1], id)

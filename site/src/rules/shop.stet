@@ -26,6 +26,17 @@ pub spec fn Lift.is_clear(self, jobs: [Job], floor: Floor) -> Bool {
     and if @ships { hall.is_at_door(landing) } else { floor.has_room(@id, landing) }
 }
 
+pub fn Lift.can_be_made(self, jobs: [Job], floor: Floor) -> Bool {
+  require jobs.size == floor.tanks.size
+  claim result == @is_clear(jobs, floor)
+
+  job = jobs.get(@id) else return false
+  tank = floor.tanks[@id] else job.load()
+  if job.is_shipped() or not floor.allows_route(@id, tank, @route) { return false }
+  landing = @end().square(tank.diameter)
+  if @ships { hall.is_at_door(landing) } else { floor.has_room(@id, landing) }
+}
+
 // The floor that the lift would leave behind.
 pub fn Lift.outcome(self, jobs: [Job], floor: Floor) -> Floor {
   require 0 <= @id < jobs.size and jobs.size == floor.tanks.size
@@ -103,15 +114,7 @@ pub spec fn Shop.would_allow(self, lift: Lift) -> Bool {
 pub fn Shop.allows(self, lift: Lift) -> Bool {
   claim result == @would_allow(lift)
 
-  job = @jobs[lift.id]
-  floor = @floor()
-  if job.is_shipped() or not floor.allows_route(lift.id, job.load(), lift.route) { return false }
-  landing = lift.end().square(job.order.diameter)
-  if lift.ships {
-    job.stage == :finished and hall.is_at_door(landing)
-  } else {
-    floor.has_room(lift.id, landing)
-  }
+  lift.can_be_made(@jobs, @floor()) and (not lift.ships or @jobs[lift.id].stage == :finished)
 }
 
 // The lift that sets a tank down at `spot` by the shortest route, if the shop would allow one.

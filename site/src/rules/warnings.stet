@@ -12,6 +12,18 @@ pub const nobody = Warning { now: [], later: [] }
 
 pub fn Warning.count(self) -> Int { @now.size + @later.size }
 
+pub fn Warning.names_the_same(self, other: Warning) -> Bool {
+  claim result == every id: Int {
+    @now.has(id) == other.now.has(id) and @later.has(id) == other.later.has(id)
+  }
+
+  has_the_same_ids(@now, other.now) and has_the_same_ids(@later, other.later)
+}
+
+fn has_the_same_ids(a: [Int], b: [Int]) -> Bool {
+  a.all(id => b.has(id)) and b.all(id => a.has(id))
+}
+
 // Whether this is just the warning that's due, when the floor `before` becomes the floor `after`.
 pub spec fn Warning.is_exact(self, jobs: [Job], before: Floor, after: Floor) -> Bool {
   (every id: Int { @now.has(id) == is_shut_in(before, after, id) }) and every id: Int {

@@ -32,22 +32,18 @@ task halt_after_jump {
 }
 
 pub fn pass_hour() {
-  if session.shop.is_done() { return }
-  var next = copy session.shop
-  lifts = driver.next_lifts(next)
-  crane.skip_to_end()
-  if settings.has_driver { crane.carry_out(edit next, lifts) }
-  next.work_an_hour()
-  happenings = news.between(session.shop, next)
+  before = copy session.shop
+  if before.is_done() { return }
+  due = driver.next_lifts(before)
+  lifts = if settings.has_driver { copy due } else { [] }
+  next = driver.an_hour_on(before, lifts)
+  happenings = news.between(before, next)
 
   // The forecast expects the driver's lifts, and doesn't expect pores.
-  has_missed_lifts = not settings.has_driver and not lifts.is_empty()
-  if has_missed_lifts or happenings.any(it => it.kind == :pores_found) {
-    session.amend(next)
-  } else {
-    session.advance(next)
-  }
-
+  is_as_forecast = lifts == due and not happenings.any(it => it.kind == :pores_found)
+  session.advance(next, lifts, is_as_forecast)
+  crane.skip_to_end()
+  crane.play_back(before, lifts)
   announce(happenings)
 }
 

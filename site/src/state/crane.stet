@@ -1,5 +1,4 @@
 // Plays lifts back one after another, so that the picture catches up with the shop.
-import ../rules/driver
 import ../rules/shop { Lift, Shop }
 import ../scene/camera { Point }
 import ../scene/flight { Flight }
@@ -13,11 +12,11 @@ pub live is_moving = not @flights.is_empty()
 pub live frame = @flights.first()?.frame_at(@seconds_played)
 pub live hook = @frame?.hook else @resting_hook
 
-// Makes the lifts at once, and queues them to be played.
-pub fn carry_out(edit shop: Shop, lifts: [Lift]) {
+// Queues lifts to be played. `shop` is as it was before them.
+pub fn play_back(take shop: Shop, lifts: [Lift]) {
   for lift in lifts {
     @flights.push(Flight(shop, lift, @flights.last()?.end().hook else @resting_hook))
-    driver.carry_out(edit shop, [lift])
+    _ = shop.lift(lift)
   }
 
   if Window.matches_media("(prefers-reduced-motion: reduce)") { skip_to_end() }

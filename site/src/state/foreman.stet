@@ -1,40 +1,54 @@
 // What the foreman can do to the shop.
+import widgets/toasts
+import ../rules/briefing { Step }
+import ../rules/driver
 import ../rules/news
 import ../rules/shop { Lift, Shop }
 import ./clock
 import ./crane
 import ./session
 
-fn decide(change: fn(edit Shop)) {
-  var next = copy session.shop
+// Makes the lifts that he agreed to, and then the change. A click can come just after the shop has
+// moved on, so nothing is done unless the steps that he saw are still true.
+fn decide(agreed: [Step], change: fn(edit Shop)) {
+  before = copy session.shop
+  if not briefing.still_holds(before, agreed) {
+    toasts.show("The floor has changed, so nothing was moved. Have another look.", kind: :warning)
+    return
+  }
+
+  lifts = agreed.map(step => step.lift)
+  var next = copy before
+  driver.carry_out(edit next, lifts)
   change(edit next)
-  happenings = news.between(session.shop, next)
-  session.decide(next)
+  happenings = news.between(before, next)
+  session.decide(next, agreed)
+  crane.play_back(before, lifts)
   clock.announce(happenings)
 }
 
-pub fn set_priority(priority: List<Int>) { decide(it => it.set_priority(copy priority)) }
+pub fn set_priority(priority: List<Int>) { decide([], it => it.set_priority(copy priority)) }
 
 pub fn rush(id: Int) {
   set_priority([id] + session.shop.priority.filter(other => other != id))
 }
 
-pub fn set_parked(id: Int, is_parked: Bool) { decide(it => it.set_parked(id, is_parked)) }
+pub fn set_parked(id: Int, is_parked: Bool) { decide([], it => it.set_parked(id, is_parked)) }
 
-pub fn fail_weld(id: Int) { decide(it => it.fail_weld(id)) }
+pub fn fail_weld(id: Int) { decide([], it => it.fail_weld(id)) }
 
 // A tank that's moved by a plan is handed back to the driver.
-pub fn make_lifts(lifts: [Lift]) {
-  decide(it => {
-    crane.carry_out(edit it, lifts)
-    for lift in lifts { it.set_parked(lift.id, false) }
+pub fn make_moves(shown: [Step]) {
+  decide(shown, it => {
+    for step in shown { it.set_parked(step.lift.id, false) }
   })
 }
 
 // A tank that's put down outside its bay is parked, or the driver would take it straight back.
-pub fn place(lift: Lift) {
-  decide(it => {
-    crane.carry_out(edit it, [lift])
-    it.set_parked(lift.id, not lift.ships and not it.jobs[lift.id].is_in_its_bay())
-  })
+pub fn place(shown: Step) {
+  lift = shown.lift
+  decide(
+    [shown],
+    it => it.set_parked(lift.id, not lift.ships and not it.jobs[lift.id].is_in_its_bay()),
+  )
 }

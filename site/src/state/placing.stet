@@ -1,5 +1,6 @@
 // Trying out a place for the selected tank. Nothing moves until the foreman confirms it.
 import widgets/toasts
+import ../rules/briefing { Step }
 import ../rules/geometry { Spot }
 import ../rules/hall
 import ../rules/placement
@@ -46,7 +47,7 @@ pub fn suggest(id: Int) {
 }
 
 pub fn confirm() {
-  if @verdict is some(:allowed(lift, _)) { foreman.place(lift) }
+  if @verdict is some(:allowed(lift, warning)) { foreman.place(Step { lift, warning }) }
 }
 
 // The arrow keys move job `id`'s placement a meter at a time, and Enter confirms it.

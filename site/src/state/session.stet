@@ -1,12 +1,14 @@
 // The shop as it is now, its forecast, and the tank that the foreman is looking at.
 import storage
 import extra/undo
+import ../rules/briefing { Step }
 import ../rules/exit
 import ../rules/forecast { Outlook }
 import ../rules/geometry { Spot }
 import ../rules/opening
+import ../rules/plans
 import ../rules/saving
-import ../rules/shop { Shop }
+import ../rules/shop { Lift, Shop }
 import ../rules/status
 
 live saved = storage.slot(
@@ -43,28 +45,34 @@ pub fn select(id: Int) {
 
 pub fn aim_at(spot: Spot?) { @aim = spot }
 
-// Moves on to a state that the forecast expected.
-pub fn advance(take next: Shop) {
+// Moves on by an hour, in which the driver made these lifts.
+pub fn advance(take next: Shop, lifts: [Lift], is_as_forecast: Bool) {
+  proved require plans.are_allowed(@shop, lifts) and plans.lead_to(@shop, lifts, next)
+
+  keep(next)
+  if not is_as_forecast { revise_forecast() }
+}
+
+// Takes a decision of the foreman's, which can be undone. That also turns the clock back to it.
+// `agreed` has any lifts that it makes, with the warnings that he was given.
+pub fn decide(take next: Shop, agreed: [Step]) {
+  proved require briefing.is_true(@shop, agreed)
+  proved require plans.lead_to(@shop, agreed.map(step => step.lift), next)
+
+  @history.record(@shop)
+  keep(next)
+  revise_forecast()
+}
+
+fn keep(take next: Shop) {
   @saved.set(next)
   @shop = next
   @aim = none
 }
 
-// Moves to a state that the forecast didn't expect.
-pub fn amend(take next: Shop) {
-  advance(next)
-  revise_forecast()
-}
-
 fn revise_forecast() {
   @earlier_outlooks = @outlooks
   @outlooks = forecast.of(@shop)
-}
-
-// Like `amend`, but it can be undone. That also turns the clock back to the decision.
-pub fn decide(take next: Shop) {
-  @history.record(@shop)
-  amend(next)
 }
 
 pub fn undo_decision() {
@@ -95,5 +103,6 @@ fn follow_other_tab() {
 
 fn jump_to(take next: Shop) {
   @jumps += 1
-  amend(next)
+  keep(next)
+  revise_forecast()
 }
