@@ -7,11 +7,37 @@ import ./panels/caption { Caption }
 import ./panels/guide { Guide }
 import ./panels/job_card { JobCard }
 import ./panels/order_book { OrderBook }
+import ./panels/proposal
 import ./panels/top_bar { TopBar }
+import ./panels/way_out
+import ./scene/grip
 import ./scene/scene { Scene }
 import ./state/clock
+import ./state/foreman
 import ./state/keys
+import ./state/placing
 import ./state/session
+
+// session.advance and session.decide only take a shop that follows from lifts that were allowed.
+// The only other ways to change the shop are Undo, Redo, Start over and another tab's save.
+claim never uses session.keep except [session.advance, session.decide, session.jump_to]
+
+claim never uses session.jump_to except [
+  session.undo_decision,
+  session.redo_decision,
+  session.start_over,
+]
+
+// Only the clock makes lifts that come with no warning, and it proves that the driver chose them.
+claim never uses session.advance except [clock.pass_hour]
+
+// Every other lift is made from a card that draws its warning, by Enter while that card is open, or
+// by a drop, which grip.stet proves to shut nobody in.
+claim never uses session.decide except [foreman.decide]
+claim never uses foreman.decide except [foreman.adjust, foreman.make_moves, foreman.place]
+claim never uses foreman.make_moves except [way_out.Moves]
+claim never uses foreman.place except [placing.confirm, way_out.ShipButton]
+claim never uses placing.confirm except [proposal.Proposal, placing.press, grip.let_go]
 
 view Page() {
   <div class="console dark" class.is-running={clock.is_running} on.keydown={keys.press(event)}>

@@ -66,3 +66,15 @@ test "the clock waits while a placement is open" {
   wait(700ms)
   expect tab.is_visible("Mon 11 Jan, 09:00")
 }
+
+test "an Enter that's still held from asking for a suggestion doesn't confirm it" {
+  tab = open_tab("/")
+  select(tab, "T3")
+  tab.focus("Suggest a place")
+  tab.key_down("enter")
+  tab.key_repeat("enter")
+  tab.key_up("enter")
+  expect verdict(tab).size == 2 and is_standing_at(tab, "T3", 25, 8)
+  tab.press("enter")
+  expect is_standing_at(tab, "T3", 11, 0)
+}

@@ -1,6 +1,7 @@
 // Whether the selected tank can reach the door, and the moves that would free it.
 import ../rules/briefing { Step }
 import ../rules/exit { Rescue }
+import ../rules/shop { Lift }
 import ../rules/warnings
 import ../state/foreman
 import ../state/session
@@ -14,11 +15,7 @@ pub view WayOut(id: Int) {
     :clear(lift) => {
       <section class="notice is-good way-out">
         <h3>"The route to the door is clear, {lift.meters()} m"</h3>
-        if is_finished {
-          <button class="primary" on.click={foreman.place(Step { lift, warning: warnings.nobody })}>
-            "Ship it"
-          </button>
-        }
+        if is_finished { <ShipButton lift={lift}/> }
       </section>
     }
     :trapped(rescue) => {
@@ -40,6 +37,13 @@ pub view WayOut(id: Int) {
       </section>
     }
   }
+}
+
+// A tank that leaves shuts nobody in, so there's no warning to draw.
+view ShipButton(lift: Lift) {
+  <button class="primary" on.click={foreman.place(Step { lift, warning: warnings.nobody })}>
+    "Ship it"
+  </button>
 }
 
 view Moves(id: Int, rescue: Rescue) {

@@ -32,6 +32,10 @@ task halt_after_jump {
 }
 
 pub fn pass_hour() {
+  claim before session.advance(_, made, _) {
+    made.is_empty() or (last driver.next_lifts returned chosen and chosen == made)
+  }
+
   before = copy session.shop
   if before.is_done() { return }
   due = driver.next_lifts(before)

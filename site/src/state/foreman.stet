@@ -27,15 +27,17 @@ fn decide(agreed: [Step], change: fn(edit Shop)) {
   clock.announce(happenings)
 }
 
-pub fn set_priority(priority: List<Int>) { decide([], it => it.set_priority(copy priority)) }
+fn adjust(change: fn(edit Shop)) { decide([], change) }
+
+pub fn set_priority(priority: List<Int>) { adjust(it => it.set_priority(copy priority)) }
 
 pub fn rush(id: Int) {
   set_priority([id] + session.shop.priority.filter(other => other != id))
 }
 
-pub fn set_parked(id: Int, is_parked: Bool) { decide([], it => it.set_parked(id, is_parked)) }
+pub fn set_parked(id: Int, is_parked: Bool) { adjust(it => it.set_parked(id, is_parked)) }
 
-pub fn fail_weld(id: Int) { decide([], it => it.fail_weld(id)) }
+pub fn fail_weld(id: Int) { adjust(it => it.fail_weld(id)) }
 
 // A tank that's moved by a plan is handed back to the driver.
 pub fn make_moves(shown: [Step]) {

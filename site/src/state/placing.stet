@@ -58,6 +58,8 @@ pub fn press(id: Int, event: KeyEvent) {
     "ArrowRight" => nudge(id, 1, 0)
     "ArrowUp" => nudge(id, 0, -1)
     "ArrowDown" => nudge(id, 0, 1)
+    // A key that's still down from "Suggest a place" would confirm a warning that's yet to be read.
+    "Enter" | " " if event.target_is_self and event.repeat => {}
     "Enter" | " " if event.target_is_self => if is_placing { confirm() } else { session.select(id) }
     else => return
   }
