@@ -1,7 +1,7 @@
 import json
 import test_tabs { css, open_blank_tab, open_tab }
-import ../rules/samples { cluttered_shop }
-import ../steps { order_line, select }
+import ../rules/samples { cluttered_shop, gridlocked_shop }
+import ../steps { open_saved, order_line, pass_hours, select }
 
 with test_tabs
 
@@ -47,4 +47,29 @@ test "a listed move that would shut another tank in says so" {
   }
 
   panic("no floor had such a move")
+}
+
+test "a tank that the planner can't free says so, and offers no moves" {
+  set_time_limit(120s)
+  tab = open_saved(json.encode(gridlocked_shop()))
+  expect tab.texts(css(".way-out > *")) == [
+    "No route to the door",
+    "No moves were found that free it. Try shifting the tanks around it by hand.",
+  ]
+  expect tab.count(css(".route, .landing")) == 0
+  select(tab, "T8")
+  expect tab.count(css(".way-out li")) == 4 and tab.count(css(".landing")) == 4
+}
+
+test "orders that the driver can't get out have no date, until the foreman undoes the knot" {
+  set_time_limit(120s)
+  tab = open_saved(json.encode(gridlocked_shop()))
+  pass_hours(tab, 1)
+  expect order_line(tab, "T1") == ["Trapped", "No date", "Stuck"]
+  expect tab.texts(css(".order .ships")) == List.filled(9, "No date")
+  expect tab.texts(css(".job-card dd")) == ["Mon 25 Jan", "No date", "Stuck"]
+  expect tab.texts(css(".score")) == ["0 of 9 on time"]
+  select(tab, "T8")
+  tab.click("Make these 4 moves")
+  expect not tab.texts(css(".order .ships")).has("No date") and tab.count(css(".shift")) == 0
 }

@@ -60,4 +60,19 @@ pub fn cluttered_shop(seed: u64, job_count: Size) -> Shop {
   shop
 }
 
+// Nine tanks of full height, wedged so that the planner can't get any of them to its next bay, or
+// to the door. A search found it, since random floors are never this bad.
+pub fn gridlocked_shop() -> Shop {
+  wedged: List<(Stage, Diameter, Spot)> = [
+    (:finished, 3, at(12, 7)), (:finished, 3, at(12, 11)), (:finished, 4, at(19, 1)),
+    (:finished, 4, at(17, 5)), (:water_test, 4, at(17, 9)), (:water_test, 3, at(21, 12)),
+    (:water_test, 3, at(21, 8)), (:inspection, 3, at(24, 2)), (:water_test, 4, at(24, 5)),
+  ]
+  var shop = shop_of(wedged.map(((stage, diameter, spot)) => (job_at(stage, diameter, 8), spot)))
+
+  // The planner tries blockers in order of priority, and other orders let it through.
+  shop.set_priority([8, 1, 5, 6, 2, 3, 4, 7, 0])
+  shop
+}
+
 const usual_stages: List<Stage> = Stage.all.filter(stage => stage != :repair)
