@@ -16,7 +16,12 @@ pub fn of(take shop: Shop) -> List<Outlook> {
   loop {
     lifts = driver.next_lifts(shop)
     driver.carry_out(edit shop, lifts)
-    if is_at_a_standstill(shop) { break }
+    if is_at_a_standstill(shop) {
+      if parked_count(shop) == 0 { break }
+      wait_for_a_release(edit shop)
+      continue
+    }
+
     for id in shop.staffed() { outlooks[id].add_hour(shop.jobs[id].stage, shop.hour) }
 
     shop.work_an_hour()
@@ -29,10 +34,15 @@ pub fn of(take shop: Shop) -> List<Outlook> {
   outlooks
 }
 
-fn is_at_a_standstill(shop: Shop) -> Bool {
-  not shop.is_crane_busy()
-    and shop.staffed().is_empty()
-    and not shop.priority.any(id => shop.is_parked(id))
+fn is_at_a_standstill(shop: Shop) -> Bool { not shop.is_crane_busy() and shop.staffed().is_empty() }
+
+fn parked_count(shop: Shop) -> Int { shop.priority.count(id => shop.is_parked(id)) }
+
+// Until a parking runs out, the driver would give the same answer each hour. On a knotted floor he
+// takes a second over it.
+fn wait_for_a_release(edit shop: Shop) {
+  parked = parked_count(shop)
+  while parked_count(shop) == parked { shop.work_an_hour() }
 }
 
 fn Outlook.add_hour(edit self, stage: Stage, hour: Int) {

@@ -1,5 +1,5 @@
 import ./job { Job, Place }
-import ./samples { at, cluttered_shop, job_at, order_of, shop_of }
+import ./samples { at, cluttered_shop, gridlocked_shop, job_at, order_of, shop_of }
 
 test "a lone tank ships after the sum of its stages" {
   outlook = of(Shop([job_at(:rolling)]))[0]
@@ -40,4 +40,19 @@ test "if the foreman does nothing, every tank ships at the hour that was forecas
   for id, job in shop.jobs {
     expect outlooks[id].ships_at.map(hour => Place.shipped(hour)) == job.place
   }
+}
+
+test "a standstill ends at the very hour that each parking runs out" {
+  var shop = shop_of([(job_at(:finished), at(27, 0)), (job_at(:finished), at(0, 0))])
+  shop.set_parked(0, true)
+  for _ in 0..7 { shop.work_an_hour() }
+
+  shop.set_parked(1, true)
+  expect of(shop).map(outlook => outlook.ships_at) == [40, 47]
+}
+
+test "a gridlocked floor has no dates, whether or not a tank on it is parked" {
+  var shop = gridlocked_shop()
+  shop.set_parked(0, each(false, true))
+  expect of(shop) == List.filled(9, Outlook {})
 }
