@@ -1,6 +1,7 @@
 import json
-import test_tabs { css, open_blank_tab, open_tab }
+import test_tabs { css, open_tab }
 import ../rules/samples { cluttered_shop, gridlocked_shop }
+import ../rules/shop { Shop }
 import ../steps { open_saved, order_line, pass_hours, select }
 
 with test_tabs
@@ -37,9 +38,7 @@ test "a listed move that would shut another tank in says so" {
     for id in shop.priority {
       :trapped(rescue) = exit.of(shop, id) else continue
       [victim] = rescue.steps[0].warning.now else continue
-      tab = open_blank_tab()
-      tab.store(:local, "shop", json.encode(shop))
-      tab.visit("/")
+      tab = open_saved(json.encode(shop))
       select(tab, "T{id + 1}")
       expect tab.texts(css(".way-out li:first-child .warning"))[0] == "This shuts in T{victim + 1}."
       return
@@ -72,4 +71,35 @@ test "orders that the driver can't get out have no date, until the foreman undoe
   select(tab, "T8")
   tab.click("Make these 4 moves")
   expect not tab.texts(css(".order .ships")).has("No date") and tab.count(css(".shift")) == 0
+}
+
+// No claim can say what a view draws, so this reads back both kinds of warning on a later move.
+test "every listed move is drawn with its whole warning, and the moves can be made as listed" {
+  is_for_later = each(false, true)
+  (shop, id, rescue) = rescue_where(step => {
+    if is_for_later { step.warning.later.size > 0 } else { step.warning.now.size > 0 }
+  })
+
+  tab = open_saved(json.encode(shop))
+  select(tab, "T{id + 1}")
+  for i, step in rescue.steps {
+    expect tab.texts(css(".way-out li:nth-child({i + 1}) .warning"))
+      == words.warning_lines(step.warning)
+  }
+
+  tab.click("Make these {rescue.steps.size} moves")
+  expect tab.count(css(".way-out.is-good")) == 1
+}
+
+// The first generated rescue that has such a step, other than as its first.
+fn rescue_where(is_wanted: fn(Step) -> Bool) -> (Shop, Int, Rescue) {
+  for seed in 0..1000 {
+    shop = cluttered_shop(u64(seed), 12)
+    for id in shop.priority {
+      :trapped(rescue) = exit.of(shop, id) else continue
+      if rescue.steps[1..].any(is_wanted) { return (copy shop, id, copy rescue) }
+    }
+  }
+
+  panic("no floor had such a move")
 }
