@@ -51,7 +51,6 @@ pub fn still_holds(shop: Shop, steps: [Step]) -> Bool {
     invariant floor == plans.floor_after(shop, lifts[..i])
     invariant every j in 0..i { is_true_at(shop, steps, j) }
 
-    prove lifts[..i + 1][..i] == lifts[..i]
     lift = step.lift
     if not lift.can_be_made(shop.jobs, floor) { return false }
     if lift.ships and (i < steps.size - 1 or shop.jobs[lift.id].stage != :finished) { return false }

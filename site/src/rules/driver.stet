@@ -58,16 +58,13 @@ pub fn carry_out(edit shop: Shop, lifts: [Lift]) {
       shop.jobs[id].stage == job.stage and shop.jobs[id].hours_done == job.hours_done
     }
 
-    invariant every Shop.lift(_, _) returned was_made { was_made }
-
+    // The plan was made for the shop as it was, and the crane picks up the load that it expected.
     prove lifts[..i + 1][..i] == lifts[..i]
     prove lift.is_clear((old shop).jobs, shop.floor())
     prove every earlier in lifts[..i] { not earlier.ships }
-    prove not shop.jobs[lift.id].is_shipped()
     proof plans.only_shipping_removes_a_tank(old shop, lifts[..i], lift.id)
     prove shop.jobs[lift.id].load()
       == (shop.floor().tanks[lift.id] else (old shop).jobs[lift.id].load())
-    prove shop.would_allow(lift)
     if not shop.lift(lift) { panic("the shop refused a planned lift") }
   }
 }

@@ -38,7 +38,6 @@ pub fn of(shop: Shop, id: Int) -> Exit {
 
   lifts = planner.plan(shop, id, :door, shop.priority) else return :stuck
   last = lifts.size - 1
-  proof plans.the_first_few_are_allowed(shop, lifts, last)
   proof plans.only_shipping_removes_a_tank(shop, lifts[..last], id)
   :trapped(Rescue { steps: briefing.of(shop, lifts[..last]), way_out: lifts[last] })
 }

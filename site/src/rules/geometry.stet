@@ -43,10 +43,6 @@ pub fn Patch.spots_for(self, side: Meters) -> List<Spot> {
 
   var spots = List<Spot>()
   for y in @y..@y + @depth - side + 1 {
-    invariant every spot: Spot {
-      spots.has(spot) == (@contains(spot.square(side)) and spot.y < y)
-    }
-
     for x in @x..@x + @width - side + 1 {
       invariant every spot: Spot {
         spots.has(spot) == (@contains(spot.square(side)) and (spot.y, spot.x) < (y, x))

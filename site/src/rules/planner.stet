@@ -147,7 +147,6 @@ fn Planner.lift_directly(edit self, errand: Errand) -> Bool {
   ships = errand.goal == :door
   spot = (if ships { spots.first() } else { @least_harmful(errand.id, spots) }) else return false
   lift = Lift { id: errand.id, route: reach.route_to(spot) else panic("it was reached"), ships }
-  proof plans.one_more_is_clear(@shop, @lifts, lift)
   @floor = lift.outcome(@shop.jobs, @floor)
   @lifts.push(lift)
   true

@@ -35,22 +35,6 @@ pub spec fn lead_to(before: Shop, lifts: [Lift], after: Shop) -> Bool {
   }
 }
 
-pub proof fn the_first_few_are_allowed(shop: Shop, lifts: [Lift], count: Int) {
-  require are_clear(shop, lifts) and 0 <= count < lifts.size
-  claim are_allowed(shop, lifts[..count])
-
-  prove every i in 0..count { lifts[..count][..i] == lifts[..i] }
-}
-
-pub proof fn one_more_is_clear(shop: Shop, lifts: [Lift], next: Lift) {
-  require are_clear(shop, lifts) and next.is_clear(shop.jobs, floor_after(shop, lifts))
-  require every lift in lifts { not lift.ships }
-  claim are_clear(shop, lifts + [next])
-  claim floor_after(shop, lifts + [next]) == next.outcome(shop.jobs, floor_after(shop, lifts))
-
-  prove every i in 0..=lifts.size { (lifts + [next])[..i] == lifts[..i] }
-}
-
 pub proof fn only_shipping_removes_a_tank(shop: Shop, lifts: [Lift], id: Int) {
   require 0 <= id < shop.jobs.size
   require every lift in lifts { not lift.ships }

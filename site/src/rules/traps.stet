@@ -82,6 +82,7 @@ pub proof fn more_steel_frees_nobody(low: Floor, high: Floor, id: Int) {
   require is_under(low, high) and 0 <= id < low.tanks.size
   claim if has_no_way_out(low, id) { has_no_way_out(high, id) }
 
+  // Any route out of the higher floor is a route out of the lower one too.
   if low.tanks[id] is some(tank) and high.tanks[id] is some(taller) {
     prove every route: List<Spot> {
       if leads_out(high, id, taller, route) { leads_out(low, id, tank, route) }
