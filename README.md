@@ -13,7 +13,7 @@ It's a web page with no server, written in Stet. Stet's pages are experimental, 
 
 - **Run** the clock, and the crane driver moves tanks from bay to bay. Switch him off to make every lift yourself.
 - **Click a tank** to see its route to the door, or the moves that would free it.
-- **Drag a tank** to a bay, or a finished one to the truck. You can also press *Suggest a place*, or tab to its tag and use the arrow keys. A move that would shut a tank in names it, and waits for you to confirm.
+- **Drag a tank** to a bay, or a finished one to the truck. You can also press *Suggest a place*, or tab to its tag and use the arrow keys. A move that would shut a tank in names it, and waits for you to confirm. A key that's held down doesn't count.
 - **Drag an order** up the book to raise its priority, and watch the dates change.
 - **Fail a weld** at any time from its inspection until it ships. The clock stops when an X-ray shows pores.
 
@@ -21,21 +21,37 @@ All twelve promises can be kept. The shop is saved in the browser, and Undo goes
 
 ## The rules that it keeps
 
-These are proved, for calls that return. The claims are in site/src/rules.
+### Proved
+
+These hold for calls that return. The claims are in site/src/rules, unless a folder is named.
 
 - **Tanks never overlap** one another, a partition or a machine, and each stands wholly inside the hall (shop.stet).
-- **Every move follows a clear route.** It starts where the tank is, and goes a meter at a time. At each step the tank's whole footprint is inside the hall, and off anything whose height and its own add up to more than 10 m. The shop checks each lift that it's given, and it's proved to make none that breaks this (shop.stet, floor.stet).
-- **A tank counts as trapped exactly when no clear route to the door exists,** and not just when the search didn't find one (routes.stet, traps.stet, status.stet).
-- **A placement's warning has exactly the tanks that it would shut in at once,** whether the place was suggested, dragged to or reached by the keys (placement.stet, warnings.stet).
-- **A repaired weld is inspected, and then water tested, before its tank ships.** A weld that has failed or leaked is repaired first, and only a finished tank can leave (job.stet).
+- **Every move follows a clear route.** It starts where the tank is, and goes a meter at a time. At each step the tank's whole footprint is inside the hall, and off anything whose height and its own add up to more than 10 m. The shop makes a lift exactly when its route is clear and it ends on free floor, or at the door with a finished tank. Nothing else in the shop moves a tank (shop.stet, floor.stet).
+- **A tank counts as trapped exactly when no clear route to the door exists,** and not just when the search didn't find one. If it isn't trapped, the route that's given is clear (traps.stet, status.stet, exit.stet).
+- **The listed moves free a trapped tank.** The shop allows each in turn, each carries the right warning, and none ships a tank. That moves are found at all is only tested (exit.stet, planner.stet, briefing.stet).
+- **A place is refused only if something's wrong with it, and for the right reason.** Any other spot with room and a route is allowed, and so is the truck for a finished tank with a way out. The landing places are exactly the spots with room and a route (placement.stet).
+- **A suggestion is a place that will be allowed.** It's in the tank's own bay if one lift can get it there, and otherwise in the parking bay. There's none only if neither would be an improvement or can be reached (placement.stet).
+- **A warning has exactly the tanks that a move shuts in,** at once or when the shells in the welding bay have grown. However long the crews work after a placement, with no further lift, a tank that's then trapped was named, or was going to be trapped without it (warnings.stet, placement.stet).
+- **The shop never refuses the driver's lifts,** and he never moves a tank that's parked or has a crew. Who gets a crew is only tested (driver.stet).
+- **A repaired weld is inspected, and then water tested, before its tank ships.** A weld that has failed or leaked is repaired first, and only a finished tank can leave. Nothing is ever taken off a job's card, and only work in the stage's own bay stamps it as done (job.stet, shop.stet).
+- **On the page, a tank changes its place only by a lift that the shop allows,** apart from Undo, Redo, Start over and another tab's save, which swap the whole shop (state/session.stet, app.stet).
+- **The foreman's lifts are made only with the warnings that are due.** They come from a button on the card that has the warning, from Enter, or from a drop, and a drop never shuts anybody in. Every other lift is one that the driver chose (app.stet, state/session.stet, state/clock.stet, scene/grip.stet).
+- **A saved shop is opened only if** it has from 1 to 12 jobs, its hour is from 0 to a billion, no tank is parked for over a week, and the crane isn't booked for over 10,000 hours. The calendar has a date for any day (saving.stet, calendar.stet).
 
-These are only tested.
+No claim can say what a view draws. So it's proved that a lift comes with a true warning, and only tested that the card shows it and that Enter waits for the card. The claims about the page rest on Stet's model of its vars, which is experimental. They cover every handler, but not a new line in state/session.stet that sets the shop directly.
 
-- The listed moves free the trapped tank, and each carries the right warning. They may not be the fewest. The planner found moves on every generated floor, but that isn't guaranteed, and the page says so if it finds none.
-- A placement also warns of the tanks that it will shut in later, once the shells in the welding bay have grown.
-- A placement that has room and a route is allowed, and the driver gets every order out in the end.
+### Checked as it runs
+
+- Each time that the foreman has lifts made, they and their warnings are compared with the floor as it is then. If a click came just after the floor had changed, nothing moves and the page says so. The comparison is proved to accept just what's true. No test reaches that message, since a test's clicks are never late.
+- A saved shop is checked against the rules about overlaps and repairs as it's read. If it's refused, the page opens on the first Monday.
+
+### Only tested
+
+- The planner finds moves for a trapped tank, and the driver gets every order out, on ordinary cluttered floors. **Neither is always so.** On a tightly packed floor the page can say "No moves were found", or give orders "No date", even where a way exists. The moves may not be the fewest.
+- A suggestion is the spot in its bay that shuts in the fewest tanks.
 - If you do nothing, and no new flaw turns up, each tank ships at the hour that was forecast.
-- A saved shop whose tanks overlap isn't opened.
+- A shop that was saved in play reads back the same, and one with absurd dates isn't opened.
+- The hall's measurements. rules/model.tests compares refusals and warnings with a plain picture of the floor that has its own.
 - Everything that the page draws and says, and its controls.
 
 ## What the brief left open
