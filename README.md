@@ -33,7 +33,7 @@ These hold for calls that return. The claims are in site/src/rules, unless a fol
 - **A suggestion is a place that will be allowed.** It's in the tank's own bay if one lift can get it there, and otherwise in the parking bay. There's none only if neither would be an improvement or can be reached (placement.stet).
 - **A warning has exactly the tanks that a move shuts in,** at once or when the shells in the welding bay have grown. However long the crews work after a placement, with no further lift, a tank that's then trapped was named, or was going to be trapped without it (warnings.stet, placement.stet).
 - **The shop never refuses the driver's lifts,** and he never moves a tank that's parked or has a crew. Who gets a crew is only tested (driver.stet).
-- **A repaired weld is inspected, and then water tested, before its tank ships.** A weld that has failed or leaked is repaired first, and only a finished tank can leave. Nothing is ever taken off a job's card, and only work in the stage's own bay stamps it as done (job.stet, shop.stet).
+- **A repaired weld is inspected, and then water tested, before its tank ships.** A weld that has failed or leaked is repaired first, and only a finished tank can leave. Nothing is ever taken off a job's card, and once the shop has opened, only work in a stage's own bay stamps that stage as done (job.stet, shop.stet).
 - **On the page, a tank changes its place only by a lift that the shop allows,** apart from Undo, Redo, Start over and another tab's save, which swap the whole shop (state/session.stet, app.stet).
 - **The foreman's lifts are made only with the warnings that are due.** They come from a button on the card that has the warning, from Enter, or from a drop, and a drop never shuts anybody in. Every other lift is one that the driver chose (app.stet, state/session.stet, state/clock.stet, scene/grip.stet).
 - **A saved shop is opened only if** it has from 1 to 12 jobs, its hour is from 0 to a billion, no tank is parked for over a week, and the crane isn't booked for over 10,000 hours. The calendar has a date for any day (saving.stet, calendar.stet).

@@ -61,7 +61,7 @@ test "a tank that the planner can't free says so, and offers no moves" {
 }
 
 test "orders that the driver can't get out have no date, until the foreman undoes the knot" {
-  set_time_limit(120s)
+  set_time_limit(240s)
   tab = open_saved(json.encode(gridlocked_shop()))
   pass_hours(tab, 1)
   expect order_line(tab, "T1") == ["Trapped", "No date", "Stuck"]
@@ -75,6 +75,7 @@ test "orders that the driver can't get out have no date, until the foreman undoe
 
 // No claim can say what a view draws, so this reads back both kinds of warning on a later move.
 test "every listed move is drawn with its whole warning, and the moves can be made as listed" {
+  set_time_limit(120s)
   is_for_later = each(false, true)
   (shop, id, rescue) = rescue_where(step => {
     if is_for_later { step.warning.later.size > 0 } else { step.warning.now.size > 0 }

@@ -140,7 +140,11 @@ pub fn Job.load(self) -> Tank {
     else Tank { at: hall.entrance(@order.diameter), diameter: @order.diameter, height: @height() }
 }
 
-pub fn Job.is_shipped(self) -> Bool { @place is :shipped(_) }
+pub fn Job.is_shipped(self) -> Bool {
+  claim result == (@place != :yard and @footprint() is none)
+
+  @place is :shipped(_)
+}
 
 // The present stage, and those after it.
 pub fn Job.stages_left(self) -> List<Stage> {

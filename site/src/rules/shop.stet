@@ -140,8 +140,12 @@ pub fn Shop.lift(edit self, lift: Lift) -> Bool {
 
   // The floor ends up just as a warning about this placement supposes that it will.
   claim if result { @floor() == lift.outcome(old @jobs, (old self).floor()) }
+  claim if result and not lift.ships {
+    @jobs[lift.id].place is :floor(at) and lift.route.last() == at
+  }
+
   claim if result and lift.ships {
-    @jobs[lift.id].is_shipped()
+    @jobs[lift.id].place == :shipped(@hour)
       and hall.is_at_door(lift.end().square(@jobs[lift.id].order.diameter))
   }
 
@@ -182,6 +186,8 @@ pub fn Shop.staffed(self) -> List<Int> {
 }
 
 pub fn Shop.work_an_hour(edit self) {
+  claim @hour == old @hour + 1
+
   // No tank outgrows the height that a warning allowed for.
   claim every id, job in old @jobs {
     if job.place is :floor(at) { @jobs[id].height_if_left_at(at) == job.height_if_left_at(at) }
