@@ -1,4 +1,4 @@
-import ./samples { cluttered_shop }
+import ./samples { at, cluttered_shop, job_at, shop_of }
 
 // Makes a rescue's moves, and returns how many tanks they shut in along the way.
 fn check_warnings(take shop: Shop, rescue: Rescue) -> Int {
@@ -23,4 +23,14 @@ test "each move of a rescue warns of just the tanks that it shuts in" {
   }
 
   expect shut_in > 0
+}
+
+test "a tank that's only beside the way out isn't listed" {
+  shop = shop_of([
+    (job_at(:finished, 3, 8), at(19, 12)),
+    (job_at(:finished, 4, 8), at(22, 11)),
+    (job_at(:finished, 2, 6), at(23, 7)),
+  ])
+  :trapped(rescue) = of(shop, 0) else panic("the third tank blocks the aisle")
+  expect rescue.steps.map(step => step.lift.id) == [2]
 }
