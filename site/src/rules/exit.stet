@@ -31,6 +31,13 @@ pub fn of(shop: Shop, id: Int) -> Exit {
       and every step in rescue.steps { not step.lift.ships }
   }
 
+  // No move is listed once the tank is free.
+  claim if result is :trapped(rescue) {
+    every made in 0..rescue.steps.size {
+      has_no_way_out(plans.floor_after(shop, rescue.steps.map(step => step.lift)[..made]), id)
+    }
+  }
+
   tank = shop.jobs[id].tank() else return :outside
   if traps.way_out(shop.floor(), id, tank) is some(route) {
     return :clear(Lift { id, route, ships: true })

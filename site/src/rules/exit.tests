@@ -1,4 +1,4 @@
-import ./samples { at, cluttered_shop, job_at, shop_of }
+import ./samples { at, cluttered_shop, crowded_shop, job_at, shop_of }
 
 // Makes a rescue's moves, and returns how many tanks they shut in along the way.
 fn check_warnings(take shop: Shop, rescue: Rescue) -> Int {
@@ -33,4 +33,24 @@ test "a tank that's only beside the way out isn't listed" {
   ])
   :trapped(rescue) = of(shop, 0) else panic("the third tank blocks the aisle")
   expect rescue.steps.map(step => step.lift.id) == [2]
+}
+
+// Whether the shop would take each tank to where its lift ends, by any route, and that frees `id`.
+fn would_free(take shop: Shop, id: Int, lifts: [Lift]) -> Bool {
+  for lift in lifts {
+    _ = shop.lift(shop.lift_to(lift.id, lift.end()) else return false)
+  }
+
+  not traps.is_trapped(shop.floor(), id)
+}
+
+test "no move of a rescue could be left out" {
+  set_time_limit(120s)
+  shop = crowded_shop(u64(each(0..20)))
+  for id in shop.priority {
+    :trapped(rescue) = of(shop, id) else continue
+    lifts = rescue.steps.map(step => step.lift)
+    expect would_free(shop, id, lifts)
+    for i in 0..lifts.size { expect not would_free(shop, id, lifts[..i] + lifts[i + 1..]) }
+  }
 }

@@ -3,7 +3,9 @@ import random
 import ./floor { Diameter, Floor, Tank }
 import ./geometry { Spot }
 import ./job { Job }
+import ./opening
 import ./order { Height, Order, Stage }
+import ./placement
 import ./shop { Lift, Shop }
 
 pub fn at(x: Int, y: Int) -> Spot { Spot { x, y } }
@@ -59,6 +61,36 @@ pub fn cluttered_shop(seed: u64, job_count: Size) -> Shop {
 
   shop
 }
+
+// The book's twelve tanks at their full height, as a foreman could crowd them toward the door. They
+// start along the walls, each with a way out, and any lift can be made backward. So there are always
+// moves that free any of them.
+pub fn crowded_shop(seed: u64) -> Shop {
+  var dice = random.new(seed)
+  var shop = shop_of(List.filled_by(12, id => {
+    order = opening.shop().jobs[id].order
+    (job_at(welded_stages[dice.below(4)], order.diameter, order.height), along_the_walls[id])
+  }))
+
+  var ids = copy shop.priority
+  dice.shuffle(edit ids)
+  shop.set_priority(copy ids)
+  for id in ids + ids + ids {
+    spot = dice.sample(placement.landings(shop, id), 7).min_by(it => (it.y - 7).abs() - it.x)
+      else panic("it can stay where it is")
+    _ = shop.lift(shop.lift_to(id, spot) else panic("it's a landing"))
+  }
+
+  shop.free_crane()
+  shop
+}
+
+const welded_stages: List<Stage> = [:inspection, :polishing, :water_test, :finished]
+
+const along_the_walls: List<Spot> = [
+  at(0, 0), at(17, 0), at(8, 0), at(20, 0), at(4, 0), at(24, 0),
+  at(27, 0), at(11, 0), at(3, 13), at(7, 12), at(12, 14), at(15, 13),
+]
 
 // Nine tanks of full height, wedged so that the planner can't get any of them to its next bay, or
 // to the door. A search found it, since random floors are never this bad.
