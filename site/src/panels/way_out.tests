@@ -57,7 +57,7 @@ test "a tank that the planner can't free says so, and offers no moves" {
   ]
   expect tab.count(css(".route, .landing")) == 0
   select(tab, "T8")
-  expect tab.count(css(".way-out li")) == 4 and tab.count(css(".landing")) == 4
+  expect tab.count(css(".way-out li")) == 3 and tab.count(css(".landing")) == 3
 }
 
 test "orders that the driver can't get out have no date, until the foreman undoes the knot" {
@@ -69,7 +69,7 @@ test "orders that the driver can't get out have no date, until the foreman undoe
   expect tab.texts(css(".job-card dd")) == ["Mon 25 Jan", "No date", "Stuck"]
   expect tab.texts(css(".score")) == ["0 of 9 on time"]
   select(tab, "T8")
-  tab.click("Make these 4 moves")
+  tab.click("Make these 3 moves")
   expect not tab.texts(css(".order .ships")).has("No date") and tab.count(css(".shift")) == 0
 }
 

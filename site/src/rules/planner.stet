@@ -1,12 +1,14 @@
-// Works out the lifts that get a tank to a goal, shifting whatever is in its way. A plan is short,
-// but may not be the shortest.
+// Works out the lifts that get a tank to a goal, shifting whatever is in its way. No lift of a
+// plan can be left out, but another plan may be shorter.
 import ./floor { Floor, Tank }
 import ./geometry { Patch, Spot }
 import ./goals { Goal }
 import ./hall { Bay }
 import ./plans
 import ./routes { Reach }
+import ./shifts { Shift }
 import ./shop { Lift, Shop }
+import ./traps { has_no_way_out }
 import ./warnings
 
 // The last lift is job `id`'s own. No other job is moved unless it's in `movable`.
@@ -17,14 +19,26 @@ pub fn plan(shop: Shop, id: Int, goal: Goal, movable: [Int], most_pulls: Size = 
       and every lift in lifts { lift.id == id or movable.has(lift.id) }
   }
 
+  claim if result is some(lifts) and goal == :door and shop.jobs[id].place is :floor(_) {
+    stays_trapped(shop, lifts[..lifts.size - 1], id)
+  }
+
   if shop.jobs[id].is_shipped() { return none }
-  errand = Errand { id, goal }
-  if not Planner(shop).is_possible_without(errand, movable) { return none }
+  (planner, errand) = (Planner(shop), Errand { id, goal })
+  if not planner.is_possible_without(errand, movable) { return none }
   for pulls in 0..=most_pulls {
-    if Planner(shop).untangle(errand, movable, pulls) is some(lifts) { return lifts }
+    lifts = Planner(shop).untangle(errand, movable, pulls) else continue
+    proposed = lifts[..lifts.size - 1].map(lift => Shift { id: lift.id, to: lift.end() })
+    needed = shifts.needed(planner.floor, proposed, floor => planner.is_possible_on(errand, floor))
+    return planner.follow(needed, errand, movable)
   }
 
   none
+}
+
+// Whether job `id` has no way out as each of these lifts begins.
+pub spec fn stays_trapped(shop: Shop, lifts: [Lift], id: Int) -> Bool {
+  every made in 0..lifts.size { has_no_way_out(plans.floor_after(shop, lifts[..made]), id) }
 }
 
 // The best place in this bay that one lift can take the tank to.
@@ -77,6 +91,35 @@ spec fn adds_only(before: [Lift], after: [Lift], id: Int, movable: [Int]) -> Boo
 
 // `keep_clear` has the lanes that other tanks are waiting to use.
 type Errand { id: Int, goal: Goal, keep_clear: List<Patch> = [] }
+
+// Makes shifts until the errand can be done, and then does it.
+fn Planner.follow(take self, proposed: [Shift], errand: Errand, movable: [Int]) -> List<Lift> {
+  proved require @can_take_on(errand) and @lifts.is_empty()
+  claim plans.are_clear(old @shop, result)
+    and ends_at_goal(old @shop, result, errand.id, errand.goal)
+    and adds_only([], result, errand.id, movable)
+  claim if errand.goal == :door and (old @shop).jobs[errand.id].place is :floor(_) {
+    stays_trapped(old @shop, result[..result.size - 1], errand.id)
+  }
+
+  while not @lift_directly(errand) {
+    invariant identical(@shop, old @shop)
+      and @is_open()
+      and adds_only([], @lifts, errand.id, movable)
+    invariant if errand.goal == :door and @shop.jobs[errand.id].place is :floor(_) {
+      @floor.tanks[errand.id] is not none and stays_trapped(@shop, @lifts, errand.id)
+    }
+
+    shift = proposed[@lifts.size]
+    if shift.id != errand.id and not movable.has(shift.id) { panic("that tank has to stay") }
+    tank = @floor.tanks[shift.id] else panic("only a tank on the floor is shifted")
+    route = routes.search(@floor, shift.id, tank).route_to(shift.to) else panic("it was tried out")
+    if not @floor.has_room(shift.id, shift.to.square(tank.diameter)) { panic("it was tried out") }
+    @make(Lift { id: shift.id, route })
+  }
+
+  @lifts
+}
 
 // Blockers can block each other. Pulling a tank or two out of the knot first usually undoes it, but
 // each pull multiplies the work.
@@ -142,19 +185,28 @@ fn Planner.lift_directly(edit self, errand: Errand) -> Bool {
   claim identical(@shop, old @shop) and adds_only(old @lifts, @lifts, errand.id, [])
   claim if result { ends_at_goal(@shop, @lifts, errand.id, errand.goal) }
   claim (result and errand.goal == :door) or @is_open()
+  claim if result { @lifts[..@lifts.size - 1] == old @lifts } else { identical(self, old self) }
+  claim if errand.goal == :door and not result and @floor.tanks[errand.id] is not none {
+    has_no_way_out(@floor, errand.id)
+  }
 
   (reach, spots) = @landings(errand, @floor)
   ships = errand.goal == :door
   spot = (if ships { spots.first() } else { @least_harmful(errand.id, spots) }) else return false
-  lift = Lift { id: errand.id, route: reach.route_to(spot) else panic("it was reached"), ships }
+  @make(Lift { id: errand.id, route: reach.route_to(spot) else panic("it was reached"), ships })
+  true
+}
+
+fn Planner.make(edit self, take lift: Lift) {
+  proved require @is_open() and lift.is_clear(@shop.jobs, @floor)
+
   @floor = lift.outcome(@shop.jobs, @floor)
   @lifts.push(lift)
-  true
 }
 
 // The spots on this floor that meet the errand, are free and can be reached, with the best first.
 fn Planner.landings(self, errand: Errand, floor: Floor) -> (Reach, List<Spot>) {
-  tank = @tank(errand.id)
+  tank = floor.tanks[errand.id] else @tank(errand.id)
   reach = routes.search(floor, errand.id, tank)
   var spots = errand.goal.spots(@shop.jobs[errand.id]).filter(spot => reach.has(spot))
   if errand.goal != :door {
@@ -210,5 +262,9 @@ fn Planner.blockers(self, errand: Errand, movable: [Int]) -> List<Int>? {
 }
 
 fn Planner.is_possible_without(self, errand: Errand, ids: [Int]) -> Bool {
-  @first_route(errand, @floor.without(ids)) is not none
+  @is_possible_on(errand, @floor.without(ids))
+}
+
+fn Planner.is_possible_on(self, errand: Errand, floor: Floor) -> Bool {
+  @first_route(errand, floor) is not none
 }

@@ -63,8 +63,8 @@ pub fn cluttered_shop(seed: u64, job_count: Size) -> Shop {
 }
 
 // The book's twelve tanks at their full height, as a foreman could crowd them toward the door. They
-// start along the walls, each with a way out, and any lift can be made backward. So there are always
-// moves that free any of them.
+// start along the walls, each with a way out, and any lift can be made backward. So there are
+// always moves that free any of them.
 pub fn crowded_shop(seed: u64) -> Shop {
   var dice = random.new(seed)
   var shop = shop_of(List.filled_by(12, id => {
