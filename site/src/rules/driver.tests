@@ -1,4 +1,4 @@
-import ./samples { at, cluttered_shop, job_at, shop_of }
+import ./samples { at, cluttered_shop, gridlocked_shop, job_at, shop_of }
 
 fn next_moved(shop: Shop) -> List<Int> { next_lifts(shop).map(lift => lift.id) }
 
@@ -37,4 +37,8 @@ test "left alone, the driver ships everything from a cluttered floor" (seed: u64
   while not shop.is_done() and shop.hour < 1000 { _ = run_an_hour(edit shop) }
 
   expect shop.is_done()
+}
+
+test "the driver undoes a knot that has brought the shop to a halt" {
+  expect not next_lifts(gridlocked_shop()).is_empty()
 }

@@ -1,4 +1,4 @@
-import ./samples { at, cluttered_shop, crowded_shop, job_at, shop_of }
+import ./samples { at, cluttered_shop, crowded_shop, gridlocked_shop, job_at, shop_of }
 
 // Makes a rescue's moves, and returns how many tanks they shut in along the way.
 fn check_warnings(take shop: Shop, rescue: Rescue) -> Int {
@@ -53,4 +53,10 @@ test "no move of a rescue could be left out" {
     expect would_free(shop, id, lifts)
     for i in 0..lifts.size { expect not would_free(shop, id, lifts[..i] + lifts[i + 1..]) }
   }
+}
+
+test "a tank is freed though its blockers have to make room for each other" {
+  (shop, id) = each((crowded_shop(149), 1), (gridlocked_shop(), 0))
+  :trapped(rescue) = of(shop, id) else panic("no moves were found")
+  expect would_free(shop, id, rescue.steps.map(step => step.lift))
 }
