@@ -1,4 +1,4 @@
-import ./samples { at, cluttered_shop, gridlocked_shop, job_at, shop_of }
+import ./samples { at, cluttered_shop, crowded_shop, gridlocked_shop, job_at, shop_of }
 
 fn next_moved(shop: Shop) -> List<Int> { next_lifts(shop).map(lift => lift.id) }
 
@@ -32,8 +32,9 @@ test "two lifts keep the crane busy for two hours" {
   expect run_an_hour(edit shop).size == 1
 }
 
-test "left alone, the driver ships everything from a cluttered floor" (seed: u64) {
-  var shop = cluttered_shop(seed, 12)
+test "left alone, the driver ships everything from a cluttered or crowded floor" (seed: u64) {
+  set_time_limit(240s)
+  var shop = each(cluttered_shop(seed, 12), crowded_shop(seed))
   while not shop.is_done() and shop.hour < 1000 { _ = run_an_hour(edit shop) }
 
   expect shop.is_done()

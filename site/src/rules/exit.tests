@@ -60,3 +60,10 @@ test "a tank is freed though its blockers have to make room for each other" {
   :trapped(rescue) = of(shop, id) else panic("no moves were found")
   expect would_free(shop, id, rescue.steps.map(step => step.lift))
 }
+
+// No claim says that moves are found, so this draws floors on which they're known to exist.
+test "however the book's tanks are crowded, each trapped one has its moves" {
+  set_time_limit(240s)
+  shop = crowded_shop(u64(each(0..200)))
+  expect shop.priority.filter(id => of(shop, id) is :stuck) == []
+}
