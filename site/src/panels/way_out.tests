@@ -1,8 +1,8 @@
 import json
 import test_tabs { css, open_tab }
-import ../rules/samples { cluttered_shop, gridlocked_shop }
+import ../rules/samples { cluttered_shop, gridlocked_shop, packed_shop }
 import ../rules/shop { Shop }
-import ../steps { open_saved, order_line, pass_hours, select }
+import ../steps { open_saved, order_line, select }
 
 with test_tabs
 
@@ -50,27 +50,24 @@ test "a listed move that would shut another tank in says so" {
 
 test "a tank that the planner can't free says so, and offers no moves" {
   set_time_limit(120s)
-  tab = open_saved(json.encode(gridlocked_shop()))
+  tab = open_saved(json.encode(packed_shop()))
+  select(tab, "T4")
   expect tab.texts(css(".way-out > *")) == [
     "No route to the door",
     "No moves were found that free it. Try shifting the tanks around it by hand.",
   ]
   expect tab.count(css(".route, .landing")) == 0
-  select(tab, "T8")
-  expect tab.count(css(".way-out li")) == 3 and tab.count(css(".landing")) == 3
 }
 
-test "orders that the driver can't get out have no date, until the foreman undoes the knot" {
-  set_time_limit(240s)
+test "on a gridlocked floor every order has a date, and the listed moves free a tank" {
+  set_time_limit(120s)
   tab = open_saved(json.encode(gridlocked_shop()))
-  pass_hours(tab, 1)
-  expect order_line(tab, "T1") == ["Trapped", "No date", "Stuck"]
-  expect tab.texts(css(".order .ships")) == List.filled(9, "No date")
-  expect tab.texts(css(".job-card dd")) == ["Mon 25 Jan", "No date", "Stuck"]
-  expect tab.texts(css(".score")) == ["0 of 9 on time"]
-  select(tab, "T8")
-  tab.click("Make these 3 moves")
-  expect not tab.texts(css(".order .ships")).has("No date") and tab.count(css(".shift")) == 0
+  expect tab.texts(css(".order .ships")).count(date => date.ends_with(" Jan")) == 9
+  moves = tab.count(css(".way-out li"))
+  expect tab.count(css(".landing")) == moves
+  tab.click("Make these {moves} moves")
+  tab.click("Ship it")
+  expect order_line(tab, "T1") == ["Shipped", "Mon 11 Jan", "On time"]
 }
 
 // No claim can say what a view draws, so this reads back both kinds of warning on a later move.

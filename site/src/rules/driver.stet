@@ -2,6 +2,7 @@
 import ./goals
 import ./planner
 import ./plans
+import ./shifts
 import ./shop { Lift, Shop }
 
 // The lifts that get the most urgent waiting tank to its next bay, or out of the door. He shifts
@@ -18,16 +19,22 @@ pub fn next_lifts(shop: Shop) -> List<Lift> {
     id => not (shop.is_parked(id) or staffed.has(id) or shop.jobs[id].is_shipped())
   )
 
-  // He only stops to think through a hard knot once it has brought the shop to a halt.
-  most_pulls: Size = if staffed.is_empty() { 2 } else { 0 }
+  walks = walks_for_a_knot(shop)
   for id in idle {
     if not is_due_to_move(shop, id) { continue }
-    if planner.plan(shop, id, goals.next_for(shop.jobs[id]), idle, most_pulls) is some(lifts) {
+    if planner.plan(shop, id, goals.next_for(shop.jobs[id]), idle, walks) is some(lifts) {
       return lifts
     }
   }
 
   []
+}
+
+// He only stops to think through a knot once it has brought the shop to a halt. Even then he soon
+// gives up while a tank is parked, since there may be no answer until it's released.
+fn walks_for_a_knot(shop: Shop) -> Size {
+  if not shop.staffed().is_empty() { return 0 }
+  if shop.priority.any(id => shop.is_parked(id)) { 1 } else { shifts.ample_walks }
 }
 
 // A tank is only taken to a bay if it will get a crew there.

@@ -51,8 +51,13 @@ test "a standstill ends at the very hour that each parking runs out" {
   expect of(shop).map(outlook => outlook.ships_at) == [40, 47]
 }
 
-test "a gridlocked floor has no dates, whether or not a tank on it is parked" {
+test "a gridlocked floor has all its dates, and they come true, with a tank parked or not" {
   var shop = gridlocked_shop()
   shop.set_parked(0, each(false, true))
-  expect of(shop) == List.filled(9, Outlook {})
+  outlooks = of(shop)
+  while not shop.is_done() and shop.hour < 1000 { _ = driver.run_an_hour(edit shop) }
+
+  for id, job in shop.jobs {
+    expect outlooks[id].ships_at.map(hour => Place.shipped(hour)) == job.place
+  }
 }

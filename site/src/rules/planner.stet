@@ -11,8 +11,15 @@ import ./shop { Lift, Shop }
 import ./traps { has_no_way_out }
 import ./warnings
 
-// The last lift is job `id`'s own. No other job is moved unless it's in `movable`.
-pub fn plan(shop: Shop, id: Int, goal: Goal, movable: [Int], most_pulls: Size = 2) -> List<Lift>? {
+// The last lift is job `id`'s own. No other job is moved unless it's in `movable`. Blockers can
+// block each other, and `walks` is how many tries a slower search gets at such a knot.
+pub fn plan(
+  shop: Shop,
+  id: Int,
+  goal: Goal,
+  movable: [Int],
+  walks: Size = shifts.ample_walks,
+) -> List<Lift>? {
   claim if result is some(lifts) {
     plans.are_clear(shop, lifts)
       and ends_at_goal(shop, lifts, id, goal)
@@ -26,14 +33,9 @@ pub fn plan(shop: Shop, id: Int, goal: Goal, movable: [Int], most_pulls: Size = 
   if shop.jobs[id].is_shipped() { return none }
   (planner, errand) = (Planner(shop), Errand { id, goal })
   if not planner.is_possible_without(errand, movable) { return none }
-  for pulls in 0..=most_pulls {
-    lifts = Planner(shop).untangle(errand, movable, pulls) else continue
-    proposed = lifts[..lifts.size - 1].map(lift => Shift { id: lift.id, to: lift.end() })
-    needed = shifts.needed(planner.floor, proposed, floor => planner.is_possible_on(errand, floor))
-    return planner.follow(needed, errand, movable)
-  }
-
-  none
+  proposed = planner.propose(errand, movable, walks) else return none
+  needed = shifts.needed(planner.floor, proposed, floor => planner.is_possible_on(errand, floor))
+  planner.follow(needed, errand, movable)
 }
 
 // Whether job `id` has no way out as each of these lifts begins.
@@ -92,6 +94,22 @@ spec fn adds_only(before: [Lift], after: [Lift], id: Int, movable: [Int]) -> Boo
 // `keep_clear` has the lanes that other tanks are waiting to use.
 type Errand { id: Int, goal: Goal, keep_clear: List<Patch> = [] }
 
+// Shifts after which the errand can be done, though it may not need them all.
+fn Planner.propose(self, errand: Errand, movable: [Int], walks: Size) -> List<Shift>? {
+  proved require @can_take_on(errand)
+
+  if @is_possible_on(errand, @floor) { return [] }
+  var attempt = copy self
+  if attempt.bring(errand, movable) {
+    lifts = attempt.lifts
+    return lifts[..lifts.size - 1].map(lift => Shift { id: lift.id, to: lift.end() })
+  }
+
+  ids = @floor.ids()
+    .filter(id => (id == errand.id or movable.has(id)) and @floor.tanks[id] is not none)
+  shifts.search(@floor, ids, walks, floor => @is_possible_on(errand, floor))
+}
+
 // Makes shifts until the errand can be done, and then does it.
 fn Planner.follow(take self, proposed: [Shift], errand: Errand, movable: [Int]) -> List<Lift> {
   proved require @can_take_on(errand) and @lifts.is_empty()
@@ -119,37 +137,6 @@ fn Planner.follow(take self, proposed: [Shift], errand: Errand, movable: [Int]) 
   }
 
   @lifts
-}
-
-// Blockers can block each other. Pulling a tank or two out of the knot first usually undoes it, but
-// each pull multiplies the work.
-fn Planner.untangle(take self, errand: Errand, movable: [Int], pulls: Size) -> List<Lift>? {
-  proved require @can_take_on(errand)
-  claim if result is some(lifts) {
-    plans.are_clear(old @shop, lifts)
-      and ends_at_goal(old @shop, lifts, errand.id, errand.goal)
-      and adds_only(old @lifts, lifts, errand.id, movable)
-  }
-
-  if pulls == 0 {
-    return if @bring(errand, movable) { @lifts } else { none }
-  }
-
-  for id in [errand.id] + movable.filter(other => other != errand.id) {
-    tank = @floor.tanks[id] else continue
-    var attempt = copy self
-    if not attempt.lift_directly(Errand {
-      id,
-      goal: :aside,
-      keep_clear: [tank.patch(), hall.aisle],
-    }) {
-      continue
-    }
-
-    if attempt.untangle(errand, movable, pulls - 1) is some(lifts) { return lifts }
-  }
-
-  none
 }
 
 // Each level of the recursion has one less tank that it may move.

@@ -62,7 +62,7 @@ test "a tank backs away, if it's what pins its own blocker in the doorway" {
     (job_at(:finished, 3, 8), at(24, 8)),
     (job_at(:polishing, 3, 8), at(27, 8)),
   ])
-  expect plan(shop, 3, :door, shop.priority, most_pulls: 0) is none
+  expect plan(shop, 3, :door, shop.priority, walks: 0) is none
   expect moved(shop, 3, :door, shop.priority).count(id => id == 3) == 2
 }
 

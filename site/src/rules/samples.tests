@@ -92,8 +92,8 @@ const along_the_walls: List<Spot> = [
   at(27, 0), at(11, 0), at(3, 13), at(7, 12), at(12, 14), at(15, 13),
 ]
 
-// Nine tanks of full height, wedged so that the planner can't get any of them to its next bay, or
-// to the door. A search found it, since random floors are never this bad.
+// Nine tanks of full height, wedged so that none gets to its next bay, or to the door, by having
+// its blockers shifted one at a time. A search found it, since random floors are never this bad.
 pub fn gridlocked_shop() -> Shop {
   wedged: List<(Stage, Diameter, Spot)> = [
     (:finished, 3, at(12, 7)), (:finished, 3, at(12, 11)), (:finished, 4, at(19, 1)),
@@ -104,6 +104,22 @@ pub fn gridlocked_shop() -> Shop {
 
   // The planner tries blockers in order of priority, and other orders let it through.
   shop.set_priority([8, 1, 5, 6, 2, 3, 4, 7, 0])
+  shop
+}
+
+// Twelve tanks of the largest size, which is far more steel than the book has, packed toward the
+// door. A search found it, as a floor on which the planner finds no moves for the fourth tank.
+pub fn packed_shop() -> Shop {
+  placed = [
+    (3, at(6, 9)), (1, at(10, 11)), (0, at(10, 7)), (4, at(14, 11)), (9, at(14, 7)),
+    (2, at(18, 11)), (10, at(19, 3)), (5, at(18, 7)), (7, at(22, 11)), (6, at(22, 7)),
+    (11, at(26, 3)), (8, at(26, 7)),
+  ]
+  var shop = Shop(List.filled(12, job_at(:water_test, 4, 8)))
+  for (id, spot) in placed {
+    _ = shop.lift(shop.lift_to(id, spot) else panic("it's clear"))
+  }
+
   shop
 }
 
