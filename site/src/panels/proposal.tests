@@ -78,3 +78,19 @@ test "an Enter that's still held from asking for a suggestion doesn't confirm it
   tab.press("enter")
   expect is_standing_at(tab, "T3", 11, 0)
 }
+
+test "in a small window, Enter on a tag brings the warning into sight before anybody is shut in" {
+  tab = open_tab("/")
+  tab.resize(900, 500)
+  tab.click("Make these 2 moves")
+  tab.focus("T2 on the floor plan")
+  for key in List.filled(6, "up") + List.filled(15, "right") { tab.press(key) }
+
+  expect tab.bounding_box(css(".verdict")).y > 500.0
+  tab.press("enter")
+  expect is_standing_at(tab, "T2", 12, 13)
+  warning = tab.bounding_box(css(".verdict"))
+  expect warning.y >= 0.0 and warning.y + warning.height <= 500.0
+  tab.press("enter")
+  expect is_standing_at(tab, "T2", 27, 7)
+}
