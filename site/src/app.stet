@@ -31,13 +31,12 @@ claim never uses session.jump_to except [
 // Only the clock makes lifts that come with no warning, and it proves that the driver chose them.
 claim never uses session.advance except [clock.pass_hour]
 
-// Every other lift is made from a card that draws its warning, by Enter while that card is open, or
-// by a drop, which grip.stet proves to shut nobody in.
+// Every other lift is made from a card that draws its warning, or is proved to shut nobody in.
 claim never uses session.decide except [foreman.decide]
 claim never uses foreman.decide except [foreman.adjust, foreman.make_moves, foreman.place]
 claim never uses foreman.make_moves except [way_out.Moves]
 claim never uses foreman.place except [placing.confirm, way_out.ShipButton]
-claim never uses placing.confirm except [proposal.Proposal, placing.press, grip.let_go]
+claim never uses placing.confirm except [proposal.Proposal, grip.let_go]
 
 view Page() {
   <div class="console dark" class.is-running={clock.is_running} on.keydown={keys.press(event)}>
