@@ -36,7 +36,7 @@ claim never uses session.decide except [foreman.decide]
 claim never uses foreman.decide except [foreman.adjust, foreman.make_moves, foreman.place]
 claim never uses foreman.make_moves except [way_out.Moves]
 claim never uses foreman.place except [placing.confirm, way_out.ShipButton]
-claim never uses placing.confirm except [proposal.Proposal, grip.let_go]
+claim never uses placing.confirm except [proposal.Proposal, placing.confirm_if_harmless]
 
 view Page() {
   <div class="console dark" class.is-running={clock.is_running} on.keydown={keys.press(event)}>

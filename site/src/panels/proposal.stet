@@ -12,7 +12,7 @@ pub view Proposal(id: Int, verdict: Verdict) {
     class="notice {placing.tone}"
     aria-label="Placement"
     tabindex="-1"
-    on.keydown={placing.press(id, event)}
+    on.keydown={placing.press(id, event, () => placing.confirm())}
   >
     <div class="verdict" role="status">
       match verdict {

@@ -35,6 +35,8 @@ test "a placement by the arrow keys names and marks the tanks that it would shut
   ]
   expect tab.texts(css(".is-threatened .tag-name")) == ["T1", "T3", "T4", "T5", "T6"]
   tab.press("enter")
+  expect tab.is_focused(css("#placement")) and is_standing_at(tab, "T2", 12, 13)
+  tab.press("enter")
   expect tab.texts(css(".is-trapped .tag-name")) == ["T1", "T3", "T4", "T5"]
   expect order_line(tab, "T1") == ["Trapped", "Mon 18 Jan", "4 days late"]
 }
@@ -93,4 +95,11 @@ test "in a small window, Enter on a tag brings the warning into sight before any
   expect warning.y >= 0.0 and warning.y + warning.height <= 500.0
   tab.press("enter")
   expect is_standing_at(tab, "T2", 27, 7)
+}
+
+test "a move by the arrow keys that shuts nobody in takes one Enter" {
+  tab = open_tab("/")
+  tab.press_in("T1 on the floor plan", "right")
+  tab.press("enter")
+  expect is_standing_at(tab, "T1", 25, 0)
 }

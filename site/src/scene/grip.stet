@@ -4,7 +4,6 @@ import extra/sortable/dragging
 import widgets/toasts
 import ../rules/geometry { Spot }
 import ../rules/hall
-import ../state/foreman
 import ../state/placing
 import ../state/session
 import ../words
@@ -63,18 +62,9 @@ fn snap(middle: F64, diameter: Int, hall_length: Int) -> Int {
   }
 }
 
-// A placement that would shut a tank in stays open, so that the foreman has to confirm it.
 fn let_go() {
-  claim before foreman.place(step) {
-    step.warning.now.is_empty() and step.warning.later.is_empty()
-  }
-
   match placing.verdict else return {
-    :allowed(_, warning) => if warning.count() == 0 {
-      placing.confirm()
-    } else {
-      Window.focus("placement")
-    }
+    :allowed(_, _) => placing.confirm_if_harmless()
     :refused(:already_there) => placing.cancel()
     :refused(refusal) => {
       toasts.show(

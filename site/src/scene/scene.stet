@@ -106,7 +106,7 @@ view Tag(id: Int, pose: Pose) {
     role="button"
     tabindex="0"
     aria-label="{words.tag(id)} on the floor plan"
-    on.keydown={placing.press(id, event)}
+    on.keydown={placing.press(id, event, () => placing.enter_on_tag(id))}
     class.is-threatened={placing.threatened.has(id)}
     class.is-selected={session.selected == id}
     class.is-trapped={session.statuses[id] == :trapped}

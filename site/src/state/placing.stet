@@ -50,9 +50,26 @@ pub fn confirm() {
   if @verdict is some(:allowed(lift, warning)) { foreman.place(Step { lift, warning }) }
 }
 
-// The arrow keys move job `id`'s placement a meter at a time, and Enter confirms it.
-pub fn press(id: Int, event: KeyEvent) {
-  is_placing = session.selected == id and session.aim is not none
+// Confirms from the picture, where the card may be out of sight. If the card has a warning or a
+// refusal, this goes to it instead.
+pub fn confirm_if_harmless() {
+  claim before foreman.place(step) {
+    step.warning.now.is_empty() and step.warning.later.is_empty()
+  }
+
+  if @verdict is some(:allowed(_, warning)) and warning.count() == 0 {
+    confirm()
+  } else {
+    Window.focus("placement")
+  }
+}
+
+pub fn enter_on_tag(id: Int) {
+  if session.selected == id and session.aim is not none { confirm_if_harmless() } else { session.select(id) }
+}
+
+// The arrow keys move job `id`'s placement a meter at a time, and Enter or Space calls `enter`.
+pub fn press(id: Int, event: KeyEvent, enter: fn()) {
   match event.key {
     "ArrowLeft" => nudge(id, -1, 0)
     "ArrowRight" => nudge(id, 1, 0)
@@ -60,7 +77,7 @@ pub fn press(id: Int, event: KeyEvent) {
     "ArrowDown" => nudge(id, 0, 1)
     // A key that's still down from "Suggest a place" would confirm a warning that's yet to be read.
     "Enter" | " " if event.target_is_self and event.repeat => {}
-    "Enter" | " " if event.target_is_self => if is_placing { confirm() } else { session.select(id) }
+    "Enter" | " " if event.target_is_self => enter()
     else => return
   }
 
