@@ -110,3 +110,13 @@ test "if another tab saves a shop without the selected tank, the first one is se
   tab.store(:local, "shop", json.encode(shop_of([(job_at(:finished), at(0, 0))])))
   expect tab.texts(css(".job-card h2")) == ["T1 Cantina Prova"] and tab.count(css(".tank")) == 1
 }
+
+test "the foreman is told if his saved shop can't be opened, until it has been replaced" {
+  tab = open_saved(text_after_an_hour()[..500])
+  expect tab.is_visible("Mon 11 Jan, 08:00")
+  expect tab.texts(css(".unread")) == [
+    "The shop that was saved in this browser can't be opened. The one that you see will replace it as soon as you go on.",
+  ]
+  pass_hours(tab, 1)
+  expect tab.count(css(".unread")) == 0
+}
