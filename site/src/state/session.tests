@@ -76,6 +76,7 @@ fn with_number(text: Str, before: Str, was: Int, now: Int) -> Text {
 test "a saved shop with no jobs, or more than the book has, gives way to the first Monday" {
   tab = open_saved(json.encode(Shop(List.filled(each(0, 13), job_at(:rolling)))))
   expect tab.count(css(".order")) == 12 and is_standing_at(tab, "T2", 27, 7)
+  expect tab.count(css(".unread")) == 1
 }
 
 test "a saved shop with a number that's out of all reason gives way to the first Monday" {
@@ -89,6 +90,7 @@ test "a saved shop with a number that's out of all reason gives way to the first
   )
   tab = open_saved(with_number(text_after_an_hour(), before, was, now))
   expect tab.is_visible("Mon 11 Jan, 08:00") and is_standing_at(tab, "T2", 27, 7)
+  expect tab.count(css(".unread")) == 1
 }
 
 test "a saved shop at every limit at once is opened, and goes on" {
@@ -119,4 +121,25 @@ test "the foreman is told if his saved shop can't be opened, until it has been r
   ]
   pass_hours(tab, 1)
   expect tab.count(css(".unread")) == 0
+}
+
+// Each sample changes one digit of a real save, which may or may not spoil it.
+test "the page shows the saved shop, or else says that it can't" {
+  set_time_limit(240s)
+  text = text_after_an_hour()
+  digits = List.filled_by(text.size, i => i).filter(i => text[i].is_digit())
+  var spoiled = 0
+  for sample in 0..8 {
+    place = digits[sample * digits.size / 8]
+    changed = "{text[..place]}9{text[place + 1..]}"
+    tab = open_blank_tab(browser: "number {sample}")
+    tab.store(:local, "shop", changed)
+    tab.visit("/")
+    is_shown = tab.is_visible("Mon 11 Jan, 09:00")
+    expect tab.count(css(".unread")) == if is_shown { 0 } else { 1 }
+    if not is_shown { spoiled += 1 }
+    tab.close()
+  }
+
+  expect 0 < spoiled < 8
 }
