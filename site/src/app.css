@@ -10,6 +10,7 @@ main {
 }
 
 main > :global(section) { grid-column: 1 }
+.unread { margin: 0.6rem 1rem 0 }
 .floor { position: relative }
 aside { --gap: 0.5rem; grid-area: 1 / 2 / span 2 }
 

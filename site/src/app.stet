@@ -41,6 +41,11 @@ claim never uses placing.confirm except [proposal.Proposal, placing.confirm_if_h
 view Page() {
   <div class="console dark" class.is-running={clock.is_running} on.keydown={keys.press(event)}>
     <TopBar/>
+    if session.has_unread_save {
+      <p class="notice is-warning unread" role="alert">
+        "The shop that was saved in this browser can't be opened. The one that you see will replace it as soon as you go on."
+      </p>
+    }
     <main>
       <section class="floor">
         <Zoomable label="Floor plan" most={4.0}><Scene/></Zoomable>

@@ -33,6 +33,7 @@ pub var earlier_outlooks: List<Outlook> = []
 // How often the shop has been swapped for another, which is the cue for the clock to stop.
 pub var jumps = 0
 
+pub live has_unread_save = @saved.is_unreadable
 pub live can_undo = @history.can_undo()
 pub live can_redo = @history.can_redo()
 pub live statuses = @shop.floor().ids().map(id => status.of(@shop, id))
