@@ -9,11 +9,21 @@ It's a web page with no server, written in Stet. Stet's pages are experimental, 
     stet prove          # proves the claims
     stet release        # writes the site to site/dist
 
+## Questions for the owner
+
+The spec is silent on these, so they stand as they were built.
+
+- **Should the driver ask before he shuts a tank in?** He doesn't. He digs it out later, and the clock stops only if it's a finished one.
+- **Should a rescue's list say when a move takes a tank from its crew, or ends its parking?** It names only the tanks that are shut in.
+- **Should a move that buries a trapped tank deeper have a warning?** It says "It shuts nobody in", since that tank was shut in already.
+- **Should only the truck count as the truck?** Anywhere past the east wall does. So a finished tank that's dropped in the yard ships, and plates that are put back there get "A tank leaves only when it's finished".
+- **Should a reload keep Undo, and the driver's switch?** Only the shop is saved, so he's on again afterward.
+
 ## Using it
 
 - **Run** the clock, and the crane driver moves tanks from bay to bay. Switch him off to make every lift yourself.
 - **Click a tank** to see its route to the door, or the moves that would free it.
-- **Drag a tank** to a bay, or a finished one to the truck. You can also press *Suggest a place*, or tab to its tag and use the arrow keys. A move that would shut a tank in names it, and waits for you to confirm. A key that's held down doesn't count.
+- **Drag a tank** to a bay, or a finished one to the truck. You can also press *Suggest a place*, or tab to its tag and use the arrow keys. A move that would shut a tank in names it on the card, and waits for you to confirm it there. A key that's held down doesn't count.
 - **Drag an order** up the book to raise its priority, and watch the dates change.
 - **Fail a weld** at any time from its inspection until it ships. The clock stops when an X-ray shows pores.
 
@@ -28,28 +38,30 @@ These hold for calls that return. The claims are in site/src/rules, unless a fol
 - **Tanks never overlap** one another, a partition or a machine, and each stands wholly inside the hall (shop.stet).
 - **Every move follows a clear route.** It starts where the tank is, and goes a meter at a time. At each step the tank's whole footprint is inside the hall, and off anything whose height and its own add up to more than 10 m. The shop makes a lift exactly when its route is clear and it ends on free floor, or at the door with a finished tank. Nothing else in the shop moves a tank (shop.stet, floor.stet).
 - **A tank counts as trapped exactly when no clear route to the door exists,** and not just when the search didn't find one. If it isn't trapped, the route that's given is clear (traps.stet, status.stet, exit.stet).
-- **The listed moves free a trapped tank.** The shop allows each in turn, each carries the right warning, and none ships a tank. That moves are found at all is only tested (exit.stet, planner.stet, briefing.stet).
+- **The listed moves free a trapped tank.** The shop allows each in turn, each carries the right warning, and none ships a tank. The list stops as soon as the tank is free. That moves are found at all is only tested (exit.stet, planner.stet, briefing.stet).
 - **A place is refused only if something's wrong with it, and for the right reason.** Any other spot with room and a route is allowed, and so is the truck for a finished tank with a way out. The landing places are exactly the spots with room and a route (placement.stet).
 - **A suggestion is a place that will be allowed.** It's in the tank's own bay if one lift can get it there, and otherwise in the parking bay. There's none only if neither would be an improvement or can be reached (placement.stet).
 - **A warning has exactly the tanks that a move shuts in,** at once or when the shells in the welding bay have grown. However long the crews work after a placement, with no further lift, a tank that's then trapped was named, or was going to be trapped without it (warnings.stet, placement.stet).
 - **The shop never refuses the driver's lifts,** and he never moves a tank that's parked or has a crew. Who gets a crew is only tested (driver.stet).
-- **A repaired weld is inspected, and then water tested, before its tank ships.** A weld that has failed or leaked is repaired first, and only a finished tank can leave. Nothing is ever taken off a job's card, and once the shop has opened, only work in a stage's own bay stamps that stage as done (job.stet, shop.stet).
+- **A repaired weld is inspected, and then water tested, before its tank ships.** A weld that has failed or leaked is repaired first, and only a finished tank can leave. Nothing is taken off a job's card, unless the whole shop is swapped, as by Undo. Once the shop has opened, only work in a stage's own bay stamps that stage as done (job.stet, shop.stet).
 - **On the page, a tank changes its place only by a lift that the shop allows,** apart from Undo, Redo, Start over and another tab's save, which swap the whole shop (state/session.stet, app.stet).
-- **The foreman's lifts are made only with the warnings that are due.** They come from a button on the card that has the warning, from Enter, or from a drop, and a drop never shuts anybody in. Every other lift is one that the driver chose (app.stet, state/session.stet, state/clock.stet, scene/grip.stet).
+- **The foreman's lifts are made only with the warnings that are due.** One that shuts a tank in can be confirmed only on the card that has its warning, and never by a drop or by Enter on a tag. Every other lift is one that the driver chose (app.stet, state/session.stet, state/clock.stet, state/placing.stet).
 - **A saved shop is opened only if** it has from 1 to 12 jobs, its hour is from 0 to a billion, no tank is parked for over a week, and the crane isn't booked for over 10,000 hours. The calendar has a date for any day (saving.stet, calendar.stet).
 
-No claim can say what a view draws. So it's proved that a lift comes with a true warning, and only tested that the card shows it and that Enter waits for the card. The claims about the page rest on Stet's model of its vars, which is experimental. They cover every handler, but not a new line in state/session.stet that sets the shop directly.
+No claim can say what a view draws. So it's proved that a lift comes with a true warning, and only tested that the card shows it and is scrolled into sight. The claims about the page rest on Stet's model of its vars, which is experimental. They cover every handler, but not a new line in state/session.stet that sets the shop directly.
 
 ### Checked as it runs
 
 - Each time that the foreman has lifts made, they and their warnings are compared with the floor as it is then. If a click came just after the floor had changed, nothing moves and the page says so. The comparison is proved to accept just what's true. No test reaches that message, since a test's clicks are never late.
-- A saved shop is checked against the rules about overlaps and repairs as it's read. If it's refused, the page opens on the first Monday.
+- Moves that clear a tank's way come from searches that aren't proved. The planner checks each one on every call, and would panic rather than list a bad one.
+- A saved shop is checked against the rules about overlaps and repairs as it's read. If it's refused, the page says so, and opens on the first Monday. Its text is kept in the browser, under "shop.unread".
 
 ### Only tested
 
-- The planner finds moves for a trapped tank, and the driver gets every order out, on ordinary cluttered floors. **Neither is always so.** On a tightly packed floor the page can say "No moves were found", or give orders "No date", even where a way exists. The moves may not be the fewest.
+- The planner finds moves for each trapped tank, and the driver gets every order out, on cluttered floors and with the book's tanks crowded toward the door. **The search can still give up.** With twelve tanks of the largest size, the page can say "No moves were found" where a way exists. An order would get "No date" if the driver gave up, but no floor is known to do that, so no test sees it drawn.
+- No listed move can be left out. A different list may be shorter.
 - A suggestion is the spot in its bay that shuts in the fewest tanks.
-- If you do nothing, and no new flaw turns up, each tank ships at the hour that was forecast.
+- A forecast comes to an end. If you do nothing, and no new flaw turns up, each tank ships at the hour that was forecast.
 - A shop that was saved in play reads back the same, and one with absurd dates isn't opened.
 - The hall's measurements. rules/model.tests compares refusals and warnings with a plain picture of the floor that has its own.
 - Everything that the page draws and says, and its controls.
@@ -60,7 +72,7 @@ No claim can say what a view draws. So it's proved that a lift comes with a true
 - Routes are checked inside the hall. The yard and the truck are always reachable from the door.
 - A lift happens at once, and then books the crane for an hour. The driver waits for that, but you don't.
 - A tank that you put down outside its bay is parked for five working days, or until you release it. The moves of a rescue release the tanks that they shift, and may take a tank from its crew.
-- The driver picks the place that shuts in the fewest tanks, and doesn't ask. If that's more than none, he digs them out later.
+- In a tank's next bay, the driver picks the place that shuts in the fewest tanks. Where blockers block each other, he and a rescue use any free floor, including other bays and the aisle.
 - A crew leaves a tank for a more urgent one in the same bay. The work that was done is kept.
 - An inspection passes unless you fail it. A porous weld that's let through leaks in its water test, and is repaired then. A repaired tank is polished again too.
 - Dates assume that the driver works from now on, even while he's switched off. Lateness is in working days, and there are no holidays.
