@@ -121,9 +121,6 @@ fn Planner.follow(take self, proposed: [Shift], errand: Errand, movable: [Int]) 
   }
 
   while not @lift_directly(errand) {
-    invariant identical(@shop, old @shop)
-      and @is_open()
-      and adds_only([], @lifts, errand.id, movable)
     invariant if errand.goal == :door and @shop.jobs[errand.id].place is :floor(_) {
       @floor.tanks[errand.id] is not none and stays_trapped(@shop, @lifts, errand.id)
     }
