@@ -65,7 +65,11 @@ pub fn confirm_if_harmless() {
 }
 
 pub fn enter_on_tag(id: Int) {
-  if session.selected == id and session.aim is not none { confirm_if_harmless() } else { session.select(id) }
+  if session.selected == id and session.aim is not none {
+    confirm_if_harmless()
+  } else {
+    session.select(id)
+  }
 }
 
 // The arrow keys move job `id`'s placement a meter at a time, and Enter or Space calls `enter`.
