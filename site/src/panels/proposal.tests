@@ -103,3 +103,20 @@ test "a move by the arrow keys that shuts nobody in takes one Enter" {
   tab.press("enter")
   expect is_standing_at(tab, "T1", 25, 0)
 }
+
+test "the arrow keys find the truck only where the tank's middle is level with the door" {
+  refusal = "A tank leaves only when it's finished, and only by the door."
+  tab = open_tab("/")
+  tab.click("Make these 2 moves")
+  tab.focus("T1 on the floor plan")
+  for _ in 0..3 { tab.press("right") }
+
+  for y in 0..=10 {
+    expect tab.count(css(".landing[x='27'][y='{y}']")) == 1
+    expect verdict(tab)[0] == if 4 <= y <= 9 { "Lift T1 to the truck, 8 m" } else { refusal }
+    tab.press("down")
+  }
+
+  tab.press("enter")
+  expect is_standing_at(tab, "T1", 24, 0)
+}

@@ -92,3 +92,18 @@ test "a drag lands in the same place when the picture is zoomed in" {
   tab.pointer_up()
   expect is_standing_at(tab, "T4", 13, 1)
 }
+
+test "a finished tank that's dropped in the yard stays, and one that's dropped on the truck ships" {
+  tab = open_wide()
+  tab.click("Make these 2 moves")
+  wait(6s)
+
+  // This is beside T12's plates.
+  carry(tab, 7.0, (26.0, 2.0), (36.4, 14.4))
+  tab.pointer_up()
+  expect is_standing_at(tab, "T1", 24, 0)
+  expect tab.is_visible("A tank leaves only when it's finished, and only by the door.")
+  carry(tab, 7.0, (26.0, 2.0), (33.5, 8.5))
+  tab.pointer_up()
+  expect order_line(tab, "T1")[0] == "Shipped"
+}
