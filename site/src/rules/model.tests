@@ -135,3 +135,18 @@ test "a warning names just the tanks that turn out to be shut in, once the lift 
 
   expect shut_in_now >= 10 and shut_in_later >= 10
 }
+
+test "past the east wall, a finished tank of any size ships from the truck alone" {
+  (side, norths_on_the_truck) = each((2, (5, 10)), (3, (5, 9)), (4, (4, 9)))
+  shop = samples.shop_of([(job_at(:finished, side), at(24, 0))])
+  for x in [31 - side, 33, 50] {
+    for y in -20..=30 {
+      verdict = placement.assess(shop, 0, at(x, y))
+      if norths_on_the_truck.0 <= y <= norths_on_the_truck.1 {
+        expect verdict is :allowed(lift, _) and lift.ships
+      } else {
+        expect verdict == :refused(:outside)
+      }
+    }
+  }
+}

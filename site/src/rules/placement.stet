@@ -10,8 +10,12 @@ import ./warnings { Warning }
 pub type Refusal = already_there | outside | no_room | no_route
 pub type Verdict = allowed(Lift, Warning) | refused(Refusal)
 
-// Anywhere past the door's end of the hall stands for the truck.
-spec fn is_the_truck(job: Job, spot: Spot) -> Bool { spot.x + job.order.diameter > hall.width }
+spec fn is_past_the_wall(job: Job, spot: Spot) -> Bool { spot.x + job.order.diameter > hall.width }
+
+// The tank's middle has to be level with the door, from 6 to 11 m south of the north wall.
+pub spec fn is_the_truck(job: Job, spot: Spot) -> Bool {
+  is_past_the_wall(job, spot) and 2 * 6 <= 2 * spot.y + job.order.diameter <= 2 * 11
+}
 
 // What's wrong with a place, if anything. Of several things, the foreman is told the first.
 spec fn objection(shop: Shop, id: Int, spot: Spot) -> Refusal? {
@@ -21,6 +25,7 @@ spec fn objection(shop: Shop, id: Int, spot: Spot) -> Refusal? {
     return if has_no_way_out(floor, id) { :no_route } else { none }
   }
 
+  if is_past_the_wall(job, spot) { return :outside }
   if job.place == :floor(spot) { return :already_there }
   if spot.x < 0 or spot.y < 0 or spot.y + job.order.diameter > hall.depth { return :outside }
   if not floor.has_room(id, spot.square(job.order.diameter)) { return :no_room }
