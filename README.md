@@ -16,7 +16,6 @@ The spec is silent on these, so they stand as they were built.
 - **Should the driver ask before he shuts a tank in?** He doesn't. He digs it out later, and the clock stops only if it's a finished one.
 - **Should a rescue's list say when a move takes a tank from its crew, or ends its parking?** It names only the tanks that are shut in.
 - **Should a move that buries a trapped tank deeper have a warning?** It says "It shuts nobody in", since that tank was shut in already.
-- **Should only the truck count as the truck?** Anywhere past the east wall does. So a finished tank that's dropped in the yard ships, and plates that are put back there get "A tank leaves only when it's finished".
 - **Should a reload keep Undo, and the driver's switch?** Only the shop is saved, so he's on again afterward.
 
 ## Using it
@@ -24,6 +23,7 @@ The spec is silent on these, so they stand as they were built.
 - **Run** the clock, and the crane driver moves tanks from bay to bay. Switch him off to make every lift yourself.
 - **Click a tank** to see its route to the door, or the moves that would free it.
 - **Drag a tank** to a bay, or a finished one to the truck. You can also press *Suggest a place*, or tab to its tag and use the arrow keys. A move that would shut a tank in names it on the card, and waits for you to confirm it there. A key that's held down doesn't count.
+- **Only the truck ships.** A place past the east wall is the truck when the tank's middle is level with the door, from 6 to 11 m from the north wall, both included. The rest is yard, where a tank from the floor is refused.
 - **Drag an order** up the book to raise its priority, and watch the dates change.
 - **Fail a weld** at any time from its inspection until it ships. The clock stops when an X-ray shows pores.
 
@@ -40,6 +40,7 @@ These hold for calls that return. The claims are in site/src/rules, unless a fol
 - **A tank counts as trapped exactly when no clear route to the door exists,** and not just when the search didn't find one. If it isn't trapped, the route that's given is clear (traps.stet, status.stet, exit.stet).
 - **The listed moves free a trapped tank.** The shop allows each in turn, each carries the right warning, and none ships a tank. The list stops as soon as the tank is free. That moves are found at all is only tested (exit.stet, planner.stet, briefing.stet).
 - **A place is refused only if something's wrong with it, and for the right reason.** Any other spot with room and a route is allowed, and so is the truck for a finished tank with a way out. The landing places are exactly the spots with room and a route (placement.stet).
+- **A tank that you place ships only if the place is the truck.** Which place a drag or a key picks is only tested (placement.stet, state/placing.stet).
 - **A suggestion is a place that will be allowed.** It's in the tank's own bay if one lift can get it there, and otherwise in the parking bay. There's none only if neither would be an improvement or can be reached (placement.stet).
 - **A warning has exactly the tanks that a move shuts in,** at once or when the shells in the welding bay have grown. However long the crews work after a placement, with no further lift, a tank that's then trapped was named, or was going to be trapped without it (warnings.stet, placement.stet).
 - **The shop never refuses the driver's lifts,** and he never moves a tank that's parked or has a crew. Who gets a crew is only tested (driver.stet).

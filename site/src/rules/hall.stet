@@ -32,6 +32,14 @@ fn partition(x: Int) -> Block {
 // Whether a load here can go straight out of the door.
 pub fn is_at_door(patch: Patch) -> Bool { aisle.contains(patch) and patch.x + patch.width == width }
 
+// Past the east wall is the yard, apart from the truck, which stands level with the door.
+pub fn is_past_east_wall(patch: Patch) -> Bool { patch.x + patch.width > width }
+
+pub fn is_on_truck(patch: Patch) -> Bool {
+  twice_the_middle = 2 * patch.y + patch.depth
+  is_past_east_wall(patch) and 2 * aisle.y <= twice_the_middle <= 2 * (aisle.y + aisle.depth)
+}
+
 // Every spot from which a tank of this size can go straight out of the door.
 pub fn exits(diameter: Meters) -> List<Spot> {
   require 0 < diameter <= aisle.depth

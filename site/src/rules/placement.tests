@@ -35,9 +35,10 @@ test "no tank ever loses its way out without a warning" (seed: u64, pick: u16) {
   }
 }
 
-test "a finished tank with a way out is shipped by a drop anywhere past the east wall" {
+test "a finished tank with a way out is shipped by a drop on the truck" {
   var shop = shop_of([(job_at(:finished), at(27, 0))])
-  :allowed(lift, warning) = assess(shop, 0, at(each(28, 50), each(-5, 7))) else panic("it's clear")
+  :allowed(lift, warning) =
+    assess(shop, 0, at(each(28, 50), each(5, 7, 9))) else panic("it's clear")
   expect lift.ships and lift.meters() == 6 and warning.count() == 0
   expect shop.lift(lift) and shop.is_done()
   expect landings(shop, 0).is_empty() and suggest(shop, 0) is none

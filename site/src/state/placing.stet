@@ -99,7 +99,7 @@ fn nudge(id: Int, east: Int, south: Int) {
   from = session.aim else return
   side = session.shop.jobs[id].order.diameter
 
-  // One step past the east wall is the truck.
+  // One step past the east wall is the truck, or the yard.
   session.aim_at(Spot {
     x: (from.x + east).clamp(0, hall.width - side + 1),
     y: (from.y + south).clamp(0, hall.depth - side),
