@@ -107,3 +107,20 @@ test "a finished tank that's dropped in the yard stays, and one that's dropped o
   tab.pointer_up()
   expect order_line(tab, "T1")[0] == "Shipped"
 }
+
+test "plates can be put back on their stack with no complaint, but not on the truck" {
+  tab = open_wide()
+  carry(tab, 1.0, (33.0, 0.8), (8.0, 15.0))
+  expect verdict(tab)[0].starts_with("Lift T8 to the rolling bay")
+  stack = Point { x: 33.0, y: 0.8 }.pixel(1.0)
+  tab.point_at(css("#hall"), stack.x, stack.y)
+  expect verdict(tab) == ["T8 is there already."]
+  tab.pointer_up()
+  expect verdict(tab).is_empty() and tab.count(css("[data-kind]")) == 0
+  expect order_line(tab, "T8")[0] == "In the yard" and tab.is_disabled("Undo")
+  carry(tab, 1.0, (33.0, 0.8), (33.5, 8.5))
+  tab.pointer_up()
+  expect tab.count(css("[data-kind]")) == 1
+  expect tab.is_visible("A tank leaves only when it's finished, and only by the door.")
+  expect order_line(tab, "T8")[0] == "In the yard"
+}
