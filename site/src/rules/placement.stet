@@ -25,7 +25,10 @@ spec fn objection(shop: Shop, id: Int, spot: Spot) -> Refusal? {
     return if has_no_way_out(floor, id) { :no_route } else { none }
   }
 
-  if is_past_the_wall(job, spot) { return :outside }
+  if is_past_the_wall(job, spot) {
+    return if job.place == :yard { :already_there } else { :outside }
+  }
+
   if job.place == :floor(spot) { return :already_there }
   if spot.x < 0 or spot.y < 0 or spot.y + job.order.diameter > hall.depth { return :outside }
   if not floor.has_room(id, spot.square(job.order.diameter)) { return :no_room }

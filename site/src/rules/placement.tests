@@ -10,6 +10,17 @@ test "a refusal says what's wrong" {
   expect assess(shop, 1, at(32, 7)) == :refused(:outside)
 }
 
+test "plates are there already anywhere in the yard, and nowhere else outside the hall" {
+  shop = Shop([job_at(:rolling, 4)])
+  for spot in [at(27, 3), at(31, 0), at(31, 10), at(50, -20)] {
+    expect assess(shop, 0, spot) == :refused(:already_there)
+  }
+
+  for spot in [at(27, 4), at(31, 9), at(26, -1), at(26, 13), at(-1, 0)] {
+    expect assess(shop, 0, spot) == :refused(:outside)
+  }
+}
+
 test "the suggestion is the tank's own bay, or else the parking bay, or else nothing" {
   shop = shop_of([
     (job_at(:inspection, 4), at(11, 0)),
