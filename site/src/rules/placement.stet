@@ -54,6 +54,10 @@ pub fn assess(shop: Shop, id: Int, spot: Spot) -> Verdict {
   patch = spot.square(shop.jobs[id].order.diameter)
   if shop.jobs[id].footprint() == patch { return :refused(:already_there) }
   if hall.is_on_truck(patch) { return assess_shipping(shop, id) }
+  if hall.is_past_east_wall(patch) and shop.jobs[id].place == :yard {
+    return :refused(:already_there)
+  }
+
   if not hall.area.contains(patch) { return :refused(:outside) }
   if not shop.floor().has_room(id, patch) { return :refused(:no_room) }
   lift = shop.lift_to(id, spot) else return :refused(:no_route)
