@@ -2,7 +2,7 @@ import json
 import test_tabs { css, open_tab }
 import ../rules/samples { cluttered_shop, gridlocked_shop, packed_shop }
 import ../rules/shop { Shop }
-import ../steps { open_saved, order_line, select }
+import ../steps { is_standing_at, nudge, open_saved, order_line, select, verdict }
 
 with test_tabs
 
@@ -46,6 +46,39 @@ test "a listed move that would shut another tank in says so" {
   }
 
   panic("no floor had such a move")
+}
+
+test "a listed move says that it ends a parking, for as long as the tank is parked" {
+  tab = open_tab("/")
+  expect tab.texts(css(".way-out li > *")) == [
+    "Lift T2 to the parking bay, 21 m",
+    "This ends T2's parking.",
+    "Lift T3 to the inspection bay, 22 m",
+    "This ends T3's parking.",
+  ]
+  select(tab, "T2")
+  tab.click("Release it")
+  select(tab, "T1")
+  expect tab.texts(css(".way-out li > *")) == [
+    "Lift T2 to the parking bay, 21 m",
+    "Lift T3 to the inspection bay, 22 m",
+    "This ends T3's parking.",
+  ]
+}
+
+test "a listed move says that it takes a tank from its crew" {
+  set_time_limit(120s)
+  tab = open_tab("/")
+  nudge(tab, "T2", -15, -7)
+  tab.click("Lift it")
+  nudge(tab, "T3", -12, -4)
+  expect verdict(tab)[1] == "This shuts in T2."
+  tab.click("Lift it anyway")
+  expect is_standing_at(tab, "T2", 12, 0) and is_standing_at(tab, "T3", 13, 4)
+  expect order_line(tab, "T3")[0] == "In work"
+  select(tab, "T2")
+  expect tab.texts(css(".way-out li > *"))
+    == ["Lift T3 to the parking bay, 11 m", "This takes T3 from its crew."]
 }
 
 test "a tank that the planner can't free says so, and offers no moves" {
