@@ -3,7 +3,21 @@ import ./plans
 import ./shop { Lift, Shop }
 import ./warnings { Warning }
 
-pub data Step { lift: Lift, warning: Warning }
+// What a rescue undoes by moving a tank.
+pub data Upset { ends_parking: Bool = false, takes_from_crew: Bool = false }
+
+pub data Step { lift: Lift, warning: Warning, upset: Upset = Upset {} }
+
+// No parking has ended, and no tank is outside the bay where it had a crew, unless a step said so.
+pub spec fn hides_nothing(before: Shop, steps: [Step], after: Shop) -> Bool {
+  every id in 0..before.jobs.size {
+    (if before.is_parked(id) and not after.is_parked(id) {
+      any step in steps { step.lift.id == id and step.upset.ends_parking }
+    }) and if before.staffed().has(id) and not after.jobs[id].is_in_its_bay() {
+      any step in steps { step.lift.id == id and step.upset.takes_from_crew }
+    }
+  }
+}
 
 // The shop would make these lifts in turn, and each has just the warning that's due by then.
 pub spec fn is_true(shop: Shop, steps: [Step]) -> Bool {

@@ -67,3 +67,34 @@ test "however the book's tanks are crowded, each trapped one has its moves" {
   shop = crowded_shop(u64(each(0..200)))
   expect shop.priority.filter(id => of(shop, id) is :stuck) == []
 }
+
+// The first Monday's parkings are too tidy, so this parks every other tank of a crowded floor.
+test "a rescue tells of each parking and crew that it upsets, once, and of no others" {
+  set_time_limit(240s)
+  var parkings = 0, crews = 0, moved_again = 0, kept_in_bay = 0
+  for seed in 0..60 {
+    var shop = if seed % 2 == 0 { crowded_shop(u64(seed)) } else { cluttered_shop(u64(seed), 12) }
+    for id in 0..12 by 2 { shop.set_parked(id, true) }
+
+    for id in shop.priority {
+      :trapped(rescue) = of(shop, id) else continue
+      var after = copy shop, seen = Set<Int>()
+      for step in rescue.steps { expect after.lift(step.lift) }
+
+      for step in rescue.steps {
+        moved = step.lift.id
+        (is_first, had_crew) = (not seen.has(moved), shop.staffed().has(moved))
+        is_in_bay = after.jobs[moved].is_in_its_bay()
+        expect step.upset.ends_parking == (is_first and moved % 2 == 0)
+        expect step.upset.takes_from_crew == (is_first and had_crew and not is_in_bay)
+        seen.add(moved)
+        if step.upset.ends_parking { parkings += 1 }
+        if step.upset.takes_from_crew { crews += 1 }
+        if not is_first and moved % 2 == 0 { moved_again += 1 }
+        if had_crew and is_in_bay { kept_in_bay += 1 }
+      }
+    }
+  }
+
+  expect parkings > 0 and crews > 0 and moved_again > 0 and kept_in_bay > 0
+}

@@ -41,6 +41,8 @@ pub fn fail_weld(id: Int) { adjust(it => it.fail_weld(id)) }
 
 // A tank that's moved by a plan is handed back to the driver.
 pub fn make_moves(shown: [Step]) {
+  claim before session.decide(next, _) { briefing.hides_nothing(session.shop, shown, next) }
+
   decide(shown, it => {
     for step in shown { it.set_parked(step.lift.id, false) }
   })
