@@ -14,14 +14,13 @@ It's a web page with no server, written in Stet. Stet's pages are experimental, 
 The spec is silent on these, so they stand as they were built.
 
 - **Should the driver ask before he shuts a tank in?** He doesn't. He digs it out later, and the clock stops only if it's a finished one.
-- **Should a rescue's list say when a move takes a tank from its crew, or ends its parking?** It names only the tanks that are shut in.
 - **Should a move that buries a trapped tank deeper have a warning?** It says "It shuts nobody in", since that tank was shut in already.
 - **Should a reload keep Undo, and the driver's switch?** Only the shop is saved, so he's on again afterward.
 
 ## Using it
 
 - **Run** the clock, and the crane driver moves tanks from bay to bay. Switch him off to make every lift yourself.
-- **Click a tank** to see its route to the door, or the moves that would free it.
+- **Click a tank** to see its route to the door, or the moves that would free it. A move says "This ends T2's parking." if its tank is parked now, and "This takes T3 from its crew." if it has a crew now and the list leaves it outside its bay. A tank that's moved twice has these under its first move.
 - **Drag a tank** to a bay, or a finished one to the truck. You can also press *Suggest a place*, or tab to its tag and use the arrow keys. A move that would shut a tank in names it on the card, and waits for you to confirm it there. A key that's held down doesn't count.
 - **Only the truck ships.** A place past the east wall is the truck when the tank's middle is level with the door, from 6 to 11 m from the north wall, both included. The rest is yard, where a tank from the floor is refused. Plates can be put back anywhere in the yard, and are refused on the truck.
 - **Drag an order** up the book to raise its priority, and watch the dates change.
@@ -39,6 +38,7 @@ These hold for calls that return. The claims are in site/src/rules, unless a fol
 - **Every move follows a clear route.** It starts where the tank is, and goes a meter at a time. At each step the tank's whole footprint is inside the hall, and off anything whose height and its own add up to more than 10 m. The shop makes a lift exactly when its route is clear and it ends on free floor, or at the door with a finished tank. Nothing else in the shop moves a tank (shop.stet, floor.stet).
 - **A tank counts as trapped exactly when no clear route to the door exists,** and not just when the search didn't find one. If it isn't trapped, the route that's given is clear (traps.stet, status.stet, exit.stet).
 - **The listed moves free a trapped tank.** The shop allows each in turn, each carries the right warning, and none ships a tank. The list stops as soon as the tank is free. That moves are found at all is only tested (exit.stet, planner.stet, briefing.stet).
+- **A rescue never ends a parking, or leaves a tank outside the bay where it had a crew, unless one of its moves says so.** Each move has just the notices that are due. Who has a crew is only tested (briefing.stet, exit.stet, state/foreman.stet).
 - **A place is refused only if something's wrong with it, and for the right reason.** Any other spot with room and a route is allowed, and so is the truck for a finished tank with a way out. The landing places are exactly the spots with room and a route (placement.stet).
 - **A tank that you place ships only if the place is the truck.** Which place a drag or a key picks is only tested (placement.stet, state/placing.stet).
 - **A suggestion is a place that will be allowed.** It's in the tank's own bay if one lift can get it there, and otherwise in the parking bay. There's none only if neither would be an improvement or can be reached (placement.stet).
@@ -53,7 +53,7 @@ No claim can say what a view draws. So it's proved that a lift comes with a true
 
 ### Checked as it runs
 
-- Each time that the foreman has lifts made, they and their warnings are compared with the floor as it is then. If a click came just after the floor had changed, nothing moves and the page says so. The comparison is proved to accept just what's true. No test reaches that message, since a test's clicks are never late.
+- Each time that the foreman has lifts made, they, their warnings and what a rescue says of parkings and crews are compared with the floor as it is then. If a click came just after the floor had changed, nothing moves and the page says so. The comparison is proved to accept just what's true. No test reaches that message, since a test's clicks are never late.
 - Moves that clear a tank's way come from searches that aren't proved. The planner checks each one on every call, and would panic rather than list a bad one.
 - A saved shop is checked against the rules about overlaps and repairs as it's read. If it's refused, the page says so, and opens on the first Monday. Its text is kept in the browser, under "shop.unread".
 

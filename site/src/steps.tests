@@ -31,8 +31,13 @@ pub fn select(tab: BrowserTab, tag: Str) { tab.click(css("[data-order={tag}] .na
 // Tries a place for a tank with the arrow keys, this many meters from where it stands.
 pub fn nudge(tab: BrowserTab, tag: Str, east: Int, south: Int) {
   tab.focus("{tag} on the floor plan")
-  for _ in 0..east.abs() { tab.press(if east > 0 { "right" } else { "left" }) }
-  for _ in 0..south.abs() { tab.press(if south > 0 { "down" } else { "up" }) }
+  for _ in 0..east.abs() {
+    tab.press(if east > 0 { "right" } else { "left" })
+  }
+
+  for _ in 0..south.abs() {
+    tab.press(if south > 0 { "down" } else { "up" })
+  }
 }
 
 // Whether the tank's cradle is drawn with its northwest corner here.

@@ -1,4 +1,5 @@
 // How the page names things.
+import ./rules/briefing { Upset }
 import ./rules/calendar
 import ./rules/geometry { Patch }
 import ./rules/hall { Bay }
@@ -56,3 +57,13 @@ pub fn warning_lines(warning: Warning) -> List<Text> {
 
 expect warning_lines(Warning { now: [0, 1, 4], later: [2] })
   == ["This shuts in T1, T2 and T5.", "Once the welding is done, this shuts in T3."]
+
+pub fn upset_lines(upset: Upset, id: Int) -> List<Text> {
+  var lines = List<Text>()
+  if upset.ends_parking { lines.push("This ends {tag(id)}'s parking.") }
+  if upset.takes_from_crew { lines.push("This takes {tag(id)} from its crew.") }
+  lines
+}
+
+expect upset_lines(Upset { ends_parking: true, takes_from_crew: true }, 2)
+  == ["This ends T3's parking.", "This takes T3 from its crew."]

@@ -60,5 +60,6 @@ view Move(step: Step) {
   <li>
     <span>{words.lift(step.lift, session.shop.jobs[step.lift.id])}</span>
     for line in words.warning_lines(step.warning) { <p class="warning">{line}</p> }
+    for line in words.upset_lines(step.upset, step.lift.id) { <p class="upset">{line}</p> }
   </li>
 }

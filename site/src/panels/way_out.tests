@@ -10,7 +10,7 @@ test "the listed moves free the finished tank, which then ships on time" {
   tab = open_tab("/")
 
   // T2 goes over the office from (27, 7) to (12, 13), and T3 from (25, 8) to (11, 0).
-  expect tab.texts(css(".way-out li"))
+  expect tab.texts(css(".way-out li > span"))
     == ["Lift T2 to the parking bay, 21 m", "Lift T3 to the inspection bay, 22 m"]
   expect tab.count(css(".landing[x='11'][y='0'], .landing[x='12'][y='13']")) == 2
   expect tab.texts(css(".is-trapped .tag-name")) == ["T1", "T3", "T4", "T5"]

@@ -1,4 +1,6 @@
-// What the foreman is told before he has lifts made: each one, and whom it would shut in.
+// What the foreman is told before he has lifts made: each one, whom it would shut in, and what a
+// rescue would undo.
+import ./driver
 import ./plans
 import ./shop { Lift, Shop }
 import ./warnings { Warning }
@@ -13,9 +15,10 @@ pub spec fn hides_nothing(before: Shop, steps: [Step], after: Shop) -> Bool {
   every id in 0..before.jobs.size {
     (if before.is_parked(id) and not after.is_parked(id) {
       any step in steps { step.lift.id == id and step.upset.ends_parking }
-    }) and if before.staffed().has(id) and not after.jobs[id].is_in_its_bay() {
-      any step in steps { step.lift.id == id and step.upset.takes_from_crew }
-    }
+    })
+      and if before.staffed().has(id) and not after.jobs[id].is_in_its_bay() {
+        any step in steps { step.lift.id == id and step.upset.takes_from_crew }
+      }
   }
 }
 
@@ -31,15 +34,84 @@ pub spec fn is_true(shop: Shop, steps: [Step]) -> Bool {
   }
 }
 
+spec fn is_first_move(lifts: [Lift], i: Int) -> Bool {
+  every earlier in 0..i { lifts[earlier].id != lifts[i].id }
+}
+
+// Whether a tank has a crew now, and the whole list leaves it outside its bay.
+spec fn loses_its_crew(shop: Shop, lifts: [Lift], id: Int) -> Bool {
+  shop.staffed().has(id)
+    and not (plans.floor_after(shop, lifts).tanks[id] is some(tank)
+      and shop.jobs[id].can_be_worked_at(tank.at))
+}
+
+// Each of a rescue's lifts has the upset that's due. A tank that's moved twice has it only once.
+pub spec fn are_due(shop: Shop, lifts: [Lift], told: [Upset]) -> Bool {
+  told.size == lifts.size and every i, lift in lifts {
+    told[i] == Upset {
+      ends_parking: is_first_move(lifts, i) and shop.is_parked(lift.id),
+      takes_from_crew: is_first_move(lifts, i) and loses_its_crew(shop, lifts, lift.id),
+    }
+  }
+}
+
+fn upsets(shop: Shop, lifts: [Lift]) -> List<Upset> {
+  proved require plans.are_allowed(shop, lifts)
+  claim are_due(shop, lifts, result)
+
+  var after = copy shop
+  driver.carry_out(edit after, lifts)
+  staffed = shop.staffed()
+  List.filled_by(lifts.size, i => {
+    id = lifts[i].id
+    if lifts[..i].any(earlier => earlier.id == id) { return Upset {} }
+    Upset {
+      ends_parking: shop.is_parked(id),
+      takes_from_crew: staffed.has(id) and not after.jobs[id].is_in_its_bay(),
+    }
+  })
+}
+
+pub fn has_true_upsets(shop: Shop, steps: [Step]) -> Bool {
+  proved require is_true(shop, steps)
+  claim result == are_due(shop, steps.map(step => step.lift), steps.map(step => step.upset))
+
+  // Every tank that's moved has a first move, so nothing goes untold.
+  claim if result {
+    every moved in steps {
+      (if shop.is_parked(moved.lift.id) {
+        any step in steps { step.lift.id == moved.lift.id and step.upset.ends_parking }
+      })
+        and if loses_its_crew(shop, steps.map(step => step.lift), moved.lift.id) {
+          any step in steps { step.lift.id == moved.lift.id and step.upset.takes_from_crew }
+        }
+    }
+  }
+
+  lifts = steps.map(step => step.lift)
+  prove every lift in lifts {
+    any first in 0..lifts.size { lifts[first].id == lift.id and is_first_move(lifts, first) }
+  } by {
+    if lifts.find_where(other => other.id == lift.id) is some(first) {
+      prove is_first_move(lifts, first)
+    }
+  }
+
+  steps.map(step => step.upset) == upsets(shop, lifts)
+}
+
 pub fn of(shop: Shop, lifts: [Lift]) -> List<Step> {
   proved require plans.are_allowed(shop, lifts)
   claim result.map(step => step.lift) == lifts and is_true(shop, result)
+  claim are_due(shop, lifts, result.map(step => step.upset))
 
+  due = upsets(shop, lifts)
   var steps = List<Step>(), floor = shop.floor()
   for i, lift in lifts {
     invariant floor == plans.floor_after(shop, lifts[..i]) and steps.size == i
     invariant every j, step in steps {
       step.lift == lifts[j]
+        and step.upset == due[j]
         and step.warning.is_exact(
           shop.jobs,
           plans.floor_after(shop, lifts[..j]),
@@ -49,7 +121,7 @@ pub fn of(shop: Shop, lifts: [Lift]) -> List<Step> {
 
     prove lifts[..i + 1][..i] == lifts[..i]
     after = lift.outcome(shop.jobs, floor)
-    steps.push(Step { lift, warning: warnings.for_change(shop.jobs, floor, after) })
+    steps.push(Step { lift, warning: warnings.for_change(shop.jobs, floor, after), upset: due[i] })
     floor = after
   }
 
@@ -85,4 +157,17 @@ spec fn is_true_at(shop: Shop, steps: [Step], i: Int) -> Bool {
   lifts[i].is_clear(shop.jobs, before)
     and (not lifts[i].ships or (i == steps.size - 1 and shop.jobs[lifts[i].id].stage == :finished))
     and steps[i].warning.is_exact(shop.jobs, before, plans.floor_after(shop, lifts[..i + 1]))
+}
+
+// Hands the tanks that a rescue has moved back to the driver.
+pub fn release_moved(edit shop: Shop, steps: [Step]) {
+  claim shop.hour == (old shop).hour and shop.jobs.size == (old shop).jobs.size
+  claim every id, job in (old shop).jobs {
+    shop.jobs[id].stage == job.stage
+      and shop.jobs[id].place == job.place
+      and shop.jobs[id].carries_on_from(job)
+      and (identical(shop.jobs[id], job) or any moved in steps { moved.lift.id == id })
+  }
+
+  for step in steps { shop.set_parked(step.lift.id, false) }
 }

@@ -24,6 +24,14 @@ test "a lift no longer holds once it has been made, or a tank stands in its way"
   expect not still_holds(shop, [step])
 }
 
+test "a rescue's upsets no longer hold once its tank has been parked" {
+  var shop = two_tall_tanks()
+  steps = of(shop, [into_the_doorway(shop, warnings.nobody).lift])
+  expect has_true_upsets(shop, steps)
+  shop.set_parked(1, true)
+  expect still_holds(shop, steps) and not has_true_upsets(shop, steps)
+}
+
 test "a tank can't be shipped unfinished, or twice" {
   shop = shop_of([(job_at(each(order.Stage.finished, :water_test)), at(27, 7))])
   step = Step { lift: Lift { id: 0, route: [at(27, 7)], ships: true }, warning: warnings.nobody }

@@ -57,8 +57,19 @@ pub fn carry_out(edit shop: Shop, lifts: [Lift]) {
   proved require plans.are_allowed(shop, lifts)
   claim every Shop.lift(_, _) returned was_made { was_made }
   claim plans.lead_to(old shop, lifts, shop)
+  claim every id, job in (old shop).jobs {
+    identical(shop.jobs[id], job) or any lift in lifts { lift.id == id }
+  }
+
+  claim shop.hour == (old shop).hour
+  claim every id, job in (old shop).jobs { shop.jobs[id].stage == job.stage }
 
   for i, lift in lifts {
+    invariant shop.hour == (old shop).hour
+    invariant every id, job in (old shop).jobs {
+      identical(shop.jobs[id], job) or any made in lifts { made.id == id }
+    }
+
     invariant plans.lead_to(old shop, lifts[..i], shop)
     invariant shop.floor() == plans.floor_after(old shop, lifts[..i])
     invariant every id, job in (old shop).jobs {

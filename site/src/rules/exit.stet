@@ -21,6 +21,13 @@ pub fn of(shop: Shop, id: Int) -> Exit {
   claim (result is :outside) == (shop.jobs[id].place is not :floor(_))
   claim if result is :clear(lift) { takes_out(shop, shop.floor(), id, lift) }
   claim if result is :trapped(rescue) { briefing.is_true(shop, rescue.steps) }
+  claim if result is :trapped(rescue) {
+    briefing.are_due(
+      shop,
+      rescue.steps.map(step => step.lift),
+      rescue.steps.map(step => step.upset),
+    )
+  }
 
   // The moves free the tank, and not by shipping it or another.
   claim if result is :trapped(rescue) {

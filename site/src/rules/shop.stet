@@ -175,6 +175,8 @@ pub fn Shop.free_crane(edit self) { @crane_free_at = @hour }
 
 // The jobs that have a crew. Each bay's crews go to the most urgent tanks that stand in it.
 pub fn Shop.staffed(self) -> List<Int> {
+  claim every id in result { 0 <= id < @jobs.size and @jobs[id].is_in_its_bay() }
+
   var staffed = List<Int>()
   for id in @priority {
     bay = @jobs[id].stage.bay else continue

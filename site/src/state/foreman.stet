@@ -10,9 +10,10 @@ import ./session
 
 // Makes the lifts that he agreed to, and then the change. A click can come just after the shop has
 // moved on, so nothing is done unless the steps that he saw are still true.
-fn decide(agreed: [Step], change: fn(edit Shop)) {
+fn decide(agreed: [Step], change: fn(edit Shop), is_rescue: Bool = false) {
   before = copy session.shop
-  if not briefing.still_holds(before, agreed) {
+  if not briefing.still_holds(before, agreed)
+      or (is_rescue and not briefing.has_true_upsets(before, agreed)) {
     toasts.show("The floor has changed, so nothing was moved. Have another look.", kind: :warning)
     return
   }
@@ -43,9 +44,7 @@ pub fn fail_weld(id: Int) { adjust(it => it.fail_weld(id)) }
 pub fn make_moves(shown: [Step]) {
   claim before session.decide(next, _) { briefing.hides_nothing(session.shop, shown, next) }
 
-  decide(shown, it => {
-    for step in shown { it.set_parked(step.lift.id, false) }
-  })
+  decide(shown, is_rescue: true, change: it => briefing.release_moved(edit it, shown))
 }
 
 // A tank that's put down outside its bay is parked, or the driver would take it straight back.

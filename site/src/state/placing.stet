@@ -49,7 +49,8 @@ pub fn suggest(id: Int) {
 pub fn confirm() {
   claim before foreman.place(step) {
     not step.lift.ships
-      or (session.aim is some(spot) and placement.is_the_truck(session.shop.jobs[step.lift.id], spot))
+      or (session.aim is some(spot)
+        and placement.is_the_truck(session.shop.jobs[step.lift.id], spot))
   }
 
   if @verdict is some(:allowed(lift, warning)) { foreman.place(Step { lift, warning }) }
