@@ -1,5 +1,5 @@
 import test_tabs { css, open_tab, wait }
-import ../steps { is_standing_at, order_line, select, verdict }
+import ../steps { is_standing_at, nudge, order_line, select, verdict }
 
 with test_tabs
 
@@ -119,4 +119,19 @@ test "the arrow keys find the truck only where the tank's middle is level with t
 
   tab.press("enter")
   expect is_standing_at(tab, "T1", 24, 0)
+}
+
+test "a placement names the tanks that it would leave trapped, and needs no confirming for them" {
+  tab = open_tab("/")
+  nudge(tab, "T4", 3, 6)
+  expect tab.count(css(".landing[x='21'][y='7']")) == 1
+  expect verdict(tab)[1..3] == ["It shuts nobody in.", "Still no way out for T1, T3, T4 and T5."]
+  tab.click("Cancel")
+  select(tab, "T2")
+  tab.click("Suggest a place")
+  expect verdict(tab)[1..3] == ["It shuts nobody in.", "Still no way out for T1 and T5."]
+  tab.click("Lift it")
+  select(tab, "T3")
+  tab.click("Suggest a place")
+  expect verdict(tab) == ["Lift T3 to the inspection bay, 22 m", "It shuts nobody in."]
 }
