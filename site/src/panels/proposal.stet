@@ -16,7 +16,7 @@ pub view Proposal(id: Int, verdict: Verdict) {
   >
     <div class="verdict" role="status">
       match verdict {
-        :allowed(lift, warning) => <Outcome lift={lift} warning={warning}/>
+        :allowed(lift, warning, _) => <Outcome lift={lift} warning={warning}/>
         :refused(refusal) => <h3>{words.refusal(refusal, id, session.shop.jobs[id])}</h3>
       }
     </div>

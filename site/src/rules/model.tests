@@ -116,12 +116,12 @@ test "every spot in and round the hall is allowed or refused as the plain pictur
 }
 
 test "a warning names just the tanks that turn out to be shut in, once the lift and the work are done" {
-  var shut_in_now = 0, shut_in_later = 0
+  var shut_in_now = 0, shut_in_later = 0, left_trapped = 0
   for seed in 0..150 {
     (shop, id) = (shop_with_shells(u64(seed)), seed % 8)
     spots = placement.landings(shop, id).filter(spot => spot.y <= 7 and not 8 < spot.x < 24)
     spot = spots.get(seed * 7 % max(spots.size, 1)) else continue
-    :allowed(lift, warning) = placement.assess(shop, id, spot) else continue
+    :allowed(lift, warning, still_trapped) = placement.assess(shop, id, spot) else continue
     var placed = copy shop
     expect placed.lift(lift)
     (before, doomed) = (trapped(shop), trapped_once_the_crews_are_done(copy shop))
@@ -129,11 +129,13 @@ test "a warning names just the tanks that turn out to be shut in, once the lift 
     later = trapped_once_the_crews_are_done(placed)
       .filter(other => not doomed.has(other) and not now.has(other))
     expect warning.now == now and warning.later == later
+    expect still_trapped == trapped(placed).filter(other => before.has(other))
+    left_trapped += still_trapped.size
     shut_in_now += now.size
     shut_in_later += later.size
   }
 
-  expect shut_in_now >= 10 and shut_in_later >= 10
+  expect shut_in_now >= 10 and shut_in_later >= 10 and left_trapped >= 10
 }
 
 test "past the east wall, a finished tank of any size ships from the truck alone" {
@@ -143,7 +145,7 @@ test "past the east wall, a finished tank of any size ships from the truck alone
     for y in -20..=30 {
       verdict = placement.assess(shop, 0, at(x, y))
       if norths_on_the_truck.0 <= y <= norths_on_the_truck.1 {
-        expect verdict is :allowed(lift, _) and lift.ships
+        expect verdict is :allowed(lift, _, _) and lift.ships
       } else {
         expect verdict == :refused(:outside)
       }

@@ -8,7 +8,9 @@ import ./traps { has_no_way_out }
 import ./warnings { Warning }
 
 pub type Refusal = already_there | outside | no_room | no_route
-pub type Verdict = allowed(Lift, Warning) | refused(Refusal)
+
+// `still_trapped` has the jobs that have no way out either before the lift or after it.
+pub type Verdict = allowed(Lift, Warning, still_trapped: List<Int>) | refused(Refusal)
 
 spec fn is_past_the_wall(job: Job, spot: Spot) -> Bool { spot.x + job.order.diameter > hall.width }
 
@@ -37,7 +39,7 @@ spec fn objection(shop: Shop, id: Int, spot: Spot) -> Refusal? {
 
 pub fn assess(shop: Shop, id: Int, spot: Spot) -> Verdict {
   claim match result {
-    :allowed(lift, _) => objection(shop, id, spot) is none
+    :allowed(lift, _, _) => objection(shop, id, spot) is none
       and shop.would_allow(lift)
       and lift.id == id
       and lift.ships == is_the_truck(shop.jobs[id], spot)
@@ -46,9 +48,23 @@ pub fn assess(shop: Shop, id: Int, spot: Spot) -> Verdict {
   }
 
   // Nothing that the shop would do is refused, unless it would move nothing.
-  claim if shop.can_set_down(id, spot) { result is :allowed(_, _) | :refused(:already_there) }
-  claim if result is :allowed(lift, warning) {
+  claim if shop.can_set_down(id, spot) { result is :allowed(_, _, _) | :refused(:already_there) }
+  claim if result is :allowed(lift, warning, _) {
     warning.is_exact(shop.jobs, shop.floor(), lift.outcome(shop.jobs, shop.floor()))
+  }
+
+  // Each tank that the lift leaves trapped is named once, as shut in or as trapped already.
+  claim if result is :allowed(lift, warning, still_trapped) {
+    after = lift.outcome(shop.jobs, shop.floor())
+    every other: Int {
+      (warning.now.has(other) or still_trapped.has(other))
+          == (0 <= other < shop.jobs.size and has_no_way_out(after, other))
+        and not (warning.now.has(other) and still_trapped.has(other))
+    }
+  }
+
+  claim if result is :allowed(_, _, still_trapped) {
+    every i in 1..still_trapped.size { still_trapped[i - 1] < still_trapped[i] }
   }
 
   patch = spot.square(shop.jobs[id].order.diameter)
@@ -61,7 +77,7 @@ pub fn assess(shop: Shop, id: Int, spot: Spot) -> Verdict {
   if not hall.area.contains(patch) { return :refused(:outside) }
   if not shop.floor().has_room(id, patch) { return :refused(:no_room) }
   lift = shop.lift_to(id, spot) else return :refused(:no_route)
-  :allowed(lift, warnings.for_placing(shop.jobs, shop.floor(), id, spot))
+  :allowed(lift, warnings.for_placing(shop.jobs, shop.floor(), id, spot), [])
 }
 
 fn assess_shipping(shop: Shop, id: Int) -> Verdict {
@@ -69,7 +85,7 @@ fn assess_shipping(shop: Shop, id: Int) -> Verdict {
   tank = shop.jobs[id].tank() else return :refused(:outside)
   route = traps.way_out(shop.floor(), id, tank) else return :refused(:no_route)
   proof warnings.leaving_shuts_nobody_in(shop.jobs, shop.floor(), id)
-  :allowed(Lift { id, route, ships: true }, warnings.nobody)
+  :allowed(Lift { id, route, ships: true }, warnings.nobody, [])
 }
 
 // A place that one lift can reach, in the bay that the tank needs or else in the parking bay.
@@ -138,7 +154,7 @@ pub fn nobody_is_trapped_unwarned(
   require 0 <= victim < shop.jobs.size
   claim result
 
-  :allowed(lift, warning) = assess(shop, id, spot) else return proof_only(true)
+  :allowed(lift, warning, _) = assess(shop, id, spot) else return proof_only(true)
   spec placed = lift.outcome(shop.jobs, shop.floor())
   spec full_grown = warnings.grown(shop.jobs, placed)
   var later = copy shop

@@ -33,7 +33,7 @@ pub view Options() {
 
 pub view PlacementMarks(spot: Spot) {
   <g class={placing.tone}>
-    if placing.verdict is some(:allowed(lift, _)) { <Route lift={lift}/> }
+    if placing.verdict is some(:allowed(lift, _, _)) { <Route lift={lift}/> }
     <Area class="landing" patch={spot.square(session.shop.jobs[session.selected].order.diameter)}/>
   </g>
 }

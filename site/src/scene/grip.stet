@@ -64,7 +64,7 @@ fn snap(middle: F64, diameter: Int, hall_length: Int) -> Int {
 
 fn let_go() {
   match placing.verdict else return {
-    :allowed(_, _) => placing.confirm_if_harmless()
+    :allowed(_, _, _) => placing.confirm_if_harmless()
     :refused(:already_there) => placing.cancel()
     :refused(refusal) => {
       toasts.show(
