@@ -14,14 +14,13 @@ It's a web page with no server, written in Stet. Stet's pages are experimental, 
 The spec is silent on these, so they stand as they were built.
 
 - **Should the driver ask before he shuts a tank in?** He doesn't. He digs it out later, and the clock stops only if it's a finished one.
-- **Should a move that buries a trapped tank deeper have a warning?** It says "It shuts nobody in", since that tank was shut in already.
 - **Should a reload keep Undo, and the driver's switch?** Only the shop is saved, so he's on again afterward.
 
 ## Using it
 
 - **Run** the clock, and the crane driver moves tanks from bay to bay. Switch him off to make every lift yourself.
 - **Click a tank** to see its route to the door, or the moves that would free it. A move says "This ends T2's parking." if its tank is parked now, and "This takes T3 from its crew." if it has a crew now and the list leaves it outside its bay. A tank that's moved twice has these under its first move.
-- **Drag a tank** to a bay, or a finished one to the truck. You can also press *Suggest a place*, or tab to its tag and use the arrow keys. A move that would shut a tank in names it on the card, and waits for you to confirm it there. A key that's held down doesn't count.
+- **Drag a tank** to a bay, or a finished one to the truck. You can also press *Suggest a place*, or tab to its tag and use the arrow keys. A move that would shut a tank in names it on the card, and waits for you to confirm it there. A key that's held down doesn't count. The card also names the tanks that are trapped now and would stay so, as in "Still no way out for T1 and T5." That needs no confirming, and says nothing of how deeply they're buried.
 - **Only the truck ships.** A place past the east wall is the truck when the tank's middle is level with the door, from 6 to 11 m from the north wall, both included. The rest is yard, where a tank from the floor is refused. Plates can be put back anywhere in the yard, and are refused on the truck.
 - **Drag an order** up the book to raise its priority, and watch the dates change.
 - **Fail a weld** at any time from its inspection until it ships. The clock stops when an X-ray shows pores.
@@ -43,6 +42,7 @@ These hold for calls that return. The claims are in site/src/rules, unless a fol
 - **A tank that you place ships only if the place is the truck.** Which place a drag or a key picks is only tested (placement.stet, state/placing.stet).
 - **A suggestion is a place that will be allowed.** It's in the tank's own bay if one lift can get it there, and otherwise in the parking bay. There's none only if neither would be an improvement or can be reached (placement.stet).
 - **A warning has exactly the tanks that a move shuts in,** at once or when the shells in the welding bay have grown. However long the crews work after a placement, with no further lift, a tank that's then trapped was named, or was going to be trapped without it (warnings.stet, placement.stet).
+- **The tanks that a placement shuts in at once, with those that still have no way out, are exactly the tanks that are trapped after it.** None is in both lists, and the second is in the order of their numbers (placement.stet, traps.stet).
 - **The shop never refuses the driver's lifts,** and he never moves a tank that's parked or has a crew. Who gets a crew is only tested (driver.stet).
 - **A repaired weld is inspected, and then water tested, before its tank ships.** A weld that has failed or leaked is repaired first, and only a finished tank can leave. Nothing is taken off a job's card, unless the whole shop is swapped, as by Undo. Once the shop has opened, only work in a stage's own bay stamps that stage as done (job.stet, shop.stet).
 - **On the page, a tank changes its place only by a lift that the shop allows,** apart from Undo, Redo, Start over and another tab's save, which swap the whole shop (state/session.stet, app.stet).

@@ -18,7 +18,7 @@ pub fn ship_date(day: Int?) -> Text { day.map(calendar.date) else "No date" }
 expect ship_date(1) == "Tue 12 Jan" and ship_date(none) == "No date"
 
 // Such as "T1, T2 and T5".
-fn tags(ids: [Int]) -> Text {
+pub fn tags(ids: [Int]) -> Text {
   var names = ids.map(tag)
   last = names.pop() else return ""
   if names.is_empty() { last } else { "{names.join(", ")} and {last}" }

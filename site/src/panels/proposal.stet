@@ -16,7 +16,11 @@ pub view Proposal(id: Int, verdict: Verdict) {
   >
     <div class="verdict" role="status">
       match verdict {
-        :allowed(lift, warning, _) => <Outcome lift={lift} warning={warning}/>
+        :allowed(lift, warning, still_trapped) => <Outcome
+          lift={lift}
+          warning={warning}
+          still_trapped={still_trapped}
+        />
         :refused(refusal) => <h3>{words.refusal(refusal, id, session.shop.jobs[id])}</h3>
       }
     </div>
@@ -30,12 +34,13 @@ pub view Proposal(id: Int, verdict: Verdict) {
   </section>
 }
 
-view Outcome(lift: Lift, warning: Warning) {
+view Outcome(lift: Lift, warning: Warning, still_trapped: [Int]) {
   job = session.shop.jobs[lift.id]
 
   <h3>{words.lift(lift, job)}</h3>
   for line in words.warning_lines(warning) { <p><strong>{line}</strong></p> }
   if warning.count() == 0 { <p>"It shuts nobody in."</p> }
+  if not still_trapped.is_empty() { <p>"Still no way out for {words.tags(still_trapped)}."</p> }
   if not lift.ships and not job.can_be_worked_at(lift.end()) {
     <p>"No work can be done on it there, so it will be parked for a week."</p>
   }

@@ -7,7 +7,11 @@ test "a suggestion moves nothing until it's confirmed" {
   tab = open_tab("/")
   select(tab, "T3")
   tab.click("Suggest a place")
-  expect verdict(tab) == ["Lift T3 to the inspection bay, 22 m", "It shuts nobody in."]
+  expect verdict(tab) == [
+    "Lift T3 to the inspection bay, 22 m",
+    "It shuts nobody in.",
+    "Still no way out for T1, T3, T4 and T5.",
+  ]
   expect is_standing_at(tab, "T3", 25, 8)
   tab.click("Lift it")
   expect is_standing_at(tab, "T3", 11, 0) and tab.is_visible("Park for a week")
@@ -76,7 +80,7 @@ test "an Enter that's still held from asking for a suggestion doesn't confirm it
   tab.key_down("enter")
   tab.key_repeat("enter")
   tab.key_up("enter")
-  expect verdict(tab).size == 2 and is_standing_at(tab, "T3", 25, 8)
+  expect verdict(tab).size == 3 and is_standing_at(tab, "T3", 25, 8)
   tab.press("enter")
   expect is_standing_at(tab, "T3", 11, 0)
 }
@@ -100,6 +104,7 @@ test "in a small window, Enter on a tag brings the warning into sight before any
 test "a move by the arrow keys that shuts nobody in takes one Enter" {
   tab = open_tab("/")
   tab.press_in("T1 on the floor plan", "right")
+  expect verdict(tab).has("Still no way out for T1, T3, T4 and T5.")
   tab.press("enter")
   expect is_standing_at(tab, "T1", 25, 0)
 }

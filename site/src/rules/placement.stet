@@ -77,7 +77,13 @@ pub fn assess(shop: Shop, id: Int, spot: Spot) -> Verdict {
   if not hall.area.contains(patch) { return :refused(:outside) }
   if not shop.floor().has_room(id, patch) { return :refused(:no_room) }
   lift = shop.lift_to(id, spot) else return :refused(:no_route)
-  :allowed(lift, warnings.for_placing(shop.jobs, shop.floor(), id, spot), [])
+  allow(shop, lift, warnings.for_placing(shop.jobs, shop.floor(), id, spot))
+}
+
+fn allow(shop: Shop, take lift: Lift, take warning: Warning) -> Verdict {
+  floor = shop.floor()
+  still_trapped = traps.still_trapped(floor, lift.outcome(shop.jobs, floor))
+  :allowed(lift, warning, still_trapped)
 }
 
 fn assess_shipping(shop: Shop, id: Int) -> Verdict {
@@ -85,7 +91,7 @@ fn assess_shipping(shop: Shop, id: Int) -> Verdict {
   tank = shop.jobs[id].tank() else return :refused(:outside)
   route = traps.way_out(shop.floor(), id, tank) else return :refused(:no_route)
   proof warnings.leaving_shuts_nobody_in(shop.jobs, shop.floor(), id)
-  :allowed(Lift { id, route, ships: true }, warnings.nobody, [])
+  allow(shop, Lift { id, route, ships: true }, warnings.nobody)
 }
 
 // A place that one lift can reach, in the bay that the tank needs or else in the parking bay.

@@ -55,6 +55,14 @@ test "a finished tank with a way out is shipped by a drop on the truck" {
   expect landings(shop, 0).is_empty() and suggest(shop, 0) is none
 }
 
+test "a tank that ships leaves trapped just those that something else blocks" {
+  shop = shop_of([
+    (job_at(:finished), at(11, 0)), (job_at(:finished), at(12, 3)), (job_at(:finished), at(27, 7)),
+  ])
+  expect shop.priority.filter(id => traps.is_trapped(shop.floor(), id)) == [0, 1]
+  expect assess(shop, 2, at(32, 7)) is :allowed(_, _, still_trapped) and still_trapped == [0]
+}
+
 test "a tall tank that's penned in its bay can only be set down inside it" {
   shop = shop_of([(job_at(:finished, 4), at(11, 0)), (job_at(:finished, 4), at(11, 5))])
   expect landings(shop, 0) == [at(11, 0), at(12, 0), at(11, 1), at(12, 1)]

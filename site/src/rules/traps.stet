@@ -67,6 +67,23 @@ pub fn shut_in(before: Floor, after: Floor) -> List<Int> {
   after.ids().filter(id => is_trapped(after, id) and not is_trapped(before, id))
 }
 
+// The jobs that are trapped on both floors, in the order of their ids.
+pub fn still_trapped(before: Floor, after: Floor) -> List<Int> {
+  claim every id: Int {
+    result.has(id)
+      == (0 <= id < after.tanks.size and has_no_way_out(before, id) and has_no_way_out(after, id))
+  }
+
+  claim every i in 1..result.size { result[i - 1] < result[i] }
+
+  var ids = List<Int>()
+  for id in 0..after.tanks.size {
+    if is_trapped(before, id) and is_trapped(after, id) { ids.push(id) }
+  }
+
+  ids
+}
+
 // Whether each tank on the floor `low` is on the floor `high` too, in the same place and no lower.
 pub spec fn is_under(low: Floor, high: Floor) -> Bool {
   low.tanks.size == high.tanks.size and every id, found in low.tanks {
