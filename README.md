@@ -14,7 +14,6 @@ It's a web page with no server, written in Stet. Stet's pages are experimental, 
 The spec is silent on these, so they stand as they were built.
 
 - **Should the driver ask before he shuts a tank in?** He doesn't. He digs it out later, and the clock stops only if it's a finished one.
-- **Should a reload keep Undo, and the driver's switch?** Only the shop is saved, so he's on again afterward.
 
 ## Using it
 
@@ -25,7 +24,7 @@ The spec is silent on these, so they stand as they were built.
 - **Drag an order** up the book to raise its priority, and watch the dates change.
 - **Fail a weld** at any time from its inspection until it ships. The clock stops when an X-ray shows pores.
 
-All twelve promises can be kept. The shop is saved in the browser, and Undo goes back to before your last decision, clock and all.
+All twelve promises can be kept. The shop is saved in the browser, and Undo goes back to before your last decision, clock and all. A reload doesn't keep Undo. It does keep the driver's switch, which all of a browser's tabs share. Undo, Redo and Start over leave that alone, and he's on if it was never set.
 
 ## The rules that it keeps
 

@@ -1,4 +1,5 @@
 // How the foreman likes the simulation to run.
+import storage
 
 pub table Speed | label: Str | hour_lasts: Duration | crane_pace: F64 {
   steady        | "1×"       | 600ms                | 1.0
@@ -7,8 +8,11 @@ pub table Speed | label: Str | hour_lasts: Duration | crane_pace: F64 {
 }
 
 pub var speed = Speed.steady
-pub var has_driver = true
+
+// This is saved apart from the shop, so that Undo, Redo and Start over leave it alone.
+live driver_switch = storage.slot("driver", true)
+pub live has_driver = @driver_switch.value
 
 pub fn set_speed(chosen: Speed) { @speed = chosen }
 
-pub fn set_driver(is_on: Bool) { @has_driver = is_on }
+pub fn set_driver(is_on: Bool) { @driver_switch.set(is_on) }

@@ -1,4 +1,4 @@
-import test_tabs { BrowserTab, open_tab }
+import test_tabs { BrowserTab, open_blank_tab, open_tab }
 import ../steps { order_line, pass_hours }
 
 with test_tabs
@@ -38,4 +38,22 @@ test "the driver works just if his switch was last set on, whatever has swapped 
   if swap is :undo | :start_over { tab.click("Make these 2 moves") }
   pass_hours(tab, 3)
   expect order_line(tab, "T1")[0] == if is_on { "Shipped" } else { "Needs a lift" }
+}
+
+test "two tabs have one switch, as they have one shop" {
+  (first, second) = (open_tab("/"), open_tab("/"))
+  first.click("Crane driver")
+  expect not second.is_checked("Crane driver")
+}
+
+test "he's on if his saved switch can't be read, and can be switched off though storage is full" {
+  tab = open_blank_tab()
+  tab.store(:local, "driver", "maybe")
+  tab.visit("/")
+  expect tab.is_checked("Crane driver")
+  tab.set_storage_full(true)
+  tab.click("Crane driver")
+  tab.click("Make these 2 moves")
+  pass_hours(tab, 3)
+  expect not tab.is_checked("Crane driver") and order_line(tab, "T1")[0] == "Needs a lift"
 }
