@@ -58,7 +58,7 @@ No claim can say what a view draws. So it's proved that a lift comes with a true
 
 ### Only tested
 
-- The planner finds moves for each trapped tank, and the driver gets every order out, on cluttered floors and with the book's tanks crowded toward the door. **The search can still give up.** With twelve tanks of the largest size, the page can say "No moves were found" where a way exists. An order would get "No date" if the driver gave up, but no floor is known to do that, so no test sees it drawn.
+- The planner finds moves for each trapped tank, and the driver gets every order out, on cluttered floors and with the book's tanks crowded toward the door. **The search can still give up.** With twelve tanks of the largest size, the page can say "No moves were found" where a way exists. An order would get "No date" and "Stuck" if the driver gave up, and wouldn't count as on time. No floor is known to do that, so the test of it supplies the forecast.
 - No listed move can be left out. A different list may be shorter.
 - A suggestion is the spot in its bay that shuts in the fewest tanks.
 - A forecast comes to an end. If you do nothing, and no new flaw turns up, each tank ships at the hour that was forecast.
@@ -79,6 +79,6 @@ No claim can say what a view draws. So it's proved that a lift comes with a true
 
 ## The code
 
-site/src/rules has no vars or views. state/ has the page's vars, scene/ draws the hall, and panels/ has the rest of the page.
+site/src/rules has no vars or views. state/ has the page's vars, scene/ draws the hall, and panels/ has the rest of the page. state/findings.stet is a port that changes nothing, where a test can stand in.
 
 The page uses Stet's look, sortable, zoomable, undo, icons, dialog, toasts, tooltips and shortcuts. It leaves extra/data_table, because the order book's order is the priority, which is set by dragging rows and mustn't be sorted away. It leaves extra/panes, because the picture has a fixed shape and can be zoomed.

@@ -13,6 +13,7 @@ import ./panels/way_out
 import ./scene/grip
 import ./scene/scene { Scene }
 import ./state/clock
+import ./state/findings { Findings }
 import ./state/foreman
 import ./state/keys
 import ./state/placing
@@ -37,6 +38,8 @@ claim never uses foreman.decide except [foreman.adjust, foreman.make_moves, fore
 claim never uses foreman.make_moves except [way_out.Moves]
 claim never uses foreman.place except [placing.confirm, way_out.ShipButton]
 claim never uses placing.confirm except [proposal.Proposal, placing.confirm_if_harmless]
+
+with Findings = findings.AsFound {}
 
 view Page() {
   <div class="console dark" class.is-running={clock.is_running} on.keydown={keys.press(event)}>

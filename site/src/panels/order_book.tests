@@ -1,5 +1,7 @@
 import test_tabs { css, open_tab }
-import ../steps { order_line, pass_hours, raise }
+import ../rules/forecast { Outlook }
+import ../state/findings { Findings }
+import ../steps { order_line, pass_hours, raise, select }
 
 with test_tabs
 
@@ -38,4 +40,27 @@ test "dates slip while the driver is off and a tank waits for him" {
   tab.click("Crane driver")
   pass_hours(tab, 8)
   expect order_line(tab, "T11") == ["In the yard", "Wed 20 Jan", "On time"]
+}
+
+// No floor is known on which the driver gives up, so this takes one order's date away.
+type Undated { id: Int }
+
+Undated is Findings {
+  fn outlooks(self, found: [Outlook]) -> List<Outlook> {
+    var outlooks = found.list()
+    outlooks[@id].ships_at = none
+    outlooks
+  }
+}
+
+test "an order with no date is stuck, and isn't counted as on time"
+    with Findings = Undated { id: 4 } {
+  tab = open_tab("/")
+
+  // T5 is otherwise one of the three that are on time.
+  expect order_line(tab, "T5") == ["Trapped", "No date", "Stuck"]
+  expect tab.texts(css(".score")) == ["2 of 12 on time"]
+  select(tab, "T5")
+  expect tab.texts(css(".job-card dd"))[1..] == ["No date", "Stuck"]
+  expect tab.count(css(".lateness.danger", text: "Stuck")) == 2
 }

@@ -10,6 +10,7 @@ import ../rules/plans
 import ../rules/saving
 import ../rules/shop { Lift, Shop }
 import ../rules/status
+import ./findings { Findings }
 
 live saved = storage.slot(
   "shop",
@@ -27,7 +28,7 @@ pub var selected = 0
 pub var aim: Spot? = none
 
 // A forecast takes too long to make every hour, and holds until something unexpected happens.
-pub var outlooks = forecast.of(@shop)
+pub var outlooks = Findings.outlooks(forecast.of(@shop))
 pub var earlier_outlooks: List<Outlook> = []
 
 // How often the shop has been swapped for another, which is the cue for the clock to stop.
@@ -73,7 +74,7 @@ fn keep(take next: Shop) {
 
 fn revise_forecast() {
   @earlier_outlooks = @outlooks
-  @outlooks = forecast.of(@shop)
+  @outlooks = Findings.outlooks(forecast.of(@shop))
 }
 
 pub fn undo_decision() {
