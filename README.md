@@ -52,7 +52,7 @@ No claim can say what a view draws. So it's proved that a lift comes with a true
 
 ### Checked as it runs
 
-- Each time that the foreman has lifts made, they, their warnings and what a rescue says of parkings and crews are compared with the floor as it is then. If a click came just after the floor had changed, nothing moves and the page says so. The comparison is proved to accept just what's true. No test reaches that message, since a test's clicks are never late.
+- Each time that the foreman has lifts made, they, their warnings and what a rescue says of parkings and crews are compared with the floor as it is then. If a click came just after the floor had changed, nothing moves and the page says so. The comparison is proved to accept just what's true. That a refused click gets a message is proved too, and its words are tested on a card that the test keeps out of date.
 - Moves that clear a tank's way come from searches that aren't proved. The planner checks each one on every call, and would panic rather than list a bad one.
 - A saved shop is checked against the rules about overlaps and repairs as it's read. If it's refused, the page says so, and opens on the first Monday. Its text is kept in the browser, under "shop.unread".
 

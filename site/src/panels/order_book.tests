@@ -1,4 +1,5 @@
 import test_tabs { css, open_tab }
+import ../rules/exit { Exit }
 import ../rules/forecast { Outlook }
 import ../state/findings { Findings }
 import ../steps { order_line, pass_hours, raise, select }
@@ -51,6 +52,8 @@ Undated is Findings {
     outlooks[@id].ships_at = none
     outlooks
   }
+
+  fn way_out(self, found: Exit) -> Exit { found }
 }
 
 test "an order with no date is stuck, and isn't counted as on time"

@@ -1,13 +1,26 @@
 // What the page works out about the shop passes through here, unchanged, on its way to the views.
-// That lets a test supply what play never gives it.
+// That lets a test supply what its own play can't: an order with no date, or a card that's behind
+// the floor.
+import ../rules/exit { Exit }
 import ../rules/forecast { Outlook }
 
 pub port Findings {
   outlooks(found: [Outlook]) readonly -> List<Outlook>
+  way_out(found: Exit) pure -> Exit
 }
 
 pub data AsFound {}
 
 pub AsFound is Findings {
-  fn outlooks(self, found: [Outlook]) -> List<Outlook> { found.list() }
+  fn outlooks(self, found: [Outlook]) -> List<Outlook> {
+    claim result == found
+
+    found.list()
+  }
+
+  fn way_out(self, found: Exit) -> Exit {
+    claim result == found
+
+    found
+  }
 }

@@ -11,6 +11,9 @@ import ./session
 // Makes the lifts that he agreed to, and then the change. A click can come just after the shop has
 // moved on, so nothing is done unless the steps that he saw are still true.
 fn decide(agreed: [Step], change: fn(edit Shop), is_rescue: Bool = false) {
+  // A button is never just dead.
+  claim session.decide called or toasts.show called
+
   before = copy session.shop
   if not briefing.still_holds(before, agreed)
       or (is_rescue and not briefing.has_true_upsets(before, agreed)) {

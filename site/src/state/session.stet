@@ -38,7 +38,7 @@ pub live has_unread_save = @saved.is_unreadable
 pub live can_undo = @history.can_undo()
 pub live can_redo = @history.can_redo()
 pub live statuses = @shop.floor().ids().map(id => status.of(@shop, id))
-pub live selected_exit = exit.of(@shop, @selected)
+pub live selected_exit = Findings.way_out(exit.of(@shop, @selected))
 
 pub fn select(id: Int) {
   @selected = id
