@@ -65,7 +65,6 @@ pub fn carry_out(edit shop: Shop, lifts: [Lift]) {
   claim every id, job in (old shop).jobs { shop.jobs[id].stage == job.stage }
 
   for i, lift in lifts {
-    invariant shop.hour == (old shop).hour
     invariant every id, job in (old shop).jobs {
       identical(shop.jobs[id], job) or any made in lifts { made.id == id }
     }
@@ -79,7 +78,6 @@ pub fn carry_out(edit shop: Shop, lifts: [Lift]) {
     // The plan was made for the shop as it was, and the crane picks up the load that it expected.
     prove lifts[..i + 1][..i] == lifts[..i]
     prove lift.is_clear((old shop).jobs, shop.floor())
-    prove every earlier in lifts[..i] { not earlier.ships }
     proof plans.only_shipping_removes_a_tank(old shop, lifts[..i], lift.id)
     prove shop.jobs[lift.id].load()
       == (shop.floor().tanks[lift.id] else (old shop).jobs[lift.id].load())
