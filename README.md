@@ -9,15 +9,9 @@ It's a web page with no server, written in Stet. Stet's pages are experimental, 
     stet prove          # proves the claims
     stet release        # writes the site to site/dist
 
-## Questions for the owner
-
-The spec is silent on these, so they stand as they were built.
-
-- **Should the driver ask before he shuts a tank in?** He doesn't. He digs it out later, and the clock stops only if it's a finished one.
-
 ## Using it
 
-- **Run** the clock, and the crane driver moves tanks from bay to bay. Switch him off to make every lift yourself.
+- **Run** the clock, and the crane driver moves tanks from bay to bay. He doesn't ask before he shuts a tank in: he digs it out later, and the clock stops only if it's a finished one. Switch him off to make every lift yourself.
 - **Click a tank** to see its route to the door, or the moves that would free it. A move says "This ends T2's parking." if its tank is parked now, and "This takes T3 from its crew." if it has a crew now and the list leaves it outside its bay. A tank that's moved twice has these under its first move.
 - **Drag a tank** to a bay, or a finished one to the truck. You can also press *Suggest a place*, or tab to its tag and use the arrow keys. A move that would shut a tank in names it on the card, and waits for you to confirm it there. A key that's held down doesn't count. The card also names the tanks that are trapped now and would stay so, as in "Still no way out for T1 and T5." That needs no confirming, and says nothing of how deeply they're buried.
 - **Only the truck ships.** A place past the east wall is the truck when the tank's middle is level with the door, from 6 to 11 m from the north wall, both included. The rest is yard, where a tank from the floor is refused. Plates can be put back anywhere in the yard, and are refused on the truck.
@@ -63,6 +57,7 @@ No claim can say what a view draws. So it's proved that a lift comes with a true
 - A suggestion is the spot in its bay that shuts in the fewest tanks.
 - A forecast comes to an end. If you do nothing, and no new flaw turns up, each tank ships at the hour that was forecast.
 - A shop that was saved in play reads back the same, and one with absurd dates isn't opened.
+- The driver's switch outlasts a reload, Undo, Redo and Start over.
 - The hall's measurements. rules/model.tests compares refusals and warnings with a plain picture of the floor that has its own.
 - Everything that the page draws and says, and its controls.
 
