@@ -17,8 +17,13 @@ It's a web page with no server, written in Stet. Stet's pages are experimental, 
 - **Only the truck ships.** A place past the east wall is the truck when the tank's middle is level with the door, from 6 to 11 m from the north wall, both included. The rest is yard, where a tank from the floor is refused. Plates can be put back anywhere in the yard, and are refused on the truck.
 - **Drag an order** up the book to raise its priority, and watch the dates change.
 - **Fail a weld** at any time from its inspection until it ships. The clock stops when an X-ray shows pores.
+- **Take a new order.** *New order* asks for a customer and a product (1 to 40 characters each, once trimmed), a size, and a wanted date if there is one, from today to 26 weeks on. A weekend counts as the Friday before. The clock waits while the form is open.
+- **Read the quote.** It tries the order at the end of the book and just above each open order, and skips a place that leaves any order with no date. Of the places that ship in time, it takes the one that adds the fewest days of lateness to other orders, and of those the lowest. If none is in time, it says so, and quotes for the earliest day. It lists each order that it would make later than its promise, or later still. Enter in a field accepts only a quote that lists none, and an out-of-date quote is never accepted.
+- **Cancel an order** on its card, while its plates are in the yard. It leaves the book, the yard and the score, and its number isn't given again. Taking or cancelling an order moves no tank, and changes no other order's promise or work.
 
-All twelve promises can be kept. The shop is saved in the browser, and Undo goes back to before your last decision, clock and all. A reload doesn't keep Undo. It does keep the driver's switch, which all of a browser's tabs share. Undo, Redo and Start over leave that alone, and he's on if it was never set.
+Twenty orders can be open, and numbers stop at T99. Beyond 20 rows, the orders that shipped longest ago leave the list, but stay in the score. The timeline shows five weeks, or as many as it takes to reach the last ship date. The yard shows its six most urgent orders, and counts the rest.
+
+The first twelve promises can all be kept. The shop is saved in the browser, and Undo goes back to before your last decision, clock and all. A reload doesn't keep Undo. It does keep the driver's switch, which all of a browser's tabs share. Undo, Redo and Start over leave that alone, and he's on if it was never set.
 
 ## The rules that it keeps
 
