@@ -20,8 +20,14 @@ import ./state/placing
 import ./state/session
 
 // session.advance and session.decide only take a shop that follows from lifts that were allowed.
-// The only other ways to change the shop are Undo, Redo, Start over and another tab's save.
-claim never uses session.keep except [session.advance, session.decide, session.jump_to]
+// session.revise_book only takes one in which no tank has moved. The only other ways to change the
+// shop are Undo, Redo, Start over and another tab's save.
+claim never uses session.keep except [
+  session.advance,
+  session.decide,
+  session.revise_book,
+  session.jump_to,
+]
 
 claim never uses session.jump_to except [
   session.undo_decision,

@@ -1,5 +1,5 @@
 // Steps and readings that the page tests share.
-import test_tabs { BrowserTab, css, open_blank_tab }
+import test_tabs { BrowserTab, css, open_blank_tab, open_tab }
 
 // Opens the page in a browser that has this text as its saved shop.
 pub fn open_saved(text: Str) -> BrowserTab {
@@ -47,3 +47,21 @@ pub fn is_standing_at(tab: BrowserTab, tag: Str, x: Int, y: Int) -> Bool {
 
 // What the card says of the placement that's being tried.
 pub fn verdict(tab: BrowserTab) -> List<Text> { tab.texts(css(".verdict > *")) }
+
+// Where the ticket's cases about new orders begin.
+pub fn open_after_the_two_moves() -> BrowserTab {
+  tab = open_tab("/")
+  tab.click("Make these 2 moves")
+  expect score(tab) == "10 of 12 on time"
+  tab
+}
+
+pub fn score(tab: BrowserTab) -> Text { tab.texts(css(".score")).join("") }
+
+// The tags of the order book's rows, from the top.
+pub fn rows(tab: BrowserTab) -> List<Text> { tab.texts(css(".order b")) }
+
+pub fn cancel_order(tab: BrowserTab, tag: Str) {
+  select(tab, tag)
+  tab.click("Cancel the order")
+}

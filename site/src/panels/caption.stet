@@ -19,7 +19,7 @@ pub view Caption() {
 }
 
 view Ending() {
-  late = session.shop.jobs.size - dates.on_time
+  late = session.shop.priority.size - dates.on_time
   days_lost = session.shop.priority.filter_map(id => dates.days_late(id)).sum()
 
   <div class="card ending" role="status">

@@ -10,3 +10,4 @@ dt { color: var(--muted-foreground); font-size: 0.75rem }
 dd { margin: 0; font-weight: 600 }
 
 .actions { display: grid; grid-template-columns: 1fr 1fr; gap: 0.4rem }
+.cancel-order { grid-column: 1 / -1 }

@@ -23,25 +23,36 @@ pub view JobCard(id: Int) {
         "{order.product} · {order.diameter} m wide, {order.height} m tall · {order.hectoliters()} hl"
       </p>
     </header>
-    <dl>
-      <div><dt>"Promised"</dt><dd>{calendar.date(order.due_day)}</dd></div>
-      <div>
-        <dt>
-          if job.is_shipped() { "Shipped" } else { "Ships" }
-        </dt>
-        <dd>{words.ship_date(dates.ship_days[id])}</dd>
-      </div>
-      <div><dt class="sr-only">"Against the promise"</dt><dd><LatenessBadge id={id}/></dd></div>
-    </dl>
-    if job.has_unanswered_pores() { <Radiograph/> }
-    if placing.verdict is some(verdict) {
-      <Proposal id={id} verdict={verdict}/>
+    // If the card went on to another order, a double click could cancel that one too.
+    if job.is_cancelled() {
+      <p class="notice" role="status">"This order is cancelled, and has left the book."</p>
     } else {
-      <WayOut id={id}/>
+      <Progress id={id}/>
     }
-    <StageList job={job}/>
-    if not job.is_shipped() { <Actions id={id}/> }
   </article>
+}
+
+view Progress(id: Int) {
+  job = session.shop.jobs[id]
+
+  <dl>
+    <div><dt>"Promised"</dt><dd>{calendar.date(job.order.due_day)}</dd></div>
+    <div>
+      <dt>
+        if job.is_shipped() { "Shipped" } else { "Ships" }
+      </dt>
+      <dd>{words.ship_date(dates.ship_days[id])}</dd>
+    </div>
+    <div><dt class="sr-only">"Against the promise"</dt><dd><LatenessBadge id={id}/></dd></div>
+  </dl>
+  if job.has_unanswered_pores() { <Radiograph/> }
+  if placing.verdict is some(verdict) {
+    <Proposal id={id} verdict={verdict}/>
+  } else {
+    <WayOut id={id}/>
+  }
+  <StageList job={job}/>
+  if not job.is_shipped() { <Actions id={id}/> }
 }
 
 view Actions(id: Int) {
@@ -55,7 +66,7 @@ view Actions(id: Int) {
   }
   <div class="actions">
     <button on.click={placing.suggest(id)}>"Suggest a place"</button>
-    <button disabled={session.shop.priority[0] == id} on.click={foreman.rush(id)}>
+    <button disabled={session.shop.priority.first() == id} on.click={foreman.rush(id)}>
       "Put it first"
     </button>
     <button on.click={foreman.set_parked(id, not is_parked)}>
@@ -67,6 +78,9 @@ view Actions(id: Int) {
       on.click={foreman.fail_weld(id)}
     >
       "Fail the weld"
+    </button>
+    <button class="cancel-order" disabled={job.place != :yard} on.click={foreman.cancel_order(id)}>
+      "Cancel the order"
     </button>
   </div>
 }

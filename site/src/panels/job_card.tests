@@ -1,5 +1,10 @@
+import json
 import test_tabs { css, open_tab, wait }
-import ../steps { order_line, pass_hours, select }
+import ../rules/samples { at, job_at }
+import ../rules/shop { Shop }
+import ../steps {
+  cancel_order, open_after_the_two_moves, open_saved, order_line, pass_hours, rows, score, select,
+}
 
 with test_tabs
 
@@ -60,4 +65,36 @@ test "an order can be put first from its card" {
   tab.click("Put it first")
   expect tab.texts(css(".order b"))[..4] == ["T3", "T1", "T2", "T4"]
     and tab.is_disabled("Put it first")
+}
+
+test "a cancelled order leaves the book, the yard and the score, until it's undone" {
+  tab = open_after_the_two_moves()
+  select(tab, "T7")
+  expect tab.is_disabled("Cancel the order")
+  cancel_order(tab, "T8")
+  expect rows(tab)[6..] == ["T7", "T9", "T10", "T11", "T12"]
+  expect tab.count(css("[data-tank=T8]")) == 0 and tab.count(css(".tank")) == 11
+  expect order_line(tab, "T9")[1] == "Wed 27 Jan"
+  expect order_line(tab, "T11") == ["In the yard", "Mon 1 Feb", "2 days late"]
+  expect score(tab) == "9 of 11 on time"
+  expect tab.texts(css(".job-card :is(h2, .status, dd, button)"))
+    == ["T8 Conserve Del Golfo", "Cancelled"]
+  tab.click("Undo")
+  expect order_line(tab, "T8")[0] == "In the yard" and tab.count(css("[data-tank=T8]")) == 1
+  expect score(tab) == "10 of 12 on time"
+  tab.click("Redo")
+  tab.reload()
+  expect not rows(tab).has("T8") and score(tab) == "9 of 11 on time"
+}
+
+test "cancelling the last open order stops the clock, and doesn't count as a late one" {
+  var shop = Shop([job_at(:finished), job_at(:rolling)])
+  _ = shop.lift(shop.lift_to(0, at(27, 7)) else panic("it's clear"))
+  shop.free_crane()
+  tab = open_saved(json.encode(shop))
+  tab.click("Ship it")
+  tab.click("Run")
+  cancel_order(tab, "T2")
+  expect tab.texts(css(".run")) == ["Run"] and tab.is_disabled("Run")
+  expect tab.is_visible("Every order left on time.") and score(tab) == "1 of 1 on time"
 }

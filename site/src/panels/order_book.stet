@@ -29,8 +29,8 @@ pub view OrderBook() {
   <section class="order-book" aria-labelledby="order-book-title">
     <header>
       <h2 id="order-book-title">"Order book"</h2>
-      <strong class="score {if dates.on_time == dates.ship_days.size { "success" } else { "warning" }}">
-        "{dates.on_time} of {dates.ship_days.size} on time"
+      <strong class="score {if dates.on_time == session.shop.priority.size { "success" } else { "warning" }}">
+        "{dates.on_time} of {session.shop.priority.size} on time"
       </strong>
       <small class="muted">"Drag an order up to raise its priority."</small>
       <Legend/>

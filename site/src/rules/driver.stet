@@ -16,7 +16,7 @@ pub fn next_lifts(shop: Shop) -> List<Lift> {
   if shop.is_crane_busy() { return [] }
   staffed = shop.staffed()
   idle = shop.priority.filter(
-    id => not (shop.is_parked(id) or staffed.has(id) or shop.jobs[id].is_shipped())
+    id => shop.jobs[id].is_open() and not (shop.is_parked(id) or staffed.has(id))
   )
 
   walks = walks_for_a_knot(shop)

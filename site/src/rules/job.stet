@@ -5,7 +5,7 @@ import ./geometry { Meters, Patch, Spot }
 import ./hall
 import ./order { Order, Stage }
 
-pub type Place = yard | floor(Spot) | shipped(hour: Int)
+pub type Place = yard | floor(Spot) | shipped(hour: Int) | cancelled
 
 // A flaw is hidden until the X-ray shows its pores. If nobody fails it, it leaks under water.
 pub type Weld = sound | hidden_flaw | porous
@@ -141,9 +141,18 @@ pub fn Job.load(self) -> Tank {
 }
 
 pub fn Job.is_shipped(self) -> Bool {
-  claim result == (@place != :yard and @footprint() is none)
+  claim result == (@place != :yard and @place != :cancelled and @footprint() is none)
 
   @place is :shipped(_)
+}
+
+pub fn Job.is_cancelled(self) -> Bool { @place == :cancelled }
+
+// An order is open until it's shipped or cancelled, and only an open one can be lifted.
+pub fn Job.is_open(self) -> Bool {
+  claim result == not (@is_shipped() or @is_cancelled())
+
+  @place is :yard | :floor(_)
 }
 
 // The present stage, and those after it.
@@ -204,9 +213,10 @@ fn Job.advance(edit self, hour: Int) {
 
 // A weld can be failed from when it's offered for inspection until the tank has left.
 pub fn Job.can_fail_weld(self) -> Bool {
-  claim result == not (@stage is :rolling | :welding | :repair or @place is :shipped(_))
+  claim result
+    == not (@stage is :rolling | :welding | :repair or @place is :shipped(_) | :cancelled)
 
-  @stage is :inspection | :polishing | :water_test | :finished and not @is_shipped()
+  @stage is :inspection | :polishing | :water_test | :finished and @is_open()
 }
 
 pub fn Job.has_unanswered_pores(self) -> Bool { @weld == :porous and @can_fail_weld() }
@@ -240,6 +250,12 @@ pub fn Job.ship(edit self, hour: Int) {
   proved require @stage == :finished
 
   @place = :shipped(hour)
+}
+
+pub fn Job.cancel(edit self) {
+  proved require @place == :yard
+
+  @place = :cancelled
 }
 
 // A forecast mustn't know about a flaw that no X-ray has found yet.

@@ -34,7 +34,7 @@ spec fn objection(shop: Shop, id: Int, spot: Spot) -> Refusal? {
   if job.place == :floor(spot) { return :already_there }
   if spot.x < 0 or spot.y < 0 or spot.y + job.order.diameter > hall.depth { return :outside }
   if not floor.has_room(id, spot.square(job.order.diameter)) { return :no_room }
-  if job.is_shipped() or not floor.has_route(id, job.load(), spot) { :no_route } else { none }
+  if not job.is_open() or not floor.has_route(id, job.load(), spot) { :no_route } else { none }
 }
 
 pub fn assess(shop: Shop, id: Int, spot: Spot) -> Verdict {
@@ -131,7 +131,7 @@ spec fn can_get_into(shop: Shop, id: Int, bay: Bay) -> Bool {
 pub fn landings(shop: Shop, id: Int) -> List<Spot> {
   claim every spot: Spot { result.has(spot) == shop.can_set_down(id, spot) }
 
-  if shop.jobs[id].is_shipped() { return [] }
+  if not shop.jobs[id].is_open() { return [] }
   (reach, floor, side) = (shop.reach(id), shop.floor(), shop.jobs[id].order.diameter)
   var spots = List<Spot>()
   candidates = hall.area.spots_for(side)

@@ -30,7 +30,7 @@ pub fn plan(
     stays_trapped(shop, lifts[..lifts.size - 1], id)
   }
 
-  if shop.jobs[id].is_shipped() { return none }
+  if not shop.jobs[id].is_open() { return none }
   (planner, errand) = (Planner(shop), Errand { id, goal })
   if not planner.is_possible_without(errand, movable) { return none }
   proposed = planner.propose(errand, movable, walks) else return none
@@ -50,7 +50,7 @@ pub fn spot_in(shop: Shop, id: Int, bay: Bay) -> Spot? {
     every spot: Spot { not fits_in(shop, id, bay, spot) }
   }
 
-  if shop.jobs[id].is_shipped() { return none }
+  if not shop.jobs[id].is_open() { return none }
   planner = Planner(shop)
   (reach, spots) = planner.landings(Errand { id, goal: :bay(bay) }, planner.floor)
   reach.route_to(try planner.least_harmful(id, spots))?.last()
@@ -72,7 +72,7 @@ type Planner { shop: read Shop, floor: Floor, lifts: List<Lift> = [] }
   claim plans.are_clear(@shop, @lifts) and @floor == plans.floor_after(@shop, @lifts)
   claim every id, found in @floor.tanks {
     if found is some(tank) {
-      not @shop.jobs[id].is_shipped() and tank.diameter == @shop.jobs[id].order.diameter
+      @shop.jobs[id].is_open() and tank.diameter == @shop.jobs[id].order.diameter
     }
   }
 
@@ -84,7 +84,7 @@ spec fn Planner.is_open(self) -> Bool {
 }
 
 spec fn Planner.can_take_on(self, errand: Errand) -> Bool {
-  @is_open() and 0 <= errand.id < @shop.jobs.size and not @shop.jobs[errand.id].is_shipped()
+  @is_open() and 0 <= errand.id < @shop.jobs.size and @shop.jobs[errand.id].is_open()
 }
 
 spec fn adds_only(before: [Lift], after: [Lift], id: Int, movable: [Int]) -> Bool {

@@ -1,5 +1,6 @@
 // What it takes for a list of lifts to be made one after another.
 import ./floor { Floor }
+import ./job { Place }
 import ./shop { Lift, Shop }
 
 pub spec fn floor_after(shop: Shop, lifts: [Lift]) -> Floor {
@@ -30,7 +31,8 @@ pub spec fn lead_to(before: Shop, lifts: [Lift], after: Shop) -> Bool {
     has_left = job.is_shipped() or any lift in lifts { lift.id == id and lift.ships }
     after.jobs[id].carries_on_from(job) and match floor_after(before, lifts).tanks[id] {
       some(tank) => after.jobs[id].place == :floor(tank.at)
-      none => if has_left { after.jobs[id].is_shipped() } else { after.jobs[id].place == :yard }
+      none if has_left => after.jobs[id].is_shipped()
+      none => after.jobs[id].place == if job.is_cancelled() { Place.cancelled } else { :yard }
     }
   }
 }

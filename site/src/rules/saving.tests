@@ -4,7 +4,7 @@ import ./placement
 import ./samples { at, job_at, shop_of }
 
 type Id = Int where 0 <= it < 12
-type Event = hours(u8) | park(Id, Bool) | fail_weld(Id) | suggested_lift(Id)
+type Event = hours(u8) | park(Id, Bool) | fail_weld(Id) | suggested_lift(Id) | cancel(Id)
 type Events = List<Event> where it.size <= 12
 
 fn play(edit shop: Shop, event: Event) {
@@ -12,6 +12,7 @@ fn play(edit shop: Shop, event: Event) {
     :hours(count) => for _ in 0..count { _ = driver.run_an_hour(edit shop) }
     :park(id, is_parked) => shop.set_parked(id, is_parked)
     :fail_weld(id) => shop.fail_weld(id)
+    :cancel(id) => _ = shop.cancel_order(id)
     :suggested_lift(id) => {
       spot = placement.suggest(shop, id) else return
       expect shop.lift(shop.lift_to(id, spot) else return)
@@ -51,4 +52,12 @@ test "a shop has from one to twelve jobs" {
     size => read(json.encode(Shop(List.filled(size, job_at(:rolling))))) is not none
   )
   expect sizes == [1, 12]
+}
+
+test "a book that has a cancelled order, or lacks any other, isn't read" {
+  var shop = Shop(List.filled(3, job_at(:rolling)))
+  expect shop.cancel_order(1)
+  books = ["[0,2]", "[2,0]", "[0,1,2]", "[0,1]", "[0]", "[0,0]", "[0,2,2]"]
+  expect books.filter(book => read(json.encode(shop).replace("[0,2]", book)) is not none)
+    == ["[0,2]", "[2,0]"]
 }

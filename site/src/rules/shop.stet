@@ -19,7 +19,7 @@ pub fn Lift.meters(self) -> Int { @route.size - 1 }
 
 // Whether the crane could make this lift on this floor, whatever stage the job has reached.
 pub spec fn Lift.is_clear(self, jobs: [Job], floor: Floor) -> Bool {
-  if not 0 <= @id < jobs.size or jobs[@id].is_shipped() { return false }
+  if not 0 <= @id < jobs.size or not jobs[@id].is_open() { return false }
   tank = floor.tanks[@id] else jobs[@id].load()
   landing = @end().square(tank.diameter)
   floor.is_clear_route(@id, tank, @route)
@@ -32,7 +32,7 @@ pub fn Lift.can_be_made(self, jobs: [Job], floor: Floor) -> Bool {
 
   job = jobs.get(@id) else return false
   tank = floor.tanks[@id] else job.load()
-  if job.is_shipped() or not floor.allows_route(@id, tank, @route) { return false }
+  if not job.is_open() or not floor.allows_route(@id, tank, @route) { return false }
   landing = @end().square(tank.diameter)
   if @ships { hall.is_at_door(landing) } else { floor.has_room(@id, landing) }
 }
@@ -45,7 +45,8 @@ pub fn Lift.outcome(self, jobs: [Job], floor: Floor) -> Floor {
   floor.with_tank(@id, if @ships { none } else { jobs[@id].load().moved_to(@end()) })
 }
 
-// A job's id is its position in `jobs`, and `priority` has the ids with the most urgent first.
+// A job's id is its position in `jobs`. `priority` is the order book, with the most urgent id
+// first. A cancelled job leaves the book but stays in `jobs`, so that its number isn't given again.
 pub type Shop {
   pub readonly jobs: List<Job>,
   pub readonly priority: List<Int>,
@@ -60,8 +61,8 @@ pub type Shop {
   claim every job in @jobs {
     if job.footprint() is some(patch) { fits_hall(patch) }
   }
-  claim is_ranking(@priority, @jobs.size)
-  claim every method except [lift] { @moved_nothing_since(old self) }
+  claim is_ranking(@priority, @jobs)
+  claim every method except [lift, cancel_order] { @moved_nothing_since(old self) }
   // No job is swapped for another, which would wipe a repair off its card.
   claim every method {
     @jobs.size == old @jobs.size and every id, job in old @jobs { @jobs[id].carries_on_from(job) }
@@ -74,10 +75,10 @@ fn are_apart(a: Job, b: Job) -> Bool {
   not (a.footprint() is some(mine) and b.footprint() is some(theirs) and mine.overlaps(theirs))
 }
 
-fn is_ranking(ids: [Int], job_count: Size) -> Bool {
-  ids.size == job_count
-    and (ids.all(id => 0 <= id < job_count))
-    and every id in 0..job_count { ids.has(id) }
+fn is_ranking(ids: [Int], jobs: [Job]) -> Bool {
+  ids.size == jobs.count(job => not job.is_cancelled())
+    and (ids.all(id => 0 <= id < jobs.size))
+    and every id, job in jobs { ids.has(id) == not job.is_cancelled() }
 }
 
 pub fn Shop.new(take jobs: List<Job>) -> Shop {
@@ -102,7 +103,7 @@ spec fn Shop.moved_nothing_since(self, before: Shop) -> Bool {
 
 // Whether there's any lift that would set the tank down here.
 pub spec fn Shop.can_set_down(self, id: Int, spot: Spot) -> Bool {
-  not @jobs[id].is_shipped()
+  @jobs[id].is_open()
     and @floor().has_room(id, spot.square(@jobs[id].order.diameter))
     and @floor().has_route(id, @jobs[id].load(), spot)
 }
@@ -220,17 +221,46 @@ pub fn Shop.set_parked(edit self, id: Int, is_parked: Bool) {
 pub fn Shop.is_parked(self, id: Int) -> Bool { @hour < @jobs[id].parked_until }
 
 pub fn Shop.set_priority(edit self, take priority: List<Int>) {
-  require is_ranking(priority, @jobs.size)
+  require is_ranking(priority, @jobs)
   claim @priority == priority
 
   @priority = priority
+}
+
+// Whether only the book has changed: no tank has moved, and no promise or work is any different.
+pub spec fn Shop.has_the_work_of(self, before: Shop) -> Bool {
+  @hour == before.hour
+    and @crane_free_at == before.crane_free_at
+    and @jobs.size >= before.jobs.size
+    and every id, job in @jobs {
+      match before.jobs.get(id) {
+        some(was) => identical(job, was) or (was.place == :yard and job.is_cancelled())
+        none => job.place == :yard
+      }
+    }
+}
+
+// It returns false if the order's plates aren't in the yard.
+pub fn Shop.cancel_order(edit self, id: Int) -> Bool {
+  claim result == ((old @jobs)[id].place == :yard)
+  claim result or identical(self, old self)
+  claim @has_the_work_of(old self)
+  claim every other, job in old @jobs { other == id or identical(@jobs[other], job) }
+  claim if result {
+    @jobs[id].is_cancelled() and @priority == (old @priority).filter(other => other != id)
+  }
+
+  if @jobs[id].place != :yard { return false }
+  @jobs[id].cancel()
+  @priority = @priority.filter(other => other != id)
+  true
 }
 
 pub fn Shop.forget_hidden_flaws(edit self) {
   for edit job in @jobs { job.forget_hidden_flaw() }
 }
 
-pub fn Shop.is_done(self) -> Bool { @jobs.all(job => job.is_shipped()) }
+pub fn Shop.is_done(self) -> Bool { @jobs.all(job => not job.is_open()) }
 
 // This says that nothing overlaps without leaning on `overlaps`, `footprint` or `fits_hall`.
 pub proof fn a_tank_has_its_floor_to_itself(shop: Shop, id: Int, spot: Spot) {

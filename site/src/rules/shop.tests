@@ -49,3 +49,12 @@ test "parking runs out after forty working hours" {
   shop.work_an_hour()
   expect not shop.is_parked(0)
 }
+
+test "only plates in the yard can be cancelled, and then nothing can lift them" {
+  var shop = Shop(List.filled(3, job_at(:rolling)))
+  _ = shop.lift(shop.lift_to(0, at(2, 11)) else panic("it's clear"))
+  fetch = shop.lift_to(1, at(6, 11)) else panic("it's clear")
+  expect not shop.cancel_order(0) and shop.cancel_order(1) and not shop.cancel_order(1)
+  expect shop.priority == [0, 2] and shop.jobs.size == 3
+  expect not shop.lift(fetch) and shop.lift_to(1, at(6, 11)) is none
+}

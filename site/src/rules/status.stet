@@ -4,6 +4,7 @@ import ./traps
 
 pub table Status | label: Str {
   shipped        | "Shipped"
+  cancelled      | "Cancelled"
   in_yard        | "In the yard"
   trapped        | "Trapped"
   working        | "In work"
@@ -18,6 +19,7 @@ pub fn of(shop: Shop, id: Int) -> Status {
   job = shop.jobs[id]
   if traps.is_trapped(shop.floor(), id) { return :trapped }
   if job.is_shipped() { return :shipped }
+  if job.is_cancelled() { return :cancelled }
   if job.place == :yard { return :in_yard }
   if shop.staffed().has(id) { return :working }
   if shop.is_parked(id) { return :parked }

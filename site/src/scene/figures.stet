@@ -17,7 +17,7 @@ pub fn resting_pose(id: Int, job: Job) -> Pose? {
   match job.place {
     :yard => Pose { at: yard_slot(id) }
     :floor(spot) => Pose { at: camera.center(spot.square(job.order.diameter)) }
-    :shipped(_) => none
+    :shipped(_) | :cancelled => none
   }
 }
 

@@ -4,6 +4,7 @@ import ../rules/briefing { Step }
 import ../rules/driver
 import ../rules/news
 import ../rules/shop { Lift, Shop }
+import ../words
 import ./clock
 import ./crane
 import ./session
@@ -42,6 +43,23 @@ pub fn rush(id: Int) {
 pub fn set_parked(id: Int, is_parked: Bool) { adjust(it => it.set_parked(id, is_parked)) }
 
 pub fn fail_weld(id: Int) { adjust(it => it.fail_weld(id)) }
+
+// The driver may have fetched the plates just before the click.
+pub fn cancel_order(id: Int) {
+  claim session.revise_book called or toasts.show called
+
+  var next = copy session.shop
+  if not next.cancel_order(id) {
+    toasts.show(
+      "{words.tag(id)} is no longer in the yard, so it can't be cancelled.",
+      kind: :warning,
+    )
+    return
+  }
+
+  session.revise_book(next)
+  if session.shop.is_done() { clock.stop() }
+}
 
 // A tank that's moved by a plan is handed back to the driver.
 pub fn make_moves(shown: [Step]) {

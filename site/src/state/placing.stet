@@ -28,7 +28,7 @@ pub live tone: Literal = if @verdict is some(:refused(_)) {
 
 pub fn begin(id: Int) {
   session.select(id)
-  if session.shop.jobs[id].is_shipped() { return }
+  if not session.shop.jobs[id].is_open() { return }
   crane.skip_to_end()
   session.aim_at(session.shop.jobs[id].load().at)
 }

@@ -66,6 +66,15 @@ pub fn decide(take next: Shop, agreed: [Step]) {
   revise_forecast()
 }
 
+// Takes or cancels an order, which can be undone too.
+pub fn revise_book(take next: Shop) {
+  proved require next.has_the_work_of(@shop)
+
+  @history.record(@shop)
+  keep(next)
+  revise_forecast()
+}
+
 fn keep(take next: Shop) {
   @saved.set(next)
   @shop = next
