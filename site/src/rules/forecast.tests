@@ -1,4 +1,6 @@
+import random
 import ./job { Job, Place }
+import ./opening
 import ./samples { at, cluttered_shop, gridlocked_shop, job_at, order_of, shop_of }
 
 test "a lone tank ships after the sum of its stages" {
@@ -59,5 +61,26 @@ test "a gridlocked floor has all its dates, and they come true, with a tank park
 
   for id, job in shop.jobs {
     expect outlooks[id].ships_at.map(hour => Place.shipped(hour)) == job.place
+  }
+}
+
+test "orders of any size, taken and cancelled at any time, ship as forecast" {
+  set_time_limit(240s)
+  var shop = opening.shop(), dice = random.new(u64(each(0..30)))
+  shop.forget_hidden_flaws()
+  for _ in 0..12 {
+    for _ in 0..dice.below(8) { _ = driver.run_an_hour(edit shop) }
+
+    _ = shop.cancel_order(dice.below(shop.jobs.size))
+    if shop.limit_reached() is not none { continue }
+    order = order_of(2 + dice.below(3), 3 + dice.below(6))
+    shop.take_order(order, dice.below(shop.priority.size + 1))
+  }
+
+  outlooks = of(shop)
+  while not shop.is_done() and shop.hour < 1000 { _ = driver.run_an_hour(edit shop) }
+
+  for id in shop.priority {
+    expect outlooks[id].ships_at.map(hour => Place.shipped(hour)) == shop.jobs[id].place
   }
 }

@@ -2,10 +2,7 @@
 // that would overflow, or that a forecast would take minutes to wait out.
 import json
 import ./job { Job }
-import ./shop { Shop, parking_hours }
-
-// The order book has twelve orders, and each further one multiplies the planner's work.
-const most_jobs = 12
+import ./shop { Shop, last_number, most_open_orders, parking_hours }
 
 // Play doesn't come near either of these. It would take two years of running at the top speed, or
 // ten thousand lifts by hand with the clock stopped.
@@ -15,7 +12,8 @@ const longest_booking = 10_000
 pub fn read(text: Str) -> Shop? {
   // The page has a tank to select, and a forecast has only so long to wait for any of them.
   claim if result is some(shop) {
-    1 <= shop.jobs.size <= most_jobs
+    1 <= shop.jobs.size <= last_number
+      and shop.open_count() <= most_open_orders
       and 0 <= shop.hour <= last_hour
       and shop.crane_free_at - shop.hour <= longest_booking
       and every job in shop.jobs { job.parked_until - shop.hour <= parking_hours }
@@ -26,7 +24,8 @@ pub fn read(text: Str) -> Shop? {
 }
 
 fn is_within_reason(shop: Shop) -> Bool {
-  1 <= shop.jobs.size <= most_jobs
+  1 <= shop.jobs.size <= last_number
+    and shop.open_count() <= most_open_orders
     and 0 <= shop.hour <= last_hour
     and 0 <= shop.crane_free_at <= shop.hour + longest_booking
     and shop.jobs.all(job => has_likely_dates(job, shop.hour))

@@ -1,10 +1,20 @@
 import ./driver
+import ./floor { Diameter }
 import ./opening
+import ./order { Height }
 import ./placement
-import ./samples { at, job_at, shop_of }
+import ./samples { at, job_at, order_of, shop_of }
 
 type Id = Int where 0 <= it < 12
-type Event = hours(u8) | park(Id, Bool) | fail_weld(Id) | suggested_lift(Id) | cancel(Id)
+
+type Event =
+  | hours(u8)
+  | park(Id, Bool)
+  | fail_weld(Id)
+  | suggested_lift(Id)
+  | cancel(Id)
+  | order(Diameter, Height, position: Id)
+
 type Events = List<Event> where it.size <= 12
 
 fn play(edit shop: Shop, event: Event) {
@@ -12,6 +22,9 @@ fn play(edit shop: Shop, event: Event) {
     :hours(count) => for _ in 0..count { _ = driver.run_an_hour(edit shop) }
     :park(id, is_parked) => shop.set_parked(id, is_parked)
     :fail_weld(id) => shop.fail_weld(id)
+    :order(diameter, height, position) => if shop.limit_reached() is none {
+      shop.take_order(order_of(diameter, height), min(position, shop.priority.size))
+    }
     :cancel(id) => _ = shop.cancel_order(id)
     :suggested_lift(id) => {
       spot = placement.suggest(shop, id) else return
@@ -47,11 +60,19 @@ test "a number is read at its limit, and not one past it" {
   expect read(text.replace("{before}{was}", "{before}{limit + step}")) is none
 }
 
-test "a shop has from one to twelve jobs" {
-  sizes = [0, 1, 12, 13].filter(
+test "a shop has at least one job, and no more than twenty that are open" {
+  sizes = [0, 1, 20, 21].filter(
     size => read(json.encode(Shop(List.filled(size, job_at(:rolling))))) is not none
   )
-  expect sizes == [1, 12]
+  expect sizes == [1, 20]
+}
+
+test "a shop has no more than 99 jobs, counting those that are cancelled" {
+  size = each(99, 100)
+  var shop = Shop(List.filled(size, job_at(:rolling)))
+  for id in 20..size { expect shop.cancel_order(id) }
+
+  expect (read(json.encode(shop)) is not none) == (size == 99)
 }
 
 test "a book that has a cancelled order, or lacks any other, isn't read" {

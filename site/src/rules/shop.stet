@@ -5,10 +5,17 @@ import ./floor { Floor, Tank, fits_hall }
 import ./geometry { Patch, Spot }
 import ./hall
 import ./job { Job, Mark }
+import ./order { Order }
 import ./routes { Reach }
 
 // A parked tank is left alone for a working week.
 pub const parking_hours = 40
+
+pub const most_open_orders = 20
+pub const last_number = 99
+
+// Why the shop can take no more orders.
+pub type Limit = numbers | open_orders
 
 // One trip of the crane. If it `ships`, the tank goes out of the door where the route ends.
 pub data Lift { id: Int, route: List<Spot>, ships: Bool = false } where route.size > 0
@@ -54,7 +61,7 @@ pub type Shop {
   pub readonly crane_free_at: Int = 0,
 }
   // No two tanks overlap, and none overlaps a wall or a machine.
-  // allow(slow-guard): The order book has a dozen jobs.
+  // allow(slow-guard): There are at most 99 jobs.
   claim every i, a in @jobs {
     every j, b in @jobs { i == j or are_apart(a, b) }
   }
@@ -62,11 +69,12 @@ pub type Shop {
     if job.footprint() is some(patch) { fits_hall(patch) }
   }
   claim is_ranking(@priority, @jobs)
-  claim every method except [lift, cancel_order] { @moved_nothing_since(old self) }
+  claim every method except [lift, take_order, cancel_order] { @moved_nothing_since(old self) }
   // No job is swapped for another, which would wipe a repair off its card.
   claim every method {
-    @jobs.size == old @jobs.size and every id, job in old @jobs { @jobs[id].carries_on_from(job) }
+    @jobs.size >= old @jobs.size and every id, job in old @jobs { @jobs[id].carries_on_from(job) }
   }
+  claim every method except [take_order] { @jobs.size == old @jobs.size }
 
 // A saved shop that breaks one of the claims isn't read.
 pub Shop is Json
@@ -238,6 +246,34 @@ pub spec fn Shop.has_the_work_of(self, before: Shop) -> Bool {
         none => job.place == :yard
       }
     }
+}
+
+pub fn Shop.open_count(self) -> Int { @jobs.count(job => job.is_open()) }
+
+pub fn Shop.limit_reached(self) -> Limit? {
+  claim (result is none) == (@open_count() < 20 and @jobs.size < 99)
+
+  if @jobs.size >= last_number { return :numbers }
+  if @open_count() >= most_open_orders { :open_orders } else { none }
+}
+
+// Gives the order the next number, and puts it at this position in the book.
+pub fn Shop.take_order(edit self, take order: Order, position: Int) {
+  require @limit_reached() is none and 0 <= position <= @priority.size
+  claim @has_the_work_of(old self) and @jobs.size == old @jobs.size + 1
+  claim every id, job in old @jobs { identical(@jobs[id], job) }
+  claim @priority == (old @priority)[..position] + [old @jobs.size] + (old @priority)[position..]
+  claim @jobs.last() is some(job)
+    and job.order == old order
+    and job.place == :yard
+    and job.weld == :sound
+    and job.stage == :rolling
+    and job.hours_done == 0
+    and job.card.is_empty()
+  claim @open_count() <= 20 and @jobs.size <= 99
+
+  @priority.insert(position, @jobs.size)
+  @jobs.push(Job(order))
 }
 
 // It returns false if the order's plates aren't in the yard.

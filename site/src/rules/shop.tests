@@ -1,4 +1,4 @@
-import ./samples { at, job_at, shop_of }
+import ./samples { at, job_at, order_of, shop_of }
 
 fn eastward(id: Int, from: Int, to: Int, ships: Bool = false) -> Lift {
   Lift { id, route: List.filled_by(to - from + 1, step => at(from + step, 7)), ships }
@@ -57,4 +57,23 @@ test "only plates in the yard can be cancelled, and then nothing can lift them" 
   expect not shop.cancel_order(0) and shop.cancel_order(1) and not shop.cancel_order(1)
   expect shop.priority == [0, 2] and shop.jobs.size == 3
   expect not shop.lift(fetch) and shop.lift_to(1, at(6, 11)) is none
+}
+
+test "a new order gets the next number, even if the last was cancelled" {
+  var shop = Shop(List.filled(3, job_at(:rolling)))
+  expect shop.cancel_order(2)
+  shop.take_order(order_of(4, 8), 1)
+  expect shop.priority == [0, 3, 1] and shop.jobs[3] == Job(order_of(4, 8))
+}
+
+test "twenty orders can be open, and numbers stop at 99" {
+  var shop = Shop(List.filled(19, job_at(:rolling)))
+  for id in 19..98 {
+    shop.take_order(order_of(2, 3), 0)
+    expect shop.limit_reached() == Limit.open_orders
+    expect shop.cancel_order(id) and shop.limit_reached() is none
+  }
+
+  shop.take_order(order_of(2, 3), 0)
+  expect shop.cancel_order(98) and shop.limit_reached() == Limit.numbers
 }

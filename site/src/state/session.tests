@@ -73,8 +73,8 @@ fn with_number(text: Str, before: Str, was: Int, now: Int) -> Text {
   text.replace("{before}{was}", "{before}{now}")
 }
 
-test "a saved shop with no jobs, or more than the book has, gives way to the first Monday" {
-  tab = open_saved(json.encode(Shop(List.filled(each(0, 13), job_at(:rolling)))))
+test "a saved shop with no jobs, or more than can be open, gives way to the first Monday" {
+  tab = open_saved(json.encode(Shop(List.filled(each(0, 21), job_at(:rolling)))))
   expect tab.count(css(".order")) == 12 and is_standing_at(tab, "T2", 27, 7)
   expect tab.count(css(".unread")) == 1
 }
