@@ -39,6 +39,14 @@ pub fn shop_of(placed: [(Job, Spot)]) -> Shop {
   shop
 }
 
+// The first Monday, with eight more orders of the largest size at the end of the book.
+pub fn full_book() -> Shop {
+  var shop = opening.shop()
+  for id in 12..20 { shop.take_order(order_of(4, 8), id) }
+
+  shop
+}
+
 // Tall tanks at every stage, dumped anywhere that the crane can get them. One that finds no place
 // stays in the yard.
 pub fn cluttered_shop(seed: u64, job_count: Size) -> Shop {

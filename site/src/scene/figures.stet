@@ -1,6 +1,6 @@
 // What stands in the picture, and the order in which to draw it.
 import ../rules/geometry { Block }
-import ../rules/job { Job }
+import ../rules/shop { Shop }
 import ./building
 import ./camera { Point }
 
@@ -13,18 +13,46 @@ fn Pose.nearness(self) -> F64 { @at.nearness() + 0.7 * @altitude }
 pub type Subject = fixture(Block) | tank(id: Int, pose: Pose)
 pub data Figure { key name: Text, subject: Subject, nearness: F64 }
 
-pub fn resting_pose(id: Int, job: Job) -> Pose? {
+pub fn resting_pose(id: Int, shop: Shop) -> Pose? {
+  job = shop.jobs[id]
   match job.place {
-    :yard => Pose { at: yard_slot(id) }
+    :yard => Pose { at: stacks(shop).find(id).map(yard_slot) else rest_of_yard }
     :floor(spot) => Pose { at: camera.center(spot.square(job.order.diameter)) }
     :shipped(_) | :cancelled => none
   }
 }
 
-// The yard has two columns of three stacks, and the jobs that start there have consecutive ids.
-fn yard_slot(id: Int) -> Point {
-  slot = (id + 5) % 6
+// The yard has two columns of three stacks. Any other plates are counted below them.
+const stack_count = 6
+pub const rest_of_yard = Point { x: 34.9, y: 16.6 }
+
+fn yard_slot(slot: Size) -> Point {
   Point { x: [33.0, 36.4][slot % 2], y: [0.8, 4.0, 14.4][slot / 2] }
+}
+
+fn in_yard(shop: Shop) -> List<Int> { shop.priority.filter(id => shop.jobs[id].place == :yard) }
+
+// The jobs in the yard that aren't urgent enough to have a stack.
+pub fn unstacked(shop: Shop) -> List<Int> {
+  waiting = in_yard(shop)
+  waiting[min(stack_count, waiting.size)..].list()
+}
+
+// The job in each slot. A stack keeps to a slot that goes by its number wherever it can, so that it
+// doesn't hop about as the others come and go.
+fn stacks(shop: Shop) -> List<Int?> {
+  var stacked = in_yard(shop), slots = List<Int?>.filled(stack_count, none), displaced = List<Int>()
+  stacked.truncate(stack_count)
+  for id in stacked.sorted() {
+    usual = (id + 5) % stack_count
+    if slots[usual] is none { slots[usual] = id } else { displaced.push(id) }
+  }
+
+  for id in displaced {
+    slots[slots.find(none) else panic("there's a slot for each")] = id
+  }
+
+  slots
 }
 
 // The farthest comes first. `poses` has none for a job that isn't to be drawn.

@@ -24,7 +24,7 @@ pub type Flight { pub readonly id: Int, keyframes: List<Keyframe> }
 // `shop` is as it was before the lift, and `hook` is where the crane was left.
 pub fn Flight.new(shop: Shop, lift: Lift, hook: Point) -> Flight {
   job = shop.jobs[lift.id]
-  start = figures.resting_pose(lift.id, job) else panic("a tank that has left can't be lifted")
+  start = figures.resting_pose(lift.id, shop) else panic("a tank that has left can't be lifted")
   altitude = carrying_height(shop, lift)
   var flight = Flight {
     id: lift.id,

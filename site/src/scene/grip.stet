@@ -44,7 +44,7 @@ fn follow() {
   // Something else may have ended the placement while the pointer was down.
   if session.aim is none { return }
   job = session.shop.jobs[session.selected]
-  start = figures.resting_pose(session.selected, job) else return
+  start = figures.resting_pose(session.selected, session.shop) else return
   pointer = floor_under(@drag.pointer.x, @drag.pointer.y)
   session.aim_at(Spot {
     x: snap(start.at.x + pointer.x - @grabbed_at.x, job.order.diameter, hall.width),

@@ -10,6 +10,8 @@ svg { display: block; width: 100%; user-select: none; text-rendering: geometricP
 .tag .height { font-size: 13px; stroke: #151a1f; stroke-width: 3.5; stroke-linejoin: round; paint-order: stroke }
 .tag.is-threatened .tag-name { fill: black }
 
+.more { fill: #c9d2db; font-size: 17px; font-weight: 700; text-anchor: middle }
+
 /* While a place is being tried, the floor shows through the tanks. */
 .tank { transition: opacity 0.15s }
 .is-placing .tank { opacity: 0.5 }
@@ -20,4 +22,5 @@ svg { display: block; width: 100%; user-select: none; text-rendering: geometricP
 @media (width < 40rem) {
   .tag > * { scale: 1.7 }
   .height { display: none }
+  .more { font-size: 29px }
 }

@@ -12,13 +12,19 @@ import ./grip
 import ./machines { Gantry, GantryLeg, Truck }
 import ./vessel { Steels, Vessel }
 
+live unstacked = figures.unstacked(session.shop)
+
+live resting_poses = session.shop.floor()
+  .ids()
+  .map(id => if @unstacked.has(id) { none } else { figures.resting_pose(id, session.shop) })
+
 live poses = session.shop.floor().ids().map(id => pose_of(id))
 live staffed = session.shop.staffed()
 
 // A tank that's waiting for its lift to be played is still drawn where that lift begins.
 fn pose_of(id: Int) -> Pose? {
   match crane.flights.find_where(flight => flight.id == id) {
-    none => figures.resting_pose(id, session.shop.jobs[id])
+    none => @resting_poses[id]
     some(0) => crane.frame?.load
     some(turn) => crane.flights[turn].frame_at(0.0).load
   }
@@ -66,6 +72,11 @@ pub view Scene() {
     }
     if session.aim is some(spot) { <Ghost spot={spot}/> }
     <Gantry hook={crane.hook} load_top={@load_top}/>
+    if not @unstacked.is_empty() {
+      <g transform={figures.rest_of_yard.pixel().translation()}>
+        <text class="more">"+{@unstacked.size} more"</text>
+      </g>
+    }
     // The tags go over everything, so that a tank that's hidden behind another can still be found.
     for id, found in @poses key id {
       if found is some(pose) { <Tag id={id} pose={pose}/> }
