@@ -66,7 +66,7 @@ view Actions(id: Int) {
   }
   <div class="actions">
     <button on.click={placing.suggest(id)}>"Suggest a place"</button>
-    <button disabled={session.shop.priority.first() == id} on.click={foreman.rush(id)}>
+    <button disabled={session.rows.first() == id} on.click={foreman.rush(id)}>
       "Put it first"
     </button>
     <button on.click={foreman.set_parked(id, not is_parked)}>

@@ -14,7 +14,7 @@ h2 { font-size: 1rem }
 }
 
 .headings { padding: 0 0.4rem 0.15rem 2rem; font-size: 0.75rem }
-.weeks { display: grid; grid-auto-flow: column; grid-auto-columns: 1fr }
+.weeks { display: grid; grid-auto-flow: column; grid-auto-columns: minmax(0, 1fr); white-space: nowrap }
 
 .order-book :global(ul) { gap: 0 }
 .order-book :global(li) {
@@ -39,12 +39,16 @@ h2 { font-size: 1rem }
   position: relative;
   height: 1.5rem;
   overflow: hidden;
-  background: linear-gradient(to right, var(--border) 1px, transparent 1px) 0 0 / 20%;
+  background: linear-gradient(to right, var(--border) 1px, transparent 1px) 0 0 / calc(100% / var(--columns));
 }
 .timeline span { position: absolute }
 .past { inset-block: 0; border-right: 2px solid var(--safety-yellow); background: rgb(255 255 255 / 0.05) }
 .span { inset-block: 0.4rem; border-radius: 2px; background: var(--tone) }
 .promise { top: 50%; width: 8px; height: 8px; outline: 1.5px solid black; background: white; translate: -50% -50%; rotate: 45deg }
+
+@container (width < 62rem) {
+  .is-crowded span:nth-child(even) { visibility: hidden }
+}
 
 @container (width < 48rem) {
   .headings, .order { grid-template-columns: 1fr 7.2rem }

@@ -10,13 +10,23 @@ import ./badges { LatenessBadge, StatusBadge }
 
 const hours_a_week = calendar.hours_a_day * calendar.days_a_week
 
-// The timeline shows five weeks, beginning with this one.
-const weeks_shown = 5
+// The timeline begins with this week, and shows five, or enough to reach the last ship date. If
+// there are too many to label, a column stands for several.
+const fewest_weeks = 5
+const most_columns = 10
 live first_week = calendar.week_of(session.shop.hour)
+
+live last_hour =
+  session.outlooks.filter_map(outlook => outlook.ships_at).max() else session.shop.hour
+
+live weeks_needed = max(calendar.week_of(@last_hour) - @first_week + 1, fewest_weeks)
+live weeks_a_column = @weeks_needed.ceil_div(most_columns)
+live columns = @weeks_needed.ceil_div(@weeks_a_column)
+live weeks_shown = @columns * @weeks_a_column
 
 // How far along the timeline an hour is, in percent.
 fn offset(hour: Int) -> F64 {
-  100.0 * F64(hour - @first_week * hours_a_week) / F64(weeks_shown * hours_a_week)
+  100.0 * F64(hour - @first_week * hours_a_week) / F64(@weeks_shown * hours_a_week)
 }
 
 fn reorder(move: sortable.Move<Int>) {
@@ -26,7 +36,7 @@ fn reorder(move: sortable.Move<Int>) {
 }
 
 pub view OrderBook() {
-  <section class="order-book" aria-labelledby="order-book-title">
+  <section class="order-book" aria-labelledby="order-book-title" style.--columns="{@columns}">
     <header>
       <h2 id="order-book-title">"Order book"</h2>
       <strong class="score {if dates.on_time == session.shop.priority.size { "success" } else { "warning" }}">
@@ -37,7 +47,7 @@ pub view OrderBook() {
     </header>
     <Headings/>
     <Sortable
-      items={session.shop.priority}
+      items={session.rows}
       id={id => id}
       name={id => words.tag(id)}
       label="Orders, most urgent first"
@@ -60,8 +70,9 @@ view Headings() {
   <div class="headings muted" aria-hidden="true">
     <span>"Order"</span>
     <span class="doing">"Now"</span>
-    <div class="weeks">
-      for week in @first_week..@first_week + weeks_shown {
+    <div class="weeks" class.is-crowded={@columns > fewest_weeks}>
+      for column in 0..@columns {
+        week = @first_week + column * @weeks_a_column
         <span>{calendar.short_date(week * calendar.days_a_week)}</span>
       }
     </div>

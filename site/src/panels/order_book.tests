@@ -1,8 +1,10 @@
+import json
 import test_tabs { css, open_tab }
 import ../rules/exit { Exit }
 import ../rules/forecast { Outlook }
+import ../rules/samples { full_book, long_game }
 import ../state/findings { Findings }
-import ../steps { order_line, pass_hours, raise, select }
+import ../steps { open_saved, order_line, pass_hours, raise, rows, score, select }
 
 with test_tabs
 
@@ -66,4 +68,31 @@ test "an order with no date is stuck, and isn't counted as on time"
   select(tab, "T5")
   expect tab.texts(css(".job-card dd"))[1..] == ["No date", "Stuck"]
   expect tab.count(css(".lateness.danger", text: "Stuck")) == 2
+}
+
+test "the timeline grows to reach the last ship date" {
+  tab = open_saved(json.encode(full_book()))
+  tab.resize(1600, 950)
+  tab.click("Make these 2 moves")
+  expect order_line(tab, "T20")[1] == "Mon 8 Mar"
+  expect tab.texts(css(".weeks span"))
+    == ["11 Jan", "18 Jan", "25 Jan", "1 Feb", "8 Feb", "15 Feb", "22 Feb", "1 Mar", "8 Mar"]
+
+  // The last bar ends on the first day of the ninth week.
+  timeline = tab.bounding_box(css("[data-order=T20] .timeline"))
+  bar = tab.bounding_box(css("[data-order=T20] .tone-water_test"))
+  expect 40.0 <= 45.0 * (bar.x + bar.width - timeline.x) / timeline.width <= 41.0
+}
+
+test "late in a long game there are twenty rows, which can be put in order, and all are scored" {
+  set_time_limit(240s)
+  shop = long_game(18)
+  tab = open_saved(json.encode(shop))
+  before = rows(tab)
+  expect before.size == 20 and tab.count(css(".order.is-shipped")) == 2
+  expect score(tab).ends_with(" of 96 on time")
+  raise(tab, "T96", 19)
+  expect rows(tab) == ["T96"] + before[..19] and score(tab).ends_with(" of 96 on time")
+  select(tab, "T96")
+  expect tab.is_disabled("Put it first")
 }

@@ -1,5 +1,6 @@
 // Short ways to write the floors, jobs and shops that the tests use.
 import random
+import ./driver
 import ./floor { Diameter, Floor, Tank }
 import ./geometry { Spot }
 import ./job { Job }
@@ -43,6 +44,22 @@ pub fn shop_of(placed: [(Job, Spot)]) -> Shop {
 pub fn full_book() -> Shop {
   var shop = opening.shop()
   for id in 12..20 { shop.take_order(order_of(4, 8), id) }
+
+  shop
+}
+
+// Late in a long game: the driver has shipped 78 orders, and this many are open.
+pub fn long_game(open_count: Size) -> Shop {
+  var shop = opening.shop()
+  while shop.jobs.size < 78 + open_count or shop.open_count() > open_count {
+    if shop.jobs.size < 78 + open_count and shop.limit_reached() is none {
+      number = shop.jobs.size
+      order = order_of(2 + number % 3, 3 + number / 3 % 6)
+      shop.take_order(Order { ..order, due_day: shop.hour / 8 + 25 + number % 20 }, number)
+    } else {
+      _ = driver.run_an_hour(edit shop)
+    }
+  }
 
   shop
 }

@@ -5,6 +5,7 @@ import ../rules/briefing { Step }
 import ../rules/exit
 import ../rules/forecast { Outlook }
 import ../rules/geometry { Spot }
+import ../rules/listing
 import ../rules/opening
 import ../rules/plans
 import ../rules/saving
@@ -37,6 +38,7 @@ pub var jumps = 0
 pub live has_unread_save = @saved.is_unreadable
 pub live can_undo = @history.can_undo()
 pub live can_redo = @history.can_redo()
+pub live rows = listing.rows(@shop)
 pub live statuses = @shop.floor().ids().map(id => status.of(@shop, id))
 pub live selected_exit = Findings.way_out(exit.of(@shop, @selected))
 
