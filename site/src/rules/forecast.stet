@@ -1,6 +1,7 @@
 // Delivery dates come from running a copy of the shop to its end, with the driver left to it.
+import ./calendar
 import ./driver
-import ./order { Stage }
+import ./order { Order, Stage }
 import ./shop { Shop }
 
 // A stretch of hours in which a crew works on a tank.
@@ -9,7 +10,19 @@ pub data Span { stage: Stage, from: Int, to: Int }
 // `ships_at` is none if the driver would get stuck before the tank had left.
 pub data Outlook { spans: List<Span> = [], ships_at: Int? = none }
 
-// An outlook for each job.
+pub fn Outlook.ship_day(self) -> Int? { @ships_at.map(calendar.day_of) }
+
+pub fn Outlook.days_late(self, order: Order) -> Int? {
+  // An order is on time until the end of the eight-hour day that it's promised for.
+  claim (result is none) == (@ships_at is none)
+  claim if @ships_at is some(hour) and result is some(days) {
+    days >= 0 and hour < 8 * (order.due_day + days + 1) and (days == 0 or hour >= 8 * (order.due_day + days))
+  }
+
+  @ship_day().map(day => max(day - order.due_day, 0))
+}
+
+// An outlook for each job. A cancelled one has no date.
 pub fn of(take shop: Shop) -> List<Outlook> {
   shop.forget_hidden_flaws()
   var outlooks = List.filled(shop.jobs.size, Outlook {})

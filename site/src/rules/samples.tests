@@ -1,6 +1,7 @@
 // Short ways to write the floors, jobs and shops that the tests use.
 import random
 import ./driver
+import ./exit
 import ./floor { Diameter, Floor, Tank }
 import ./geometry { Spot }
 import ./job { Job }
@@ -37,6 +38,18 @@ pub fn shop_of(placed: [(Job, Spot)]) -> Shop {
   }
 
   shop.free_crane()
+  shop
+}
+
+// The first Monday, once the listed moves have freed T1.
+pub fn after_the_two_moves() -> Shop {
+  var shop = opening.shop()
+  :trapped(rescue) = exit.of(shop, 0) else panic("T1 is trapped")
+  for step in rescue.steps {
+    _ = shop.lift(step.lift)
+    shop.set_parked(step.lift.id, false)
+  }
+
   shop
 }
 
