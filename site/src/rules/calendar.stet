@@ -19,12 +19,22 @@ pub fn day_of(hour: Int) -> Int { hour.floor_div(hours_a_day) }
 
 pub fn week_of(hour: Int) -> Int { day_of(hour).floor_div(days_a_week) }
 
+// There's none after the year 9999.
+pub fn full_date(day: Int) -> time.Date? {
+  first_monday.plus_days(7 * day.floor_div(days_a_week) + day.floor_mod(days_a_week))
+}
+
+// A Saturday or a Sunday counts as the Friday before.
+pub fn working_day(date: time.Date) -> Int {
+  days_on = Int(date.day_number()) - first_monday.day_number()
+  days_on.floor_div(7) * days_a_week + min(days_on.floor_mod(7), days_a_week - 1)
+}
+
 // Such as "11 Jan".
 pub fn short_date(day: Int) -> Text {
   claim never panics
 
-  days_on = 7 * (day.floor_mod(days_a_cycle) / days_a_week) + day.floor_mod(days_a_week)
-  date = first_monday.plus_days(days_on) else never
+  date = full_date(day.floor_mod(days_a_cycle)) else never
   "{date.day} {months[date.month - 1]}"
 }
 
@@ -50,3 +60,7 @@ expect [-1, 7, 8].map(day_of) == [-1, 0, 1] and [39, 40].map(week_of) == [0, 1]
 
 // 29 February 2028 is 59 weeks and a day on, and so is the same day 400 or 40,000 years later.
 expect [0, 1, 100].map(cycles => date(296 + cycles * days_a_cycle)) == List.filled(3, "Tue 29 Feb")
+
+test "a working day's date reads back as that day" (day: i16) {
+  expect full_date(day).map(working_day) == Int(day)
+}
