@@ -7,6 +7,7 @@ import ./panels/caption { Caption }
 import ./panels/guide { Guide }
 import ./panels/job_card { JobCard }
 import ./panels/order_book { OrderBook }
+import ./panels/order_form { OrderForm }
 import ./panels/proposal
 import ./panels/top_bar { TopBar }
 import ./panels/way_out
@@ -16,6 +17,7 @@ import ./state/clock
 import ./state/findings { Findings }
 import ./state/foreman
 import ./state/keys
+import ./state/ordering
 import ./state/placing
 import ./state/session
 
@@ -67,6 +69,7 @@ view Page() {
       </aside>
       <OrderBook/>
     </main>
+    if ordering.is_open { <OrderForm/> }
     <dialog.ConfirmDialog/>
     <toasts.ToastList/>
     <tooltips.Tooltips/>

@@ -1,5 +1,5 @@
 // Steps and readings that the page tests share.
-import test_tabs { BrowserTab, css, open_blank_tab, open_tab }
+import test_tabs { BrowserTab, css, open_blank_tab, open_tab, wait }
 
 // Opens the page in a browser that has this text as its saved shop.
 pub fn open_saved(text: Str) -> BrowserTab {
@@ -65,3 +65,19 @@ pub fn cancel_order(tab: BrowserTab, tag: Str) {
   select(tab, tag)
   tab.click("Cancel the order")
 }
+
+pub const wanted_by = "Wanted by (optional)"
+
+// Opens the form, fills it in, and waits for the quote.
+pub fn ask_for_quote(tab: BrowserTab, width: Int, height: Int, wanted: Str = "") {
+  tab.click("New order")
+  tab.type("Customer", "Oleificio Marano")
+  tab.type("Product", "Brine tank")
+  tab.type("Width", "{width} m")
+  tab.type("Height", "{height} m")
+  if not wanted.is_empty() { tab.type(wanted_by, wanted) }
+  wait(50ms)
+}
+
+// All that the quote says, apart from its headings.
+pub fn quote(tab: BrowserTab) -> List<Text> { tab.texts(css(".offer :is(p, dd, li)")) }

@@ -5,7 +5,8 @@ import ./rules/geometry { Patch }
 import ./rules/hall { Bay }
 import ./rules/job { Job }
 import ./rules/placement { Refusal }
-import ./rules/shop { Lift }
+import ./rules/quoting { Harm }
+import ./rules/shop { Lift, Limit, last_number, most_open_orders }
 import ./rules/warnings { Warning }
 
 // The number that's painted on a tank.
@@ -67,3 +68,22 @@ pub fn upset_lines(upset: Upset, id: Int) -> List<Text> {
 
 expect upset_lines(Upset { ends_parking: true, takes_from_crew: true }, 2)
   == ["This ends T3's parking.", "This takes T3 from its crew."]
+
+// `above` is the order that a new one would go just above, if there is one.
+pub fn place_in_book(above: Int?) -> Text {
+  if above is some(id) { "Just above {tag(id)}" } else { "Last in the book" }
+}
+
+pub fn harm(done: Harm) -> Text {
+  now = if done.days_late_now == 0 { "on time" } else { "{days(done.days_late_now)} late" }
+  "{tag(done.id)}: {now} now, then {days(done.days_late_then)} late"
+}
+
+expect harm(Harm { id: 11, days_late_now: 0, days_late_then: 1 }) == "T12: on time now, then 1 day late"
+
+pub fn limit(reached: Limit) -> Text {
+  match reached {
+    :numbers => "Order numbers stop at T{last_number}, so the shop can take no more."
+    :open_orders => "{most_open_orders} orders are open, which is all that the shop can take. Ship or cancel one first."
+  }
+}

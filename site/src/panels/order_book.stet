@@ -1,9 +1,11 @@
 // Every order in order of priority, with the work that's ahead of it and its delivery date.
+import icons { Icon }
 import extra/sortable { Sortable }
 import ../rules/calendar
 import ../rules/order { Stage }
 import ../state/dates
 import ../state/foreman
+import ../state/ordering
 import ../state/session
 import ../words
 import ./badges { LatenessBadge, StatusBadge }
@@ -42,6 +44,7 @@ pub view OrderBook() {
       <strong class="score {if dates.on_time == session.shop.priority.size { "success" } else { "warning" }}">
         "{dates.on_time} of {session.shop.priority.size} on time"
       </strong>
+      <button class="small" on.click={ordering.open()}><Icon name={icons.plus}/>"New order"</button>
       <small class="muted">"Drag an order up to raise its priority."</small>
       <Legend/>
     </header>

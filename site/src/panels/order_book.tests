@@ -2,6 +2,7 @@ import json
 import test_tabs { css, open_tab }
 import ../rules/exit { Exit }
 import ../rules/forecast { Outlook }
+import ../rules/quoting { Quote }
 import ../rules/samples { full_book, long_game }
 import ../state/findings { Findings }
 import ../steps { open_saved, order_line, pass_hours, raise, rows, score, select }
@@ -56,6 +57,7 @@ Undated is Findings {
   }
 
   fn way_out(self, found: Exit) -> Exit { found }
+  fn quote(self, found: Quote?) -> Quote? { found }
 }
 
 test "an order with no date is stuck, and isn't counted as on time"

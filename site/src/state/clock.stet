@@ -4,6 +4,7 @@ import ../rules/driver
 import ../rules/news { Kind, News }
 import ../words
 import ./crane
+import ./ordering
 import ./session
 import ./settings
 
@@ -14,9 +15,9 @@ pub fn toggle() { @is_running = not @is_running and not session.shop.is_done() }
 pub fn stop() { @is_running = false }
 
 // The clock waits for the crane, or the picture would fall further and further behind. It also
-// waits for a placement, so that its warning stays true while the foreman reads it.
+// waits for a placement, or a new order, so that what the foreman reads of it stays true.
 task tick {
-  run while @is_running and not crane.is_moving and session.aim is none
+  run while @is_running and not crane.is_moving and session.aim is none and not ordering.is_open
 
   loop {
     await sleep(settings.speed.hour_lasts)

@@ -2,6 +2,7 @@ import test_tabs { css, open_tab }
 import ../rules/exit { Exit }
 import ../rules/forecast { Outlook }
 import ../rules/opening
+import ../rules/quoting { Quote }
 import ../steps { is_standing_at, order_line }
 import ./findings { Findings }
 
@@ -16,6 +17,7 @@ type StaleCard { drawn_for: Shop }
 StaleCard is Findings {
   fn outlooks(self, found: [Outlook]) -> List<Outlook> { found.list() }
   fn way_out(self, _found: Exit) -> Exit { exit.of(@drawn_for, 0) }
+  fn quote(self, found: Quote?) -> Quote? { found }
 }
 
 test "moves that are asked for again move nothing, and the page says why"
