@@ -47,6 +47,11 @@ claim never uses foreman.make_moves except [way_out.Moves]
 claim never uses foreman.place except [placing.confirm, way_out.ShipButton]
 claim never uses placing.confirm except [proposal.Proposal, placing.confirm_if_harmless]
 
+// An order is only taken from its quote, and one that does harm only by the button that says so.
+claim never uses session.revise_book except [foreman.take_order, foreman.cancel_order]
+claim never uses foreman.take_order except [ordering.accept]
+claim never uses ordering.accept except [order_form.AcceptAnyway, ordering.accept_if_harmless]
+
 with Findings = findings.AsFound {}
 
 view Page() {

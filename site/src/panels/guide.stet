@@ -21,7 +21,7 @@ pub view Guide() {
       </li>
       <li>
         <b>"Dates assume that you leave him to it."</b>
-        " All twelve promises can be kept, but not that way."
+        " The first twelve promises can all be kept, but not that way."
       </li>
     </ul>
   </details>

@@ -1,4 +1,5 @@
 .job-card { --gap: 0.8rem; padding: 1rem; outline: none }
+h2, .size { overflow-wrap: anywhere }
 
 header { display: flex; flex-wrap: wrap; align-items: center; justify-content: space-between; gap: 0.2rem }
 h2 { font-size: 1.05rem }

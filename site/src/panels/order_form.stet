@@ -4,7 +4,7 @@ import widgets/dialog
 import ../rules/calendar
 import ../rules/draft
 import ../rules/quoting { Quote }
-import ../state/ordering
+import ../state/ordering { Offer }
 import ../state/session
 import ../words
 
@@ -15,17 +15,32 @@ pub view OrderForm() {
       <p class="notice is-warning limit" role="alert">{words.limit(limit)}</p>
       <footer><button on.click={ordering.close()}>"Close"</button></footer>
     } else {
-      <form>
-        <Fields/>
-        <section class="offer" aria-label="Quote" tabindex="-1">
-          <div role="status"><Offer/></div>
-          <footer>
-            <button type="button" on.click={ordering.close()}>"Close"</button>
-          </footer>
-        </section>
-      </form>
+      <Form offer={ordering.offer}/>
     }
   </dialog.Dialog>
+}
+
+view Form(offer: Offer) {
+  <form on.submit={ordering.accept_if_harmless(offer)}>
+    <Fields/>
+    <section class="offer" aria-label="Quote" tabindex="-1">
+      <div role="status"><Answer offer={offer}/></div>
+      <footer>
+        <button type="button" on.click={ordering.close()}>"Close"</button>
+        if offer is :quoted(quote) {
+          if quote.trial.harms.is_empty() {
+            <button class="primary">"Accept it"</button>
+          } else {
+            <AcceptAnyway quote={quote}/>
+          }
+        }
+      </footer>
+    </section>
+  </form>
+}
+
+view AcceptAnyway(quote: Quote) {
+  <button type="button" class="danger" on.click={ordering.accept(quote)}>"Accept it anyway"</button>
 }
 
 view Fields() {
@@ -123,8 +138,8 @@ fn read_date(handle: EventHandle) {
   ordering.fill_in(it => (it.wanted, it.is_wanted_half_typed) = (copy text, is_half_typed))
 }
 
-view Offer() {
-  match ordering.offer {
+view Answer(offer: Offer) {
+  match offer {
     :bad_fields => <p class="muted">
       "A quote needs a customer, a product, and a good date or none."
     </p>

@@ -36,6 +36,8 @@ fn floor_under(client_x: F64, client_y: F64) -> Point {
 }
 
 fn pick_up(id: Int) {
+  // Undo may have taken a new order away since it was pressed.
+  if id >= session.shop.jobs.size { return }
   placing.begin(id)
   follow()
 }

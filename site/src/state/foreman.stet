@@ -2,7 +2,10 @@
 import widgets/toasts
 import ../rules/briefing { Step }
 import ../rules/driver
+import ../rules/forecast
 import ../rules/news
+import ../rules/order { Order }
+import ../rules/quoting { Trial }
 import ../rules/shop { Lift, Shop }
 import ../words
 import ./clock
@@ -43,6 +46,23 @@ pub fn rush(id: Int) {
 pub fn set_parked(id: Int, is_parked: Bool) { adjust(it => it.set_parked(id, is_parked)) }
 
 pub fn fail_weld(id: Int) { adjust(it => it.fail_weld(id)) }
+
+// Takes a new order and selects it, unless its forecast would differ from the quote in any way.
+pub fn take_order(order: Order, quoted: Trial) -> Bool {
+  claim before session.revise_book(next) {
+    quoting.tells_the_truth(quoted, session.shop, session.outlooks, forecast.of(next))
+  }
+
+  var next = copy session.shop
+  next.take_order(order, quoted.position)
+  if quoting.compare(session.shop, session.outlooks, forecast.of(next), quoted.position) != quoted {
+    return false
+  }
+
+  session.revise_book(next)
+  session.select(session.shop.jobs.size - 1)
+  true
+}
 
 // The driver may have fetched the plates just before the click.
 pub fn cancel_order(id: Int) {

@@ -1,11 +1,13 @@
 // Taking a new order: what's in the form, and the quote for it. Quoting changes nothing.
 import worker
+import widgets/toasts
 import ../rules/calendar
 import ../rules/draft { Draft }
 import ../rules/forecast { Outlook }
 import ../rules/quoting { Quote, Request }
 import ../rules/shop { Shop }
 import ./findings { Findings }
+import ./foreman
 import ./session
 
 pub type Offer = bad_fields | pending | no_place | quoted(Quote)
@@ -55,3 +57,27 @@ pub fn open() {
 pub fn close() { @is_open = false }
 
 pub fn fill_in(change: fn(edit Draft)) { change(edit @typed) }
+
+// `shown` is the quote that was on the page, which a click can reach just after it has lapsed.
+pub fn accept(shown: Quote) {
+  claim before foreman.take_order(order, trial) {
+    @offer == :quoted(shown) and trial == shown.trial and order.due_day == shown.promise
+  }
+
+  session.catch_up()
+  if @offer == :quoted(shown) and foreman.take_order(@typed.order(shown.promise), shown.trial) {
+    close()
+  } else {
+    toasts.show(
+      "That quote is out of date, so no order was taken. Have another look.",
+      kind: :warning,
+    )
+  }
+}
+
+// This is what Enter in a field does.
+pub fn accept_if_harmless(shown: Offer) {
+  claim before accept(quote) { quote.trial.harms.is_empty() }
+
+  if shown is :quoted(quote) and quote.trial.harms.is_empty() { accept(quote) }
+}

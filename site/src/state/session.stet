@@ -105,17 +105,24 @@ pub fn start_over() {
   select(0)
 }
 
+// Another tab may have saved a moment ago, and the browser be yet to say so.
+pub fn catch_up() { @saved.read_again() }
+
 // Undo would otherwise erase what was done in the other tab.
 fn follow_other_tab() {
   @history.clear()
   @jumps += 1
   @shop = @saved.value
-  select(if @selected < @shop.jobs.size { @selected } else { 0 })
+  keep_a_job_selected()
   revise_forecast()
 }
 
 fn jump_to(take next: Shop) {
   @jumps += 1
   keep(next)
+  keep_a_job_selected()
   revise_forecast()
 }
+
+// The shop may have been swapped for one from before the selected order was taken.
+fn keep_a_job_selected() { select(if @selected < @shop.jobs.size { @selected } else { 0 }) }

@@ -1,0 +1,169 @@
+import json
+import test_tabs { BrowserTab, css, open_tab, wait }
+import ../rules/driver
+import ../rules/exit { Exit }
+import ../rules/opening
+import ../rules/samples { after_the_two_moves }
+import ../steps {
+  ask_for_quote, cancel_order, open_after_the_two_moves, open_saved, order_line, pass_hours, quote,
+  rows, score, wanted_by,
+}
+
+with test_tabs
+
+const too_late = "That quote is out of date, so no order was taken. Have another look."
+
+fn order(tab: BrowserTab, width: Int, height: Int) {
+  ask_for_quote(tab, width, height)
+  tab.click("Accept it")
+}
+
+fn promise(tab: BrowserTab) -> Text { tab.texts(css(".job-card dd"))[0] }
+
+test "an accepted order is selected, is one step of Undo, and lasts until the foreman starts over" {
+  set_time_limit(240s)
+  tab = open_after_the_two_moves()
+  order(tab, 3, 6)
+  expect rows(tab).last() == "T13"
+    and tab.texts(css(".is-selected .name")) == ["T13 Oleificio Marano"]
+  expect order_line(tab, "T13") == ["In the yard", "Fri 5 Feb", "On time"]
+  expect tab.is_visible("Brine tank · 3 m wide, 6 m tall · 424 hl") and promise(tab) == "Fri 5 Feb"
+  expect score(tab) == "11 of 13 on time" and tab.count(css(".new-order")) == 0
+  tab.click("Undo")
+  expect rows(tab).last() == "T12" and score(tab) == "10 of 12 on time"
+  expect tab.texts(css(".job-card h2")) == ["T1 Cantina Bellombra"]
+  tab.click("Redo")
+  tab.reload()
+  expect order_line(tab, "T13") == ["In the yard", "Fri 5 Feb", "On time"]
+  steps.select(tab, "T13")
+  tab.click("Start over")
+  tab.click("Go back")
+  expect rows(tab).size == 12 and score(tab) == "3 of 12 on time"
+}
+
+test "an order goes in at its quoted place, with the promise that was wanted" {
+  set_time_limit(240s)
+  tab = open_after_the_two_moves()
+  ask_for_quote(tab, 4, 8, "2027-02-06")
+  tab.press_in("Product", "enter")
+  expect rows(tab)[9..] == ["T10", "T13", "T11", "T12"] and promise(tab) == "Fri 5 Feb"
+  expect order_line(tab, "T13") == ["In the yard", "Thu 4 Feb", "On time"]
+  expect order_line(tab, "T12") == ["In the yard", "Mon 8 Feb", "On time"]
+}
+
+test "harm is accepted only by its button, and is then just as it was quoted" {
+  set_time_limit(240s)
+  tab = open_after_the_two_moves()
+  ask_for_quote(tab, 3, 6, "2027-01-25")
+  for field in ["Customer", "Product", wanted_by] { tab.press_in(field, "enter") }
+
+  expect rows(tab).size == 12 and tab.texts(css(".offer button")) == ["Close", "Accept it anyway"]
+  tab.click("Accept it anyway")
+  expect rows(tab)[4..7] == ["T5", "T13", "T6"] and promise(tab) == "Mon 25 Jan"
+  expect order_line(tab, "T13")[1..] == ["Fri 22 Jan", "On time"]
+  expect order_line(tab, "T6")[1..] == ["Tue 26 Jan", "2 days late"]
+  expect order_line(tab, "T11")[1..] == ["Thu 4 Feb", "5 days late"]
+  expect tab.texts(css("[data-order=T7] .shift")) == ["+2d"] and score(tab) == "10 of 13 on time"
+}
+
+test "a quote follows what's done in another tab" {
+  set_time_limit(240s)
+  (first, second) = (open_tab("/"), open_tab("/"))
+  ask_for_quote(first, 3, 6)
+  expect quote(first)[1] == "Wed 10 Feb"
+  second.click("Make these 2 moves")
+  wait(50ms)
+  expect quote(first)[1] == "Fri 5 Feb"
+  first.click("Accept it")
+  expect promise(first) == "Fri 5 Feb" and score(second) == "11 of 13 on time"
+}
+
+test "two tabs that take an order at once give them different numbers, and lose neither" {
+  set_time_limit(240s)
+  (first, second) = (open_tab("/"), open_tab("/"))
+  for tab in [first, second] { ask_for_quote(tab, 2, 3) }
+
+  first.click("Accept it")
+  wait(50ms)
+  second.click("Accept it")
+  for tab in [first, second] { expect rows(tab)[11..] == ["T12", "T13", "T14"] }
+}
+
+test "a quote isn't accepted if another tab has saved, even before the browser says so" {
+  set_time_limit(240s)
+  tab = open_tab("/")
+  ask_for_quote(tab, 3, 6)
+  saved = json.encode(after_the_two_moves())
+  tab.store(:local, "shop", saved, is_heard: false)
+  tab.click("Accept it")
+  expect tab.is_visible(too_late) and tab.stored(:local, "shop") == saved
+  wait(50ms)
+  tab.click("Accept it")
+  expect promise(tab) == "Fri 5 Feb"
+}
+
+test "orders can still be taken when the browser has no room to save them" {
+  set_time_limit(240s)
+  tab = open_after_the_two_moves()
+  tab.set_storage_full(true)
+  for _ in 0..2 { order(tab, 2, 3) }
+
+  expect rows(tab)[11..] == ["T12", "T13", "T14"]
+}
+
+// Leaves a quote's harms out.
+type Flattering {}
+
+Flattering is Findings {
+  fn outlooks(self, found: [Outlook]) -> List<Outlook> { found.list() }
+  fn way_out(self, found: Exit) -> Exit { found }
+
+  fn quote(self, found: Quote?) -> Quote? {
+    var changed = try copy found
+    changed.trial.harms = []
+    changed
+  }
+}
+
+test "a quote that the forecast doesn't bear out isn't accepted" with Findings = Flattering {} {
+  set_time_limit(240s)
+  tab = open_after_the_two_moves()
+  ask_for_quote(tab, 3, 6, "2027-01-25")
+  tab.click("Accept it")
+  expect tab.is_visible(too_late) and rows(tab).size == 12
+}
+
+test "a cancelled order's number isn't given again" {
+  set_time_limit(240s)
+  tab = open_after_the_two_moves()
+  order(tab, 2, 3)
+  cancel_order(tab, "T13")
+  tab.reload()
+  order(tab, 2, 3)
+  expect rows(tab)[11..] == ["T12", "T14"]
+}
+
+test "an order can be swapped away while the crane is still carrying it" {
+  set_time_limit(240s)
+  tab = open_tab("/")
+  tab.set_frame_rate(4)
+  order(tab, 2, 3)
+  tab.click("Suggest a place")
+  tab.click("Lift it")
+  wait(750ms)
+  expect tab.count(css(".is-lifting")) == 1
+  tab.store(:local, "shop", json.encode(opening.shop()))
+  expect rows(tab).size == 12 and tab.count(css(".tank")) == 12
+}
+
+test "an order can be undone while the pointer is holding its plates" {
+  set_time_limit(240s)
+  tab = open_tab("/")
+  order(tab, 2, 3)
+  tab.hover("T13 on the floor plan")
+  tab.pointer_down()
+  tab.press("ctrl+z")
+  tab.hover("T1 on the floor plan")
+  tab.pointer_up()
+  expect rows(tab).size == 12 and tab.count(css("#placement")) == 0
+}
