@@ -96,6 +96,7 @@ view NameField(id: Literal, label: Str, text: Text, on.input: Text, autofocus: B
           @is_touched = true
           on.input(value)
         }
+        on.blur={@is_touched = true}
       />
     </label>
     <small id="{id}-problem" class="problem danger">
@@ -113,14 +114,16 @@ view DateField() {
     <label>
       "Wanted by (optional)"
       <input
+        id="wanted"
         type="date"
         min={calendar.full_date(first).map(date => "{date}")}
         max={calendar.full_date(last + 1)?.plus_days(-1).map(date => "{date}")}
         aria-invalid={is_bad}
         aria-describedby="wanted-problem"
-        on.input={read_date(event.handle)}
-        on.keyup={read_date(event.handle)}
-        on.blur={read_date(event.handle)}
+        on.mount={read_date()}
+        on.input={read_date()}
+        on.keyup={read_date()}
+        on.blur={read_date()}
       />
     </label>
     <small id="wanted-problem" class="problem danger">
@@ -131,9 +134,8 @@ view DateField() {
   </div>
 }
 
-fn read_date(handle: EventHandle) {
-  field =
-    browser.event_of(handle)?.target?.as<HTMLInputElement>() else panic("it's the date's field")
+fn read_date() {
+  field = document.get_element_by_id("wanted")?.as<HTMLInputElement>() else panic("it's drawn")
   (text, is_half_typed) = (field.value, field.validity.bad_input)
   ordering.fill_in(it => (it.wanted, it.is_wanted_half_typed) = (copy text, is_half_typed))
 }

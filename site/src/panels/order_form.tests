@@ -145,3 +145,52 @@ test "if no place leaves every order a date, nothing is offered" with Findings =
   tab.press_in("Product", "enter")
   expect tab.texts(css(".new-order button")) == ["Close"] and rows(tab).size == 12
 }
+
+test "a name that's skipped is pointed out" {
+  set_time_limit(240s)
+  tab = open_tab("/")
+  tab.click("New order")
+  tab.press("tab")
+  expect problems(tab) == ["The customer needs 1 to 40 characters."]
+}
+
+test "an order can be taken with the keyboard alone" {
+  set_time_limit(240s)
+  tab = open_after_the_two_moves()
+  tab.press_in("New order", "enter")
+  for key in ["a", "tab", "b", "tab", "down", "tab", "up", "tab"] { tab.press(key) }
+  for digit in "01152027".chars { tab.press("{digit}") }
+
+  wait(50ms)
+  for _ in 0..3 { tab.press("tab") }
+
+  expect tab.is_focused("Accept it anyway")
+  tab.press("enter")
+  expect tab.is_visible("b · 4 m wide, 5 m tall · 628 hl") and tab.is_focused("New order")
+}
+
+test "the form, and an order with the longest names, fit a phone" {
+  set_time_limit(240s)
+  tab = open_after_the_two_moves()
+  tab.resize(360, 640)
+  ask_for_quote(tab, 3, 6, "2027-01-15")
+  for field in ["Customer", "Product"] { tab.type(field, "W".repeat(40)) }
+
+  form = tab.bounding_box(css(".new-order"))
+  expect form.x >= 0.0 and form.x + form.width <= 360.0 and form.y + form.height <= 640.0
+  expect not tab.overflows_horizontally(css(".new-order"))
+  tab.click("Accept it anyway")
+  expect rows(tab).size == 13 and not tab.overflows_horizontally(css("html"))
+}
+
+test "a form that another tab has interrupted quotes for the date that it shows" {
+  set_time_limit(240s)
+  tab = open_after_the_two_moves()
+  ask_for_quote(tab, 3, 6, "2027-07-12")
+  saved = tab.stored(:local, "shop")
+  tab.store(:local, "shop", json.encode(full_book()))
+  expect tab.count(css(".limit")) == 1
+  tab.store(:local, "shop", saved)
+  wait(50ms)
+  expect tab.value(wanted_by) == "" and quote(tab)[2] == "Fri 5 Feb"
+}
