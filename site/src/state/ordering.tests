@@ -167,3 +167,39 @@ test "an order can be undone while the pointer is holding its plates" {
   tab.pointer_up()
   expect rows(tab).size == 12 and tab.count(css("#placement")) == 0
 }
+
+test "a full book takes no more, until an order ships and gives up its row" {
+  set_time_limit(480s)
+  tab = open_after_the_two_moves()
+  for _ in 0..8 { order(tab, 4, 8) }
+
+  expect ["T13", "T20"].map(tag => order_line(tab, tag)[1]) == ["Wed 10 Feb", "Mon 8 Mar"]
+  expect score(tab) == "18 of 20 on time" and tab.is_visible("+7 more")
+  expect tab.texts(css(".tag-name"))[7..] == ["T8", "T9", "T10", "T11", "T12", "T13"]
+  tab.click("New order")
+  expect tab.has_text(css(".limit"), "20 orders are open") and tab.count(css("form")) == 0
+  tab.click("Close")
+  pass_hours(tab, 3)
+  expect order_line(tab, "T1")[0] == "Shipped"
+  order(tab, 4, 8)
+  expect rows(tab) == List.filled_by(20, i => "T{i + 2}") and score(tab) == "19 of 21 on time"
+}
+
+test "an order that's taken when all the others have shipped goes through every stage" {
+  set_time_limit(240s)
+  var shop = after_the_two_moves()
+  while not shop.is_done() { _ = driver.run_an_hour(edit shop) }
+
+  tab = open_saved(json.encode(shop))
+  tab.set_frame_rate(4)
+  expect tab.is_visible("Thu 11 Feb, 14:00") and tab.is_disabled("Run")
+  order(tab, 2, 3)
+  expect promise(tab) == "Thu 18 Feb" and tab.count(css(".ending")) == 0
+  tab.click("10×")
+  tab.click("Run")
+  wait(30s)
+  expect order_line(tab, "T13") == ["Shipped", "Thu 18 Feb", "On time"]
+  expect tab.texts(css(".stages .done span"))
+    == ["Rolling", "Welding", "Inspection", "Polishing", "Water test"]
+  expect tab.is_visible("The last truck went on Thu 18 Feb.")
+}
