@@ -79,7 +79,8 @@ pub fn harm(done: Harm) -> Text {
   "{tag(done.id)}: {now} now, then {days(done.days_late_then)} late"
 }
 
-expect harm(Harm { id: 11, days_late_now: 0, days_late_then: 1 }) == "T12: on time now, then 1 day late"
+expect harm(Harm { id: 11, days_late_now: 0, days_late_then: 1 })
+  == "T12: on time now, then 1 day late"
 
 pub fn limit(reached: Limit) -> Text {
   match reached {

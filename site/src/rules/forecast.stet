@@ -16,7 +16,9 @@ pub fn Outlook.days_late(self, order: Order) -> Int? {
   // An order is on time until the end of the eight-hour day that it's promised for.
   claim (result is none) == (@ships_at is none)
   claim if @ships_at is some(hour) and result is some(days) {
-    days >= 0 and hour < 8 * (order.due_day + days + 1) and (days == 0 or hour >= 8 * (order.due_day + days))
+    days >= 0
+      and hour < 8 * (order.due_day + days + 1)
+      and (days == 0 or hour >= 8 * (order.due_day + days))
   }
 
   @ship_day().map(day => max(day - order.due_day, 0))

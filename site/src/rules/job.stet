@@ -84,7 +84,10 @@ fn was_done(card: [Stamp], stage: Stage, stamps_ago: Size) -> Bool {
 pub fn Job.new(take order: Order, weld: Weld = :sound, hours_worked: Size = 0) -> Job {
   claim result.place == :yard and result.order == old order
   claim if hours_worked == 0 {
-    result.weld == weld and result.stage == :rolling and result.hours_done == 0 and result.card.is_empty()
+    result.weld == weld
+      and result.stage == :rolling
+      and result.hours_done == 0
+      and result.card.is_empty()
   }
 
   var job = Job { order, weld }

@@ -53,7 +53,28 @@ fn exit_within(reach: Reach, tank: Tank) -> Spot? {
 pub fn is_trapped(floor: Floor, id: Int) -> Bool {
   claim result == has_no_way_out(floor, id)
 
-  floor.tanks[id] is some(tank) and way_out(floor, id, tank) is none
+  floor.tanks[id] is some(tank)
+    and not has_a_plain_way_out(floor, id, tank)
+    and way_out(floor, id, tank) is none
+}
+
+// Most tanks can go straight to the aisle and then along it. Trying that before a search saves up
+// to half of a forecast's time.
+fn has_a_plain_way_out(floor: Floor, id: Int, tank: Tank) -> Bool {
+  claim if result {
+    any route: List<Spot> { leads_out(floor, id, tank, route) }
+  }
+
+  for exit in hall.exits(tank.diameter) {
+    var route: List<Spot> = [tank.at]
+    for y in tank.at.y + 1..=exit.y { route.push(Spot { ..tank.at, y }) }
+    for y in reverse exit.y..tank.at.y { route.push(Spot { ..tank.at, y }) }
+    for x in tank.at.x + 1..=exit.x { route.push(Spot { ..exit, x }) }
+
+    if route.last() == exit and floor.allows_route(id, tank, route) { return true }
+  }
+
+  false
 }
 
 // Whether a job is trapped on the floor `after`, and wasn't on the floor `before`.

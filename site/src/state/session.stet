@@ -125,4 +125,6 @@ fn jump_to(take next: Shop) {
 }
 
 // The shop may have been swapped for one from before the selected order was taken.
-fn keep_a_job_selected() { select(if @selected < @shop.jobs.size { @selected } else { 0 }) }
+fn keep_a_job_selected() {
+  select(if @selected < @shop.jobs.size { @selected } else { 0 })
+}
