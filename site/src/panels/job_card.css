@@ -12,3 +12,4 @@ dd { margin: 0; font-weight: 600 }
 
 .actions { display: grid; grid-template-columns: 1fr 1fr; gap: 0.4rem }
 .cancel-order { grid-column: 1 / -1 }
+.cancelled { margin: 0; font-size: 0.85rem }

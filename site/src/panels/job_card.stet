@@ -25,7 +25,7 @@ pub view JobCard(id: Int) {
     </header>
     // If the card went on to another order, a double click could cancel that one too.
     if job.is_cancelled() {
-      <p class="notice" role="status">"This order is cancelled, and has left the book."</p>
+      <p class="muted cancelled" role="status">"This order is cancelled, and has left the book."</p>
     } else {
       <Progress id={id}/>
     }

@@ -2,6 +2,7 @@
 
 header { display: flex; flex-wrap: wrap; align-items: baseline; gap: 0.2rem 0.8rem; margin-bottom: 0.3rem }
 h2 { font-size: 1rem }
+header button { align-self: center }
 
 .legend { display: flex; flex-wrap: wrap; gap: 0 0.7rem; margin-left: auto }
 .legend span::before { content: "■ "; color: var(--tone) }

@@ -24,10 +24,11 @@ pub fn resting_pose(id: Int, shop: Shop) -> Pose? {
 
 // The yard has two columns of three stacks. Any other plates are counted below them.
 const stack_count = 6
-pub const rest_of_yard = Point { x: 34.9, y: 16.6 }
+pub const rest_of_yard = Point { x: 33.0, y: 16.8 }
 
 fn yard_slot(slot: Size) -> Point {
-  Point { x: [33.0, 36.4][slot % 2], y: [0.8, 4.0, 14.4][slot / 2] }
+  // The last is set back, or the zoom buttons would cover it in a small window.
+  Point { x: [33.0, 36.4][slot % 2], y: [0.8, 0.8, 4.0, 4.0, 14.4, 12.4][slot] }
 }
 
 fn in_yard(shop: Shop) -> List<Int> { shop.priority.filter(id => shop.jobs[id].place == :yard) }
