@@ -50,7 +50,8 @@ claim never uses placing.confirm except [proposal.Proposal, placing.confirm_if_h
 // An order is only taken from its quote, and one that does harm only by the button that says so.
 claim never uses session.revise_book except [foreman.take_order, foreman.cancel_order]
 claim never uses foreman.take_order except [ordering.accept]
-claim never uses ordering.accept except [order_form.AcceptAnyway, ordering.accept_if_harmless]
+claim never uses ordering.accept except [ordering.accept_anyway, ordering.accept_if_harmless]
+claim never uses ordering.accept_anyway except [order_form.AcceptAnyway]
 
 with Findings = findings.AsFound {}
 

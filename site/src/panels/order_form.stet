@@ -21,7 +21,7 @@ pub view OrderForm() {
 }
 
 view Form(offer: Offer) {
-  <form on.submit={ordering.accept_if_harmless(offer)}>
+  <form on.submit={ordering.submit(offer)}>
     <Fields/>
     <section class="offer" aria-label="Quote" tabindex="-1">
       <div role="status"><Answer offer={offer}/></div>
@@ -40,7 +40,9 @@ view Form(offer: Offer) {
 }
 
 view AcceptAnyway(quote: Quote) {
-  <button type="button" class="danger" on.click={ordering.accept(quote)}>"Accept it anyway"</button>
+  <button type="button" class="danger" on.click={ordering.accept_anyway(quote)}>
+    "Accept it anyway"
+  </button>
 }
 
 view Fields() {

@@ -17,7 +17,15 @@ pub data Trial { position: Int, ship_day: Int, harms: List<Harm> }
 pub data Quote { trial: Trial, promise: Int }
 
 // One order's gain doesn't offset another's loss, since it isn't among the harms.
-fn Trial.total_harm(self) -> Int { @harms.sum(harm => harm.days_late_then - harm.days_late_now) }
+fn Trial.total_harm(self) -> Int {
+  claim result == days_added(self)
+
+  @harms.sum(harm => harm.days_late_then - harm.days_late_now)
+}
+
+spec fn days_added(trial: Trial) -> Int {
+  trial.harms.sum(harm => harm.days_late_then - harm.days_late_now)
+}
 
 // The end of the book, or just above an open order.
 fn is_a_place(shop: Shop, position: Int) -> Bool {
@@ -29,23 +37,32 @@ fn is_a_place(shop: Shop, position: Int) -> Bool {
 pub fn make(shop: Shop, now: [Outlook], request: Request) -> Quote? {
   require shop.limit_reached() is none and now.size == shop.jobs.size
 
-  // The quote is for one of the places, and never promises a day before the order would ship.
-  claim if result is some(quote) {
-    0 <= quote.trial.position <= shop.priority.size
-      and is_a_place(shop, quote.trial.position)
-      and try_place(shop, now, request, quote.trial.position) == quote.trial
-      and quote.trial.ship_day <= quote.promise
-      and has_the_right_promise(quote, request.wanted_day)
-  }
-
+  claim if result is some(quote) { is_offered(quote, shop, now, request) }
   claim every position in 0..=shop.priority.size {
-    if is_a_place(shop, position) and try_place(shop, now, request, position) is some(other) {
-      result is some(quote) and is_preferred(quote, other, request.wanted_day)
+    if try_place(shop, now, request, position) returns found {
+      if is_a_place(shop, position) and found is some(other) {
+        result is some(quote) and is_preferred(quote, other, request.wanted_day)
+      }
     }
   }
 
   var best: Quote? = none
   for position in reverse 0..=shop.priority.size {
+    invariant if best is some(quote) {
+      position < quote.trial.position
+        and is_offered(quote, shop, now, request)
+        and (days_added(quote.trial) > 0
+          or (request.wanted_day is some(day) and quote.promise > day))
+    }
+
+    invariant every lower in position + 1..=shop.priority.size {
+      if try_place(shop, now, request, lower) returns found {
+        if is_a_place(shop, lower) and found is some(other) {
+          best is some(quote) and is_preferred(quote, other, request.wanted_day)
+        }
+      }
+    }
+
     if not is_a_place(shop, position) { continue }
     trial = try_place(shop, now, request, position) else continue
     promise = max(trial.ship_day, request.wanted_day else trial.ship_day)
@@ -65,6 +82,15 @@ fn cost(quote: Quote, request: Request) -> (Int, Int) {
   (quote.promise - (request.wanted_day else quote.promise), quote.trial.total_harm())
 }
 
+// The quote is for one of the places, and never promises a day before the order would ship.
+spec fn is_offered(quote: Quote, shop: Shop, now: [Outlook], request: Request) -> Bool {
+  0 <= quote.trial.position <= shop.priority.size
+    and is_a_place(shop, quote.trial.position)
+    and try_place(shop, now, request, quote.trial.position) == quote.trial
+    and quote.trial.ship_day <= quote.promise
+    and has_the_right_promise(quote, request.wanted_day)
+}
+
 // The promise is the wanted day, unless there's none or the order would ship after it.
 spec fn has_the_right_promise(quote: Quote, wanted_day: Int?) -> Bool {
   if wanted_day is some(day) and quote.trial.ship_day <= day {
@@ -77,7 +103,7 @@ spec fn has_the_right_promise(quote: Quote, wanted_day: Int?) -> Bool {
 // A wanted day is only missed for the earliest that can be had. Of the places that ship in time,
 // the quote's does the least harm, and is the lowest of those that do.
 spec fn is_preferred(quote: Quote, other: Trial, wanted_day: Int?) -> Bool {
-  (harm, other_harm) = (quote.trial.total_harm(), other.total_harm())
+  (harm, other_harm) = (days_added(quote.trial), days_added(other))
   (if wanted_day is some(day) and quote.promise != day { quote.promise <= other.ship_day })
     and if wanted_day is none or other.ship_day <= quote.promise {
       harm < other_harm or (harm == other_harm and quote.trial.position >= other.position)
@@ -85,7 +111,8 @@ spec fn is_preferred(quote: Quote, other: Trial, wanted_day: Int?) -> Bool {
 }
 
 fn try_place(shop: Shop, now: [Outlook], request: Request, position: Int) -> Trial? {
-  claim if result is some(trial) { trial.position == position and trial.total_harm() >= 0 }
+  proved require shop.limit_reached() is none and 0 <= position <= shop.priority.size
+  claim if result is some(trial) { trial.position == position and days_added(trial) >= 0 }
 
   // Neither the crews nor the driver look at an order's names or its promise.
   order = Order {
@@ -97,6 +124,8 @@ fn try_place(shop: Shop, now: [Outlook], request: Request, position: Int) -> Tri
   }
 
   var tried = copy shop
+
+  // allow(slow-guard): It counts 99 jobs at most, beside a whole forecast.
   tried.take_order(order, position)
   compare(shop, now, forecast.of(tried), position)
 }
@@ -115,6 +144,14 @@ pub fn compare(shop: Shop, now: [Outlook], then: [Outlook], position: Int) -> Tr
   ship_day = try then[shop.jobs.size].ship_day()
   var harms = List<Harm>()
   for id, job in shop.jobs {
+    invariant every harm in harms { harm.id < id and is_real(harm, shop, now, then) }
+    invariant every i in 1..harms.size { harms[i - 1].id < harms[i].id }
+    invariant every other in 0..id {
+      if is_harmed(other, shop, now, then) {
+        any harm in harms { harm.id == other }
+      }
+    }
+
     if job.is_cancelled() { continue }
 
     // An order that has no date now can only gain by getting one.
@@ -129,20 +166,27 @@ pub fn compare(shop: Shop, now: [Outlook], then: [Outlook], position: Int) -> Tr
 // The new order ships on the trial's day. The orders whose lateness grows are exactly those that it
 // lists, with its figures, each once and in the order of their numbers.
 pub spec fn tells_the_truth(trial: Trial, shop: Shop, now: [Outlook], then: [Outlook]) -> Bool {
-  then[shop.jobs.size].ship_day() == trial.ship_day
-    and (every harm in trial.harms {
-      shop.priority.has(harm.id)
-        and now[harm.id].days_late(shop.jobs[harm.id].order) == harm.days_late_now
-        and then[harm.id].days_late(shop.jobs[harm.id].order) == harm.days_late_then
-        and harm.days_late_now < harm.days_late_then
-    })
+  now.size == shop.jobs.size
+    and then.size == shop.jobs.size + 1
+    and then[shop.jobs.size].ship_day() == trial.ship_day
+    and (every harm in trial.harms { is_real(harm, shop, now, then) })
     and (every id in shop.priority {
-      order = shop.jobs[id].order
-      if now[id].days_late(order) is some(before)
-          and then[id].days_late(order) is some(after)
-          and before < after {
+      if is_harmed(id, shop, now, then) {
         any harm in trial.harms { harm.id == id }
       }
     })
     and every i in 1..trial.harms.size { trial.harms[i - 1].id < trial.harms[i].id }
+}
+
+spec fn is_real(harm: Harm, shop: Shop, now: [Outlook], then: [Outlook]) -> Bool {
+  is_harmed(harm.id, shop, now, then)
+    and now[harm.id].days_late(shop.jobs[harm.id].order) == harm.days_late_now
+    and then[harm.id].days_late(shop.jobs[harm.id].order) == harm.days_late_then
+}
+
+spec fn is_harmed(id: Int, shop: Shop, now: [Outlook], then: [Outlook]) -> Bool {
+  shop.priority.has(id)
+    and now[id].days_late(shop.jobs[id].order) is some(before)
+    and then[id].days_late(shop.jobs[id].order) is some(after)
+    and before < after
 }

@@ -82,3 +82,20 @@ test "a book that has a cancelled order, or lacks any other, isn't read" {
   expect books.filter(book => read(json.encode(shop).replace("[0,2]", book)) is not none)
     == ["[0,2]", "[2,0]"]
 }
+
+test "a shop that was saved before orders could be taken or cancelled still opens" {
+  text = [
+    `{"jobs":[{"order":{"customer":"Cantina Prova","product":"Wine tank","diameter":3,"height":`,
+    `6,"due_day":10},"stage":"rolling","hours_done":2,"weld":"sound","place":{"floor":{"x":2,"y`,
+    `":13}},"card":[],"parked_until":0},{"order":{"customer":"Cantina Prova","product":"Wine ta`,
+    `nk","diameter":3,"height":6,"due_day":10},"stage":"rolling","hours_done":0,"weld":"sound",`,
+    `"place":"yard","card":[],"parked_until":0},{"order":{"customer":"Cantina Prova","product":`,
+    `"Wine tank","diameter":3,"height":6,"due_day":10},"stage":"finished","hours_done":0,"weld"`,
+    `:"sound","place":{"shipped":0},"card":[{"mark":{"done":"rolling"},"hour":-56},{"mark":{"do`,
+    `ne":"welding"},"hour":-30},{"mark":{"done":"inspection"},"hour":-24},{"mark":{"done":"poli`,
+    `shing"},"hour":-12},{"mark":{"done":"water_test"},"hour":-1}],"parked_until":0}],"priority`,
+    `":[2,0,1],"hour":3,"crane_free_at":2}`,
+  ].join("")
+  shop = read(text) else panic("it opens")
+  expect shop.priority == [2, 0, 1] and shop.open_count() == 2 and json.encode(shop) == text
+}

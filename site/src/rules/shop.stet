@@ -84,9 +84,9 @@ fn are_apart(a: Job, b: Job) -> Bool {
 }
 
 fn is_ranking(ids: [Int], jobs: [Job]) -> Bool {
-  ids.size == jobs.count(job => not job.is_cancelled())
-    and (ids.all(id => 0 <= id < jobs.size))
-    and every id, job in jobs { ids.has(id) == not job.is_cancelled() }
+  ids.all(id => 0 <= id < jobs.size) and every id, job in jobs {
+    ids.count(other => other == id) == if job.is_cancelled() { 0 } else { 1 }
+  }
 }
 
 pub fn Shop.new(take jobs: List<Job>) -> Shop {

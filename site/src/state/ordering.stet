@@ -58,13 +58,23 @@ pub fn close() { @is_open = false }
 
 pub fn fill_in(change: fn(edit Draft)) { change(edit @typed) }
 
+// This is what Enter in a field does, and the button of a quote that harms nobody.
+pub fn submit(shown: Offer) {
+  session.catch_up()
+  accept_if_harmless(shown)
+}
+
+pub fn accept_anyway(shown: Quote) {
+  session.catch_up()
+  accept(shown)
+}
+
 // `shown` is the quote that was on the page, which a click can reach just after it has lapsed.
-pub fn accept(shown: Quote) {
+fn accept(shown: Quote) {
   claim before foreman.take_order(order, trial) {
     @offer == :quoted(shown) and trial == shown.trial and order.due_day == shown.promise
   }
 
-  session.catch_up()
   if @offer == :quoted(shown) and foreman.take_order(@typed.order(shown.promise), shown.trial) {
     close()
   } else {
@@ -75,8 +85,7 @@ pub fn accept(shown: Quote) {
   }
 }
 
-// This is what Enter in a field does.
-pub fn accept_if_harmless(shown: Offer) {
+fn accept_if_harmless(shown: Offer) {
   claim before accept(quote) { quote.trial.harms.is_empty() }
 
   if shown is :quoted(quote) and quote.trial.harms.is_empty() { accept(quote) }
