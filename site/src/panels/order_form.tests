@@ -2,7 +2,7 @@ import json
 import test_tabs { BrowserTab, css, open_tab, wait }
 import ../rules/exit { Exit }
 import ../rules/forecast { Outlook }
-import ../rules/samples { full_book, job_at }
+import ../rules/samples { after_the_two_moves, full_book, job_at }
 import ../rules/shop { Shop }
 import ../state/findings { Findings }
 import ../steps { ask_for_quote, open_after_the_two_moves, open_saved, quote, rows, wanted_by }
@@ -193,4 +193,17 @@ test "a form that another tab has interrupted quotes for the date that it shows"
   tab.store(:local, "shop", saved)
   wait(50ms)
   expect tab.value(wanted_by) == "" and quote(tab)[2] == "Fri 5 Feb"
+}
+
+test "no key passes an hour when another tab takes away the button that had the focus" {
+  set_time_limit(240s)
+  tab = open_tab("/")
+  ask_for_quote(tab, 3, 6)
+  tab.focus("Accept it")
+  tab.store(:local, "shop", json.encode(each(after_the_two_moves(), full_book())))
+  wait(50ms)
+  for key in ["enter", "h"] { tab.press(key) }
+
+  expect tab.count(css(".new-order")) == 1
+  expect tab.texts(css(".now strong")) == ["Mon 11 Jan, 08:00"]
 }
