@@ -1,5 +1,6 @@
 import test_tabs { BrowserTab, css, open_tab, wait }
-import ./steps { is_standing_at, raise }
+import ./rules/saving
+import ./steps { is_standing_at, raise, rows }
 
 with test_tabs
 
@@ -62,5 +63,8 @@ test "random use doesn't break the page" {
   tab = open_tab("/")
   tab.set_frame_rate(4)
   tab.run_random_steps(80)
-  expect tab.count(css(".order")) == 12
+
+  // The steps may take or cancel orders.
+  saved = saving.read(tab.stored(:local, "shop") else "") else panic("the shop was saved")
+  expect rows(tab) == saved.priority.map(id => "T{id + 1}")
 }
