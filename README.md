@@ -1,6 +1,6 @@
 # Tank Shop Floor
 
-You're the foreman of an Italian tank works with twelve orders to deliver. Flat plates are rolled, welded to full height, X-rayed, polished and water tested, each in its own bay. The crane's hook is only 10 m up, so tall tanks can't pass over one another, and Friday's shift has left two of them in front of a finished order.
+You're the foreman of an Italian tank works with twelve orders to deliver, and customers ringing for more. Flat plates are rolled, welded to full height, X-rayed, polished and water tested, each in its own bay. The crane's hook is only 10 m up, so tall tanks can't pass over one another, and Friday's shift has left two of them in front of a finished order.
 
 It's a web page with no server, written in Stet. Stet's pages are experimental, and this one has only been tried in Chromium.
 
@@ -43,15 +43,21 @@ These hold for calls that return. The claims are in site/src/rules, unless a fol
 - **The tanks that a placement shuts in at once, with those that still have no way out, are exactly the tanks that are trapped after it.** None is in both lists, and the second is in the order of their numbers (placement.stet, traps.stet).
 - **The shop never refuses the driver's lifts,** and he never moves a tank that's parked or has a crew. Who gets a crew is only tested (driver.stet).
 - **A repaired weld is inspected, and then water tested, before its tank ships.** A weld that has failed or leaked is repaired first, and only a finished tank can leave. Nothing is taken off a job's card, unless the whole shop is swapped, as by Undo. Once the shop has opened, only work in a stage's own bay stamps that stage as done (job.stet, shop.stet).
-- **On the page, a tank changes its place only by a lift that the shop allows,** apart from Undo, Redo, Start over and another tab's save, which swap the whole shop (state/session.stet, app.stet).
+- **A quote takes the best place,** by the rule above, and never promises a day before the order would ship. There's none only if every place leaves some order with no date. This is about what the forecasts say. That they come true is only tested (quoting.stet).
+- **An order is taken only on the terms that were quoted.** The forecast of the shop that's kept ships it on the quoted day, and the orders whose lateness has grown are exactly those listed, with their figures. That holds because it's checked on every accept, as below (quoting.stet, forecast.stet, state/foreman.stet).
+- **Only the form's present quote is accepted, with its promise, and only *Accept it anyway* accepts one that lists harm.** That a quote lapses when a field or the shop changes is only tested (state/ordering.stet, app.stet).
+- **Taking or cancelling an order changes no other job, and not the hour or the crane's booking.** A new order has the next number, the place in the book that it was given, plates in the yard and a sound weld. It's never the 21st that's open, or past T99. An order is cancelled exactly when its plates are in the yard, and can't be lifted after that. The rules above are about every job, so they hold for new ones too (shop.stet, state/session.stet).
+- **Every open order has a row in the list,** and no cancelled one does. Which shipped ones drop out is only tested (listing.stet, shop.stet).
+- **On the page, a tank changes its place only by a lift that the shop allows,** apart from cancelled plates, which leave the yard, and Undo, Redo, Start over and another tab's save, which swap the whole shop (state/session.stet, app.stet).
 - **The foreman's lifts are made only with the warnings that are due.** One that shuts a tank in can be confirmed only on the card that has its warning, and never by a drop or by Enter on a tag. Every other lift is one that the driver chose (app.stet, state/session.stet, state/clock.stet, state/placing.stet).
-- **A saved shop is opened only if** it has from 1 to 12 jobs, its hour is from 0 to a billion, no tank is parked for over a week, and the crane isn't booked for over 10,000 hours. The calendar has a date for any day (saving.stet, calendar.stet).
+- **A saved shop is opened only if** it has from 1 to 99 jobs, no more than 20 of them open, its hour is from 0 to a billion, no tank is parked for over a week, and the crane isn't booked for over 10,000 hours. The calendar has a date for any day (saving.stet, calendar.stet).
 
 No claim can say what a view draws. So it's proved that a lift comes with a true warning, and only tested that the card shows it and is scrolled into sight. The claims about the page rest on Stet's model of its vars, which is experimental. They cover every handler, but not a new line in state/session.stet that sets the shop directly.
 
 ### Checked as it runs
 
 - Each time that the foreman has lifts made, they, their warnings and what a rescue says of parkings and crews are compared with the floor as it is then. If a click came just after the floor had changed, nothing moves and the page says so. The comparison is proved to accept just what's true. That a refused click gets a message is proved too, and its words are tested on a card that the test keeps out of date.
+- Each time that a quote is accepted, the shop is forecast again with the real order in it. If the date or the harms differ from the quote's, or another tab has just saved, no order is taken and the page says so.
 - Moves that clear a tank's way come from searches that aren't proved. The planner checks each one on every call, and would panic rather than list a bad one.
 - A saved shop is checked against the rules about overlaps and repairs as it's read. If it's refused, the page says so, and opens on the first Monday. Its text is kept in the browser, under "shop.unread".
 
@@ -61,7 +67,9 @@ No claim can say what a view draws. So it's proved that a lift comes with a true
 - No listed move can be left out. A different list may be shorter.
 - A suggestion is the spot in its bay that shuts in the fewest tanks.
 - A forecast comes to an end. If you do nothing, and no new flaw turns up, each tank ships at the hour that was forecast.
-- A shop that was saved in play reads back the same, and one with absurd dates isn't opened.
+- A quote agrees with playing out every place, hour by hour. No floor is known on which there's no quote, so the test of that message takes the quote away.
+- Which names and dates the form takes, that the clock waits for it, and which orders have a stack in the yard.
+- A shop that was saved in play reads back the same, one from before new orders still opens, and one with absurd dates doesn't.
 - The driver's switch outlasts a reload, Undo, Redo and Start over.
 - The hall's measurements. rules/model.tests compares refusals and warnings with a plain picture of the floor that has its own.
 - Everything that the page draws and says, and its controls.
@@ -76,9 +84,16 @@ No claim can say what a view draws. So it's proved that a lift comes with a true
 - A crew leaves a tank for a more urgent one in the same bay. The work that was done is kept.
 - An inspection passes unless you fail it. A porous weld that's let through leaks in its water test, and is repaired then. A repaired tank is polished again too.
 - Dates assume that the driver works from now on, even while he's switched off. Lateness is in working days, and there are no holidays.
+- The weekend rule comes before the 26 weeks. So if the last day is a Friday, the weekend after it is allowed too.
+- A name's characters are Unicode code points. The form opens empty each time, at 3 by 6 m, and Enter in a field accepts a quote that lists no harm.
+- An order that has no date now, and would get one, isn't counted as harmed.
+- A cancelled order's card stays up, with no buttons, so that a double click can't cancel another. Undoing an accept does free its number.
+- The timeline reaches the last ship date, so a promise that's later than that may have no mark on it. Past ten weeks, a column stands for several.
 
 ## The code
 
 site/src/rules has no vars or views. state/ has the page's vars, scene/ draws the hall, and panels/ has the rest of the page. state/findings.stet is a port that changes nothing, where a test can stand in.
+
+A quote takes up to twenty forecasts, so it's made in a worker, and stops at the first harmless place that's in time. In Chromium, with 97 orders of which 19 were open, a quote for the end of the book took 0.2 s, and one that tried every place 0.6 s. On a jumbled floor that rose to 2.5 s. The form can be typed in meanwhile.
 
 The page uses Stet's look, sortable, zoomable, undo, icons, dialog, toasts, tooltips and shortcuts. It leaves extra/data_table, because the order book's order is the priority, which is set by dragging rows and mustn't be sorted away. It leaves extra/panes, because the picture has a fixed shape and can be zoomed.
