@@ -43,7 +43,7 @@ These hold for calls that return. The claims are in site/src/rules, unless a fol
 - **The tanks that a placement shuts in at once, with those that still have no way out, are exactly the tanks that are trapped after it.** None is in both lists, and the second is in the order of their numbers (placement.stet, traps.stet).
 - **The shop never refuses the driver's lifts,** and he never moves a tank that's parked or has a crew. Who gets a crew is only tested (driver.stet).
 - **A repaired weld is inspected, and then water tested, before its tank ships.** A weld that has failed or leaked is repaired first, and only a finished tank can leave. Nothing is taken off a job's card, unless the whole shop is swapped, as by Undo. Once the shop has opened, only work in a stage's own bay stamps that stage as done (job.stet, shop.stet).
-- **A quote takes the best place,** by the rule above, and never promises a day before the order would ship. There's none only if every place leaves some order with no date. This is about what the forecasts say. That they come true is only tested (quoting.stet).
+- **A quote takes the best place,** by the rule above, and never promises a day before the order would ship. There's none only if every place leaves some order with no date. That's the choice among the places' forecasts. Making those, and that they come true, is only tested (quoting.stet).
 - **An order is taken only on the terms that were quoted.** The forecast of the shop that's kept ships it on the quoted day, and the orders whose lateness has grown are exactly those listed, with their figures. That holds because it's checked on every accept, as below (quoting.stet, forecast.stet, state/foreman.stet).
 - **Only the form's present quote is accepted, with its promise, and only *Accept it anyway* accepts one that lists harm.** That a quote lapses when a field or the shop changes is only tested (state/ordering.stet, app.stet).
 - **Taking or cancelling an order changes no other job, and not the hour or the crane's booking.** A new order has the next number, the place in the book that it was given, plates in the yard and a sound weld. It's never the 21st that's open, or past T99. An order is cancelled exactly when its plates are in the yard, and can't be lifted after that. The rules above are about every job, so they hold for new ones too (shop.stet, state/session.stet).
