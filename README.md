@@ -9,6 +9,13 @@ It's a web page with no server, written in Stet. Stet's pages are experimental, 
     stet prove          # proves the claims
     stet release        # writes the site to site/dist
 
+## Open questions
+
+The ticket for waivers offers one to any unfinished order. Two older rules outrank it, so these tanks are still water tested, and will ship later than their customers may have been told.
+
+- **May a customer waive the test of a repaired weld?** For now, no. SPEC.md says that a repaired weld is always water tested again.
+- **May he waive it when the X-ray has shown pores?** For now, no. No tank is finished with a porous weld, and without the test one that's known to leak would ship.
+
 ## Using it
 
 - **Run** the clock, and the crane driver moves tanks from bay to bay. He doesn't ask before he shuts a tank in: he digs it out later, and the clock stops only if it's a finished one. Switch him off to make every lift yourself.
@@ -20,6 +27,8 @@ It's a web page with no server, written in Stet. Stet's pages are experimental, 
 - **Take a new order.** *New order* asks for a customer and a product (1 to 40 characters each, once trimmed), a size, and a wanted date if there is one, from today to 26 weeks on. A weekend counts as the Friday before. The clock waits while the form is open.
 - **Read the quote.** It tries the order at the end of the book and just above each open order, and skips a place that leaves any order with no date. Of the places that ship in time, it takes the one that adds the fewest days of lateness to other orders, and of those the lowest. If none is in time, it says so, and quotes for the earliest day. It lists each order that it would make later than its promise, or later still. Enter in a field accepts only a quote that lists none, and an out-of-date quote is never accepted.
 - **Cancel an order** on its card, while its plates are in the yard. It leaves the book, the yard and the score, and its number isn't given again. Taking or cancelling an order moves no tank, and changes no other order's promise or work.
+- **Waive the water test** on the card of an open order that isn't finished. The tank is then finished when its polishing ends, or at once and where it stands if it's polished already. Its stages say "Waived", with no tick, and go on saying so after it ships. The order keeps its promise, its place in the book and any parking. Only Undo takes a waiver back.
+- **A porous or repaired weld is water tested, waiver or not.** Once an X-ray has shown pores, or the weld has been failed, the button is disabled and the card says why. A waiver that was given earlier lapses then, and the dates have the test again. A flaw that no X-ray has found yet doesn't stop a waiver.
 
 Twenty orders can be open, and numbers stop at T99. Beyond 20 rows, the orders that shipped longest ago leave the list, but stay in the score. The timeline shows five weeks, or as many as it takes to reach the last ship date. The yard shows its six most urgent orders, and counts the rest.
 
@@ -83,6 +92,7 @@ No claim can say what a view draws. So it's proved that a lift comes with a true
 - In a tank's next bay, the driver picks the place that shuts in the fewest tanks. Where blockers block each other, he and a rescue use any free floor, including other bays and the aisle.
 - A crew leaves a tank for a more urgent one in the same bay. The work that was done is kept.
 - An inspection passes unless you fail it. A porous weld that's let through leaks in its water test, and is repaired then. A repaired tank is polished again too.
+- If the weld of a tank that was finished by a waiver is failed, its stages keep the "Waived" line as history, and list a water test after the repair.
 - Dates assume that the driver works from now on, even while he's switched off. Lateness is in working days, and there are no holidays.
 - The weekend rule comes before the 26 weeks. So if the last day is a Friday, the weekend after it is allowed too.
 - A name's characters are Unicode code points. The form opens empty each time, at 3 by 6 m, and Enter in a field accepts a quote that lists no harm.
