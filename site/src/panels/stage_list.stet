@@ -7,6 +7,7 @@ fn describe(mark: Mark) -> Text {
     :done(stage) => stage.label
     :weld_failed => "Weld failed"
     :leaked => "Leaked under water"
+    :test_waived => "Water test"
   }
 }
 

@@ -1,5 +1,5 @@
 import random
-import ./job { Job, Place }
+import ./job { Job, Mark, Place }
 import ./opening
 import ./samples { at, cluttered_shop, gridlocked_shop, job_at, order_of, shop_of }
 
@@ -31,6 +31,36 @@ test "a flaw counts from when the X-ray shows it, and failing the weld then save
   expect of(shop)[0].ships_at == 63 + 37
   shop.fail_weld(0)
   expect of(shop)[0].ships_at == 35 + 37
+}
+
+test "a waiver saves the hours of the test, until an X-ray shows pores" {
+  var shop = Shop([Job(order_of(3, 6), :hidden_flaw)])
+  shop.waive_test(0)
+  expect of(shop)[0].ships_at == 63 - 11 and of(shop)[0].spans.last()?.stage == Stage.polishing
+  while shop.jobs[0].weld != :porous { _ = driver.run_an_hour(edit shop) }
+
+  expect of(shop)[0].ships_at == 63 + 37
+}
+
+test "with tests waived and welds failed at any time, every tank ships as forecast" {
+  set_time_limit(240s)
+  var shop = opening.shop(), dice = random.new(u64(each(0..30)))
+  shop.forget_hidden_flaws()
+  for _ in 0..8 {
+    for _ in 0..dice.below(12) { _ = driver.run_an_hour(edit shop) }
+
+    shop.waive_test(dice.below(12))
+    if dice.below(2) == 0 { shop.fail_weld(dice.below(12)) }
+  }
+
+  outlooks = of(shop)
+  while not shop.is_done() and shop.hour < 1000 { _ = driver.run_an_hour(edit shop) }
+
+  for id, job in shop.jobs {
+    expect outlooks[id].ships_at.map(hour => Place.shipped(hour)) == job.place
+    expect job.card.last()?.mark
+      == if job.has_waiver { Mark.test_waived } else { :done(:water_test) }
+  }
 }
 
 test "if the foreman does nothing, every tank ships at the hour that was forecast" (seed: u64) {

@@ -10,10 +10,11 @@ pub type Place = yard | floor(Spot) | shipped(hour: Int) | cancelled
 // A flaw is hidden until the X-ray shows its pores. If nobody fails it, it leaks under water.
 pub type Weld = sound | hidden_flaw | porous
 
-pub type Mark = done(Stage) | weld_failed | leaked
+pub type Mark = done(Stage) | weld_failed | leaked | test_waived
 pub data Stamp { mark: Mark, hour: Int }
 
 // `card` is the job's history, oldest first. `hours_done` counts the work in the present stage.
+// `has_waiver` says that the tank goes without its water test.
 pub type Job {
   pub readonly order: Order,
   pub readonly stage: Stage = :rolling,
@@ -22,6 +23,7 @@ pub type Job {
   pub readonly place: Place = :yard,
   pub readonly card: List<Stamp> = [],
   pub readonly parked_until: Int = 0,
+  pub readonly has_waiver: Bool = false,
 }
   claim 0 <= @hours_done < max(@order.hours_for(@stage), 1)
   claim if @place is :shipped(_) { @stage == :finished }
@@ -39,6 +41,10 @@ pub type Job {
   }
   claim if @stage == :finished { @weld == :sound }
   claim ends_as_it_should(@card, @stage)
+  // A tank with a waiver never waits for the water test, and isn't one that has to have it.
+  claim if @has_waiver {
+    @stage != :water_test and not rules_out_a_waiver(@stage, @weld, @card)
+  }
   // The claims above read the card, so nothing may be taken off it, or be done without a stamp.
   claim every method { @carries_on_from(old self) }
   // Only a crew's work stamps a stage as done.
@@ -184,7 +190,8 @@ pub fn Job.work(edit self, hour: Int) {
   claim @place == old @place and @order == old @order
   claim (old self).is_in_its_bay() or identical(self, old self)
   claim if (old self).is_in_its_bay() {
-    @hours_done == old @hours_done + 1 or @card.size == old @card.size + 1
+    @hours_done == old @hours_done + 1
+      or @card.size == old @card.size + if @has_waiver and @stage == :finished { 2 } else { 1 }
   }
 
   claim @height() >= (old self).height()
@@ -199,12 +206,22 @@ fn Job.advance(edit self, hour: Int) {
   // The card is only ever added to, and a stage is only stamped once all its hours are worked.
   claim @card == old @card
     or (old @hours_done + 1 == @order.hours_for(old @stage)
-      and any mark in [Mark.done(old @stage), Mark.leaked] {
-        @card == old @card + [Stamp { mark, hour }]
+      and if old @has_waiver and old @stage == :polishing {
+        @card
+          == old @card
+            + [Stamp { mark: :done(:polishing), hour }, Stamp { mark: :test_waived, hour }]
+      } else {
+        any mark in [Mark.done(old @stage), Mark.leaked] {
+          @card == old @card + [Stamp { mark, hour }]
+        }
       })
 
   if @stage == :finished { return }
-  if @stage == :inspection and @weld == :hidden_flaw { @weld = :porous }
+  if @stage == :inspection and @weld == :hidden_flaw {
+    @weld = :porous
+    @has_waiver = false
+  }
+
   if @hours_done + 1 < @order.hours_for(@stage) {
     @hours_done += 1
   } else if @stage == :water_test and @weld != :sound {
@@ -213,6 +230,38 @@ fn Job.advance(edit self, hour: Int) {
     if @stage == :repair { @weld = :sound }
     @card.push(Stamp { mark: :done(@stage), hour })
     @stage = @stage.next
+    @hours_done = 0
+    if @stage == :water_test and @has_waiver {
+      @card.push(Stamp { mark: :test_waived, hour })
+      @stage = :finished
+    }
+  }
+}
+
+// A waiver gives way to two older rules: a repaired weld is always water tested, and no tank is
+// finished with a flaw. Until its X-ray, nobody knows of the flaw.
+fn rules_out_a_waiver(stage: Stage, weld: Weld, card: [Stamp]) -> Bool {
+  stage == :repair
+    or card.any(stamp => stamp.mark == :done(:repair))
+    or weld == :porous
+    or (weld == :hidden_flaw and stage is :polishing | :water_test)
+}
+
+pub fn Job.must_be_tested(self) -> Bool {
+  @stage != :finished and rules_out_a_waiver(@stage, @weld, @card)
+}
+
+pub fn Job.can_waive_test(self) -> Bool {
+  @is_open() and @stage != :finished and not @has_waiver and not @must_be_tested()
+}
+
+// A tank that's polished already is finished at once.
+pub fn Job.waive_test(edit self, hour: Int) {
+  if not @can_waive_test() { return }
+  @has_waiver = true
+  if @stage == :water_test {
+    @card.push(Stamp { mark: :test_waived, hour })
+    @stage = :finished
     @hours_done = 0
   }
 }
@@ -246,6 +295,7 @@ fn Job.send_for_repair(edit self, reason: Stamp) {
   @card.push(reason)
   @stage = :repair
   @hours_done = 0
+  @has_waiver = false
 }
 
 pub fn Job.set_down(edit self, at: Spot) { @place = :floor(at) }

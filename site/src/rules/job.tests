@@ -64,4 +64,57 @@ test "the X-ray finds a flaw, and if it's let through, the tank leaks" {
   expect marks_until_finished(job) == first_try + retest
 }
 
+test "with a waiver, a tank is finished when its polishing ends, or at once if it has" {
+  hours = each(0..hours_to_finish)
+  var job = job_after(hours), hours_left = 0
+  job.waive_test(0)
+  while job.stage != :finished {
+    expect not job.can_waive_test()
+    job.advance(0)
+    hours_left += 1
+  }
+
+  expect hours_left == max(hours_to_finish - 11 - hours, 0)
+  expect job.card.map(stamp => stamp.mark)
+    == [:done(:rolling), :done(:welding), :done(:inspection), :done(:polishing), :test_waived]
+}
+
+test "a finished, shipped or cancelled order can't be given a waiver" {
+  var shipped = job_after(hours_to_finish), cancelled = job_after(0)
+  shipped.ship(0)
+  cancelled.cancel()
+  job = each(job_after(hours_to_finish), shipped, cancelled)
+  var waived = copy job
+  waived.waive_test(0)
+  expect not job.can_waive_test() and waived == job
+}
+
+test "a weld that's failed after a waiver is water tested, however far the tank had got" {
+  var job = job_after(each(hours_to_inspection..hours_to_finish))
+  job.waive_test(0)
+  expect job.has_waiver
+  job.fail_weld(0)
+  expect not job.has_waiver and marks_until_finished(job) == retest
+}
+
+test "a repaired weld can't be given a waiver at any hour" {
+  var job = job_after(hours_to_inspection)
+  job.fail_weld(0)
+  for _ in 0..8 + 6 + 12 + 11 {
+    expect job.stage != :finished and not job.can_waive_test()
+    job.waive_test(0)
+    job.advance(0)
+  }
+
+  expect job.card.last()?.mark == Mark.done(:water_test)
+}
+
+test "a hidden flaw doesn't stop a waiver, but pores do, and the tank leaks as it would have" {
+  hours = each(0..hours_to_finish)
+  var job = job_after(hours, :hidden_flaw)
+  job.waive_test(0)
+  expect job.has_waiver == (hours <= hours_to_inspection)
+  expect marks_until_finished(job) == marks_until_finished(job_after(hours, :hidden_flaw))
+}
+
 expect order_of(3, 6).hectoliters() == 424

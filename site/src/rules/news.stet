@@ -17,7 +17,7 @@ fn about(id: Int, before: Shop, after: Shop) -> Kind? {
   match (try now.card.get(was.card.size)).mark {
     :leaked => :leaked
     :done(_) => :stage_done
-    :weld_failed => none
+    :weld_failed | :test_waived => none
   }
 }
 

@@ -95,10 +95,15 @@ fn plain_quote(shop: Shop, request: Request) -> (Int, Int, Int, Int) {
 test "a quote is the one that playing out every place would give" {
   set_time_limit(240s)
   var shop = opening.shop(), dice = random.new(u64(each(0..12))), priority = copy shop.priority
+  has_waivers = each(false, true)
   dice.shuffle(edit priority)
   shop.set_priority(priority)
   _ = shop.cancel_order(dice.below(12))
   for _ in 0..dice.below(160) { _ = driver.run_an_hour(edit shop) }
+
+  if has_waivers {
+    for id in 0..12 by 2 { shop.waive_test(id) }
+  }
 
   wanted_day = if dice.below(4) == 0 { none } else { some(shop.hour / 8 + dice.below(20)) }
   request = Request { diameter: 2 + dice.below(3), height: 3 + dice.below(6), wanted_day }

@@ -11,6 +11,7 @@ type Event =
   | hours(u8)
   | park(Id, Bool)
   | fail_weld(Id)
+  | waive(Id)
   | suggested_lift(Id)
   | cancel(Id)
   | order(Diameter, Height, position: Id)
@@ -22,6 +23,7 @@ fn play(edit shop: Shop, event: Event) {
     :hours(count) => for _ in 0..count { _ = driver.run_an_hour(edit shop) }
     :park(id, is_parked) => shop.set_parked(id, is_parked)
     :fail_weld(id) => shop.fail_weld(id)
+    :waive(id) => shop.waive_test(id)
     :order(diameter, height, position) => if shop.limit_reached() is none {
       shop.take_order(order_of(diameter, height), min(position, shop.priority.size))
     }
@@ -97,5 +99,16 @@ test "a shop that was saved before orders could be taken or cancelled still open
     `":[2,0,1],"hour":3,"crane_free_at":2}`,
   ].join("")
   shop = read(text) else panic("it opens")
-  expect shop.priority == [2, 0, 1] and shop.open_count() == 2 and json.encode(shop) == text
+  expect shop.priority == [2, 0, 1] and shop.open_count() == 2
+  expect json.encode(shop)
+    == text.replace(`"parked_until":0`, `"parked_until":0,"has_waiver":false`)
+}
+
+test "a save that has a waiver on a porous or repaired weld isn't read" {
+  var failed = job_at(:polishing)
+  failed.fail_weld(0)
+  jobs = [job_at(:polishing), failed, Job(order_of(3, 6), :hidden_flaw, 45)]
+  texts =
+    jobs.map(job => json.encode(Shop([job])).replace(`"has_waiver":false`, `"has_waiver":true`))
+  expect texts.map(text => read(text) is not none) == [true, false, false]
 }

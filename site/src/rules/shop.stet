@@ -220,6 +220,8 @@ pub fn Shop.fail_weld(edit self, id: Int) {
   @jobs[id].fail_weld(@hour)
 }
 
+pub fn Shop.waive_test(edit self, id: Int) { @jobs[id].waive_test(@hour) }
+
 pub fn Shop.set_parked(edit self, id: Int, is_parked: Bool) {
   claim @is_parked(id) == is_parked
 

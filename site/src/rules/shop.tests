@@ -50,6 +50,16 @@ test "parking runs out after forty working hours" {
   expect not shop.is_parked(0)
 }
 
+test "a waiver partway through the test frees its crew for the next tank, and ends no parking" {
+  var shop = shop_of([24, 27].map(x => (job_at(:water_test), at(x, 0))))
+  shop.set_parked(0, true)
+  shop.work_an_hour()
+  expect shop.staffed() == [0]
+  shop.waive_test(0)
+  expect shop.staffed() == [1] and shop.is_parked(0)
+  expect shop.jobs[0].stage == :finished and shop.jobs[0].place == :floor(at(24, 0))
+}
+
 test "only plates in the yard can be cancelled, and then nothing can lift them" {
   var shop = Shop(List.filled(3, job_at(:rolling)))
   _ = shop.lift(shop.lift_to(0, at(2, 11)) else panic("it's clear"))
