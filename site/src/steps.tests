@@ -66,6 +66,11 @@ pub fn cancel_order(tab: BrowserTab, tag: Str) {
   tab.click("Cancel the order")
 }
 
+pub fn waive_test(tab: BrowserTab, tag: Str) {
+  select(tab, tag)
+  tab.click("Waive the water test")
+}
+
 pub const wanted_by = "Wanted by (optional)"
 
 // Opens the form, fills it in, and waits for the quote.

@@ -11,5 +11,5 @@ dt { color: var(--muted-foreground); font-size: 0.75rem }
 dd { margin: 0; font-weight: 600 }
 
 .actions { display: grid; grid-template-columns: 1fr 1fr; gap: 0.4rem }
-.cancel-order { grid-column: 1 / -1 }
+.waive-test, .cancel-order { grid-column: 1 / -1 }
 .cancelled { margin: 0; font-size: 0.85rem }

@@ -64,7 +64,21 @@ view Actions(id: Int) {
       "Parked: the driver won't touch it until {calendar.moment(job.parked_until)}."
     </small>
   }
+  if job.must_be_tested() {
+    <small class="muted">
+      "A porous or repaired weld has to be water tested, even if the customer has waived that."
+    </small>
+  }
   <div class="actions">
+    // This comes first because "Ship it" can appear and push the buttons down, and the second half
+    // of a double click would then press the one above.
+    <button
+      class="waive-test"
+      disabled={not job.can_waive_test()}
+      on.click={foreman.waive_test(id)}
+    >
+      "Waive the water test"
+    </button>
     <button on.click={placing.suggest(id)}>"Suggest a place"</button>
     <button disabled={session.rows.first() == id} on.click={foreman.rush(id)}>
       "Put it first"

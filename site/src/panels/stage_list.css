@@ -5,6 +5,7 @@ small { margin-left: auto }
 progress { flex: 1; min-width: 0 }
 
 .done::before { color: var(--success); content: "✓" }
+.waived::before { color: inherit; content: "–" }
 .failed { color: var(--destructive) }
 .failed::before { content: "✕" }
 [aria-current="true"] { color: var(--foreground); font-weight: 600 }

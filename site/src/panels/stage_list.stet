@@ -14,12 +14,20 @@ fn describe(mark: Mark) -> Text {
 pub view StageList(job: Job) {
   <ol class="stages" aria-label="Stages">
     for i, stamp in job.card key i {
+      if stamp.mark == :test_waived {
+        <WaivedTest/>
+        continue
+      }
       <li class={if stamp.mark is :done(_) { "done" } else { "failed" }}>
         <span>{describe(stamp.mark)}</span>
         <small>{calendar.date(calendar.day_of(stamp.hour))}</small>
       </li>
     }
     for stage in job.stages_left() {
+      if stage == :water_test and job.has_waiver {
+        <WaivedTest/>
+        continue
+      }
       hours = job.order.hours_for(stage)
       <li class="to-do tone-{stage.name}" aria-current={stage == job.stage}>
         <span>{stage.label}</span>
@@ -32,4 +40,8 @@ pub view StageList(job: Job) {
       </li>
     }
   </ol>
+}
+
+view WaivedTest() {
+  <li class="waived"><span>{describe(:test_waived)}</span><small>"Waived"</small></li>
 }

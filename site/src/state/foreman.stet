@@ -47,6 +47,15 @@ pub fn set_parked(id: Int, is_parked: Bool) { adjust(it => it.set_parked(id, is_
 
 pub fn fail_weld(id: Int) { adjust(it => it.fail_weld(id)) }
 
+// The tank may have been finished, or shown pores, just before the click.
+pub fn waive_test(id: Int) {
+  if session.shop.jobs[id].can_waive_test() {
+    adjust(it => it.waive_test(id))
+  } else {
+    toasts.show("{words.tag(id)}'s water test can no longer be waived.", kind: :warning)
+  }
+}
+
 // Takes a new order and selects it, unless its forecast would differ from the quote in any way.
 pub fn take_order(order: Order, quoted: Trial) -> Bool {
   claim before session.revise_book(next) {
