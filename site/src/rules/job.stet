@@ -45,6 +45,21 @@ pub type Job {
   claim if @has_waiver {
     @stage != :water_test and not rules_out_a_waiver(@stage, @weld, @card)
   }
+  claim every method except [waive_test] { old @has_waiver or not @has_waiver }
+  claim every method {
+    if old @has_waiver { @has_waiver or @stage == :repair or @weld == :porous }
+  }
+  // Without a waiver, only the water test finishes a tank. With one, that isn't stamped as done.
+  claim every method {
+    if @stage == :finished and old @stage != :finished {
+      if @has_waiver {
+        @card.last()?.mark == Mark.test_waived
+          and every stamp in @card[old @card.size..] { stamp.mark != :done(:water_test) }
+      } else {
+        old @stage == :water_test and was_done(@card, :water_test, 1)
+      }
+    }
+  }
   // The claims above read the card, so nothing may be taken off it, or be done without a stamp.
   claim every method { @carries_on_from(old self) }
   // Only a crew's work stamps a stage as done.
@@ -94,6 +109,7 @@ pub fn Job.new(take order: Order, weld: Weld = :sound, hours_worked: Size = 0) -
       and result.stage == :rolling
       and result.hours_done == 0
       and result.card.is_empty()
+      and not result.has_waiver
   }
 
   var job = Job { order, weld }
@@ -194,6 +210,10 @@ pub fn Job.work(edit self, hour: Int) {
       or @card.size == old @card.size + if @has_waiver and @stage == :finished { 2 } else { 1 }
   }
 
+  claim if old @has_waiver and old @stage == :polishing and (old self).is_in_its_bay() {
+    (@stage == :finished) == (old @hours_done + 1 == @order.hours_for(:polishing))
+  }
+
   claim @height() >= (old self).height()
   claim if @place is :floor(at) { @height_if_left_at(at) == (old self).height_if_left_at(at) }
 
@@ -252,11 +272,32 @@ pub fn Job.must_be_tested(self) -> Bool {
 }
 
 pub fn Job.can_waive_test(self) -> Bool {
+  claim if result {
+    @place is :yard | :floor(_) and @stage != :finished and not @has_waiver
+  }
+
+  // Nothing else stops a waiver, unless the weld is flawed or has been sent for repair.
+  claim if @weld == :sound
+      and @stage != :repair
+      and @card.all(stamp => stamp.mark != :done(:repair)) {
+    result == (@place is :yard | :floor(_) and @stage != :finished and not @has_waiver)
+  }
+
   @is_open() and @stage != :finished and not @has_waiver and not @must_be_tested()
 }
 
 // A tank that's polished already is finished at once.
 pub fn Job.waive_test(edit self, hour: Int) {
+  claim @place == old @place and @order == old @order and @parked_until == old @parked_until
+  claim @weld == old @weld and @height() == (old self).height()
+  claim if not (old self).can_waive_test() {
+    identical(self, old self)
+  } else if old @stage == :water_test {
+    @has_waiver and @stage == :finished
+  } else {
+    @has_waiver and @stage == old @stage and @hours_done == old @hours_done and @card == old @card
+  }
+
   if not @can_waive_test() { return }
   @has_waiver = true
   if @stage == :water_test {

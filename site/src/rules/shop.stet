@@ -220,7 +220,14 @@ pub fn Shop.fail_weld(edit self, id: Int) {
   @jobs[id].fail_weld(@hour)
 }
 
-pub fn Shop.waive_test(edit self, id: Int) { @jobs[id].waive_test(@hour) }
+pub fn Shop.waive_test(edit self, id: Int) {
+  claim if (old @jobs)[id].can_waive_test() { @jobs[id].has_waiver }
+  claim @floor() == (old self).floor() and @jobs[id].parked_until == (old @jobs)[id].parked_until
+  claim @priority == old @priority and @hour == old @hour and @crane_free_at == old @crane_free_at
+  claim every other, job in old @jobs { other == id or identical(@jobs[other], job) }
+
+  @jobs[id].waive_test(@hour)
+}
 
 pub fn Shop.set_parked(edit self, id: Int, is_parked: Bool) {
   claim @is_parked(id) == is_parked
@@ -272,6 +279,7 @@ pub fn Shop.take_order(edit self, take order: Order, position: Int) {
     and job.stage == :rolling
     and job.hours_done == 0
     and job.card.is_empty()
+    and not job.has_waiver
   claim @open_count() <= 20 and @jobs.size <= 99
 
   @priority.insert(position, @jobs.size)

@@ -49,6 +49,8 @@ pub fn fail_weld(id: Int) { adjust(it => it.fail_weld(id)) }
 
 // The tank may have been finished, or shown pores, just before the click.
 pub fn waive_test(id: Int) {
+  claim session.decide called or toasts.show called
+
   if session.shop.jobs[id].can_waive_test() {
     adjust(it => it.waive_test(id))
   } else {
