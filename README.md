@@ -27,7 +27,7 @@ The ticket for waivers offers one to any unfinished order. Two older rules outra
 - **Take a new order.** *New order* asks for a customer and a product (1 to 40 characters each, once trimmed), a size, and a wanted date if there is one, from today to 26 weeks on. A weekend counts as the Friday before. The clock waits while the form is open.
 - **Read the quote.** It tries the order at the end of the book and just above each open order, and skips a place that leaves any order with no date. Of the places that ship in time, it takes the one that adds the fewest days of lateness to other orders, and of those the lowest. If none is in time, it says so, and quotes for the earliest day. It lists each order that it would make later than its promise, or later still. Enter in a field accepts only a quote that lists none, and an out-of-date quote is never accepted.
 - **Cancel an order** on its card, while its plates are in the yard. It leaves the book, the yard and the score, and its number isn't given again. Taking or cancelling an order moves no tank, and changes no other order's promise or work.
-- **Waive the water test** on the card of an open order that isn't finished. The tank is then finished when its polishing ends, or at once and where it stands if it's polished already. Its stages say "Waived", with no tick, and go on saying so after it ships. The order keeps its promise, its place in the book and any parking. Only Undo takes a waiver back.
+- **Waive the water test** on the card of an open order that isn't finished. The tank is then finished when its polishing ends, or at once and where it stands if it's polished already. Its stages say "Waived", with no tick, and go on saying so after it ships. The order keeps its promise, its place in the book and any parking. You can take a waiver back only by Undo. The queues change with it, so another order can ship later as well as sooner.
 - **A porous or repaired weld is water tested, waiver or not.** Once an X-ray has shown pores, or the weld has been failed, the button is disabled and the card says why. A waiver that was given earlier lapses then, and the dates have the test again. A flaw that no X-ray has found yet doesn't stop a waiver.
 
 Twenty orders can be open, and numbers stop at T99. Beyond 20 rows, the orders that shipped longest ago leave the list, but stay in the score. The timeline shows five weeks, or as many as it takes to reach the last ship date. The yard shows its six most urgent orders, and counts the rest.
@@ -51,11 +51,13 @@ These hold for calls that return. The claims are in site/src/rules, unless a fol
 - **A warning has exactly the tanks that a move shuts in,** at once or when the shells in the welding bay have grown. However long the crews work after a placement, with no further lift, a tank that's then trapped was named, or was going to be trapped without it (warnings.stet, placement.stet).
 - **The tanks that a placement shuts in at once, with those that still have no way out, are exactly the tanks that are trapped after it.** None is in both lists, and the second is in the order of their numbers (placement.stet, traps.stet).
 - **The shop never refuses the driver's lifts,** and he never moves a tank that's parked or has a crew. Who gets a crew is only tested (driver.stet).
-- **A repaired weld is inspected, and then water tested, before its tank ships.** A weld that has failed or leaked is repaired first, and only a finished tank can leave. Nothing is taken off a job's card, unless the whole shop is swapped, as by Undo. Once the shop has opened, only work in a stage's own bay stamps that stage as done (job.stet, shop.stet).
+- **A repaired weld is inspected, and then water tested, before its tank ships,** waiver or not. A weld that has failed or leaked is repaired first, no tank is finished with a flaw, and only a finished tank can leave. Nothing is taken off a job's card, unless the whole shop is swapped, as by Undo. Once the shop has opened, only work in a stage's own bay stamps that stage as done (job.stet, shop.stet).
+- **Only a waiver lets a tank skip its water test.** Without one, a tank is finished only by that test. With one, it's finished when its polishing ends, or at once if it's polished, and the test isn't stamped as done. A job gets a waiver only by being waived, and loses it only to pores or a repair, unless the whole shop is swapped. Any open, unfinished order with a sound weld that was never sent for repair can have one. That a hidden flaw doesn't stop it is only tested (job.stet, shop.stet).
+- **Waiving moves no tank, and changes no other job,** and no promise, parking or place in the book. It leaves the hour and the crane's booking alone too. That the dates allow for it is only tested (shop.stet).
 - **A quote takes the best place,** by the rule above, and never promises a day before the order would ship. There's none only if every place leaves some order with no date. That's the choice among the places' forecasts. Making those, and that they come true, is only tested (quoting.stet).
 - **An order is taken only on the terms that were quoted.** The forecast of the shop that's kept ships it on the quoted day, and the orders whose lateness has grown are exactly those listed, with their figures. That holds because it's checked on every accept, as below (quoting.stet, forecast.stet, state/foreman.stet).
 - **Only the form's present quote is accepted, with its promise, and only *Accept it anyway* accepts one that lists harm.** That a quote lapses when a field or the shop changes is only tested (state/ordering.stet, app.stet).
-- **Taking or cancelling an order changes no other job, and not the hour or the crane's booking.** A new order has the next number, the place in the book that it was given, plates in the yard and a sound weld. It's never the 21st that's open, or past T99. An order is cancelled exactly when its plates are in the yard, and can't be lifted after that. The rules above are about every job, so they hold for new ones too (shop.stet, state/session.stet).
+- **Taking or cancelling an order changes no other job, and not the hour or the crane's booking.** A new order has the next number, the place in the book that it was given, plates in the yard, a sound weld and no waiver. It's never the 21st that's open, or past T99. An order is cancelled exactly when its plates are in the yard, and can't be lifted after that. The rules above are about every job, so they hold for new ones too (shop.stet, state/session.stet).
 - **Every open order has a row in the list,** and no cancelled one does. Which shipped ones drop out is only tested (listing.stet, shop.stet).
 - **On the page, a tank changes its place only by a lift that the shop allows,** apart from cancelled plates, which leave the yard, and Undo, Redo, Start over and another tab's save, which swap the whole shop (state/session.stet, app.stet).
 - **The foreman's lifts are made only with the warnings that are due.** One that shuts a tank in can be confirmed only on the card that has its warning, and never by a drop or by Enter on a tag. Every other lift is one that the driver chose (app.stet, state/session.stet, state/clock.stet, state/placing.stet).
@@ -68,17 +70,17 @@ No claim can say what a view draws. So it's proved that a lift comes with a true
 - Each time that the foreman has lifts made, they, their warnings and what a rescue says of parkings and crews are compared with the floor as it is then. If a click came just after the floor had changed, nothing moves and the page says so. The comparison is proved to accept just what's true. That a refused click gets a message is proved too, and its words are tested on a card that the test keeps out of date.
 - Each time that a quote is accepted, the shop is forecast again with the real order in it. If the date or the harms differ from the quote's, or another tab has just saved, no order is taken and the page says so.
 - Moves that clear a tank's way come from searches that aren't proved. The planner checks each one on every call, and would panic rather than list a bad one.
-- A saved shop is checked against the rules about overlaps and repairs as it's read. If it's refused, the page says so, and opens on the first Monday. Its text is kept in the browser, under "shop.unread".
+- A saved shop is checked against the rules about overlaps, repairs and waivers as it's read. If it's refused, the page says so, and opens on the first Monday. Its text is kept in the browser, under "shop.unread".
 
 ### Only tested
 
 - The planner finds moves for each trapped tank, and the driver gets every order out, on cluttered floors and with the book's tanks crowded toward the door. **The search can still give up.** With twelve tanks of the largest size, the page can say "No moves were found" where a way exists. An order would get "No date" and "Stuck" if the driver gave up, and wouldn't count as on time. No floor is known to do that, so the test of it supplies the forecast.
 - No listed move can be left out. A different list may be shorter.
 - A suggestion is the spot in its bay that shuts in the fewest tanks.
-- A forecast comes to an end. If you do nothing, and no new flaw turns up, each tank ships at the hour that was forecast.
+- A forecast comes to an end. If you do nothing, and no new flaw turns up, each tank ships at the hour that was forecast, with waivers or without.
 - A quote agrees with playing out every place, hour by hour. No floor is known on which there's no quote, so the test of that message takes the quote away.
 - Which names and dates the form takes, that the clock waits for it, and which orders have a stack in the yard.
-- A shop that was saved in play reads back the same, one from before new orders still opens, and one with absurd dates doesn't.
+- A shop that was saved in play reads back the same, one from before new orders and waivers still opens with nothing waived, and one with absurd dates doesn't.
 - The driver's switch outlasts a reload, Undo, Redo and Start over.
 - The hall's measurements. rules/model.tests compares refusals and warnings with a plain picture of the floor that has its own.
 - Everything that the page draws and says, and its controls.
