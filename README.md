@@ -38,47 +38,72 @@ The first twelve promises can all be kept. The shop is saved in the browser, and
 
 ### Proved
 
-These hold for calls that return. The claims are in site/src/rules, unless a folder is named.
+The claims are in site/src/rules, unless a folder is named. They share these gaps:
+
+- **The controls and the picture are only tested.** That covers what the page draws, which place a drag or a key picks, and that a button does its own job, to the right order, and no more. So it's proved that a lift comes with a true warning, and only tested that you see it.
+- **The dates are only tested:** that a forecast is right, and that it's made again after each change. The rules about quotes take the dates as given.
+- **It isn't proved that the driver gets every order out, or that moves are found for every trapped tank.** On a crowded floor both can fail, as REVIEWS.md shows. Nor is it proved that an answer comes soon, or at all.
+- **Who has a crew is only tested.**
+- **Undo, Redo, Start over and another tab's save swap the whole shop.** So they can move tanks, and take back work, orders and waivers.
+
+Tanks and routes:
 
 - **Tanks never overlap** one another, a partition or a machine, and each stands wholly inside the hall (shop.stet).
-- **Every move follows a clear route.** It starts where the tank is, and goes a meter at a time. At each step the tank's whole footprint is inside the hall, and off anything whose height and its own add up to more than 10 m. The shop makes a lift exactly when its route is clear and it ends on free floor, or at the door with a finished tank. Nothing else in the shop moves a tank (shop.stet, floor.stet).
-- **A tank counts as trapped exactly when no clear route to the door exists,** and not just when the search didn't find one. If it isn't trapped, the route that's given is clear (traps.stet, status.stet, exit.stet).
-- **The listed moves free a trapped tank.** The shop allows each in turn, each carries the right warning, and none ships a tank. The list stops as soon as the tank is free. That moves are found at all is only tested (exit.stet, planner.stet, briefing.stet).
-- **A rescue never ends a parking, or leaves a tank outside the bay where it had a crew, unless one of its moves says so.** Each move has just the notices that are due. Who has a crew is only tested (briefing.stet, exit.stet, state/foreman.stet).
-- **A place is refused only if something's wrong with it, and for the right reason.** Any other spot with room and a route is allowed, and so is the truck for a finished tank with a way out. The landing places are exactly the spots with room and a route (placement.stet).
-- **A tank that you place ships only if the place is the truck.** Which place a drag or a key picks is only tested (placement.stet, state/placing.stet).
-- **A suggestion is a place that will be allowed.** It's in the tank's own bay if one lift can get it there, and otherwise in the parking bay. There's none only if neither would be an improvement or can be reached (placement.stet).
-- **A warning has exactly the tanks that a move shuts in,** at once or when the shells in the welding bay have grown. However long the crews work after a placement, with no further lift, a tank that's then trapped was named, or was going to be trapped without it (warnings.stet, placement.stet).
-- **The tanks that a placement shuts in at once, with those that still have no way out, are exactly the tanks that are trapped after it.** None is in both lists, and the second is in the order of their numbers (placement.stet, traps.stet).
-- **The shop never refuses the driver's lifts,** and he never moves a tank that's parked or has a crew. Who gets a crew is only tested (driver.stet).
-- **A repaired weld is inspected, and then water tested, before its tank ships,** waiver or not. A weld that has failed or leaked is repaired first, no tank is finished with a flaw, and only a finished tank can leave. Nothing is taken off a job's card, unless the whole shop is swapped, as by Undo. Once the shop has opened, only work in a stage's own bay stamps that stage as done (job.stet, shop.stet).
-- **Only a waiver lets a tank skip its water test.** Without one, a tank is finished only by that test. With one, it's finished when its polishing ends, or at once if it's polished, and the test isn't stamped as done. A job gets a waiver only by being waived, and loses it only to pores or a repair, unless the whole shop is swapped. Any open, unfinished order with a sound weld that was never sent for repair can have one. That a hidden flaw doesn't stop it is only tested (job.stet, shop.stet).
-- **Waiving moves no tank, and changes no other job,** and no promise, parking or place in the book. It leaves the hour and the crane's booking alone too. That the dates allow for it is only tested (shop.stet).
-- **A quote takes the best place,** by the rule above, and never promises a day before the order would ship. There's none only if every place leaves some order with no date. That's the choice among the places' forecasts. Making those, and that they come true, is only tested (quoting.stet).
-- **An order is taken only on the terms that were quoted.** The forecast of the shop that's kept ships it on the quoted day, and the orders whose lateness has grown are exactly those listed, with their figures. That holds because it's checked on every accept, as below (quoting.stet, forecast.stet, state/foreman.stet).
-- **Only the form's present quote is accepted, with its promise, and only *Accept it anyway* accepts one that lists harm.** That a quote lapses when a field or the shop changes is only tested (state/ordering.stet, app.stet).
-- **Taking or cancelling an order changes no other job, and not the hour or the crane's booking.** A new order has the next number, the place in the book that it was given, plates in the yard, a sound weld and no waiver. It's never the 21st that's open, or past T99. An order is cancelled exactly when its plates are in the yard, and can't be lifted after that. The rules above are about every job, so they hold for new ones too (shop.stet, state/session.stet).
-- **Every open order has a row in the list,** and no cancelled one does. Which shipped ones drop out is only tested (listing.stet, shop.stet).
-- **On the page, a tank changes its place only by a lift that the shop allows,** apart from cancelled plates, which leave the yard, and Undo, Redo, Start over and another tab's save, which swap the whole shop (state/session.stet, app.stet).
-- **The foreman's lifts are made only with the warnings that are due.** One that shuts a tank in can be confirmed only on the card that has its warning, and never by a drop or by Enter on a tag. Every other lift is one that the driver chose (app.stet, state/session.stet, state/clock.stet, state/placing.stet).
-- **A saved shop is opened only if** it has from 1 to 99 jobs, no more than 20 of them open, its hour is from 0 to a billion, no tank is parked for over a week, and the crane isn't booked for over 10,000 hours. The calendar has a date for any day (saving.stet, calendar.stet).
+- **Every move follows a clear route.** It starts where the tank is, and goes a meter at a time inside the hall. The tank passes over something only if their heights add up to 10 m or less. A lift is allowed exactly when its route is clear and it ends on free floor, or at the door with a finished tank (shop.stet, floor.stet).
+- **Only an allowed lift moves a tank,** apart from cancelled plates, which leave the yard. Each lift is yours or the driver's (shop.stet, state/session.stet, state/clock.stet, app.stet).
+- **The driver's lifts are always allowed,** and he never moves a tank that's parked or has a crew (driver.stet).
+- **A tank counts as trapped exactly when no clear route to the door exists.** Otherwise, the route that's given is clear (traps.stet, status.stet, exit.stet).
+- **The moves that are listed for a trapped tank do free it.** Each is allowed in its turn and has the right warning. None ships a tank, and the list stops as soon as the tank is free (exit.stet, planner.stet, briefing.stet).
+- **A listed move says so exactly when it ends a parking, or takes a tank from its crew.** A tank that's moved twice has this under its first move (briefing.stet, exit.stet, state/foreman.stet).
 
-No claim can say what a view draws. So it's proved that a lift comes with a true warning, and only tested that the card shows it and is scrolled into sight. The claims about the page rest on Stet's model of its vars, which is experimental. They cover every handler, but not a new line in state/session.stet that sets the shop directly.
+Placing a tank:
+
+- **You can put a tank on any spot that has room and a route,** and a finished one on the truck if it has a way out. Any other place is refused, for the right reason. A tank that you place ships only if the place is the truck (placement.stet, state/placing.stet).
+- **A suggested place is always allowed.** It's in the bay that the tank needs, if one lift can get it there, and otherwise in the parking bay. There's none only if the tank is as well off already, or can reach neither (placement.stet).
+- **A warning names exactly the tanks that your move shuts in,** at once or when the shells in the welding bay have grown. Until the next lift, no other tank becomes trapped, unless it would have anyway (warnings.stet, placement.stet).
+- **"Still no way out" names exactly the tanks that are trapped both before and after your move,** in the order of their numbers (placement.stet, traps.stet).
+- **A move of yours that shuts a tank in can be confirmed only on the card that has its warning,** and never by a drop or by Enter on a tag (app.stet, state/session.stet, state/placing.stet).
+
+Welds and water tests:
+
+- **A repaired weld is inspected, and then water tested, before its tank ships,** waiver or not. A weld that has failed or leaked is repaired before any other work, and only a finished tank can leave (job.stet, shop.stet).
+- **No tank is finished while its weld has a flaw.** That the X-ray finds a flaw, and that only a repair removes it, is only tested (job.stet).
+- **From the first Monday on, a stage is done only by work in its own bay,** and nothing is erased from a tank's history (job.stet, shop.stet).
+- **Only a waiver lets a tank skip its water test.** The tank is then finished when its polishing ends, or at once if it's polished already. The test isn't recorded as done (job.stet).
+- **You can waive the test of any open, unfinished order whose weld is sound and was never sent for repair.** The waiver lapses only if the weld shows pores or is sent for repair. That a hidden flaw doesn't stop a waiver is only tested (job.stet, shop.stet).
+- **Waiving moves no tank, and changes no other order's work.** Every promise, parking and place in the book stays as it was, and so do the hour and the crane's booking (shop.stet).
+
+Orders:
+
+- **A quote takes the best place in the book,** as "Read the quote" describes, and never promises a day before the order would ship. There's no quote only if every place leaves some order with no date (quoting.stet).
+- **An order is taken only on the terms that were quoted.** It's forecast to ship on the quoted day, and the orders that it makes later against their promises are exactly those listed, by the days listed. This is checked on every accept, as below (quoting.stet, forecast.stet, state/foreman.stet).
+- **Only the form's present quote is accepted,** with its promise. One that lists harm needs *Accept it anyway*. That a quote lapses when a field or the shop changes is only tested (state/ordering.stet, app.stet).
+- **A new order gets the next number, and the place in the book that it was given.** It starts as plates in the yard, with a sound weld and no waiver. No more than 20 are open, and numbers stop at T99 (shop.stet).
+- **An order can be cancelled exactly when its plates are in the yard,** and can't be lifted after that (shop.stet).
+- **Taking or cancelling an order changes no other order's promise or work.** It moves no other tank, and leaves the hour and the crane's booking alone (shop.stet, state/session.stet).
+- **Every open order has a row in the list,** and no cancelled one does. Which shipped ones drop out is only tested (listing.stet, shop.stet).
+
+Saving:
+
+- **A saved shop is refused if its numbers are out of reason.** It must have 1 to 99 orders with no more than 20 open, an hour from 0 to a billion, no parking of over a week, and no crane booking of over 10,000 hours. That a good save opens is only tested (saving.stet).
+- **The calendar has a date for any day** (calendar.stet).
+
+The claims in state/ and app.stet rest on Stet's model of a page, which is experimental. They cover every handler, but not a new line in state/session.stet that sets the shop directly.
 
 ### Checked as it runs
 
-- Each time that the foreman has lifts made, they, their warnings and what a rescue says of parkings and crews are compared with the floor as it is then. If a click came just after the floor had changed, nothing moves and the page says so. The comparison is proved to accept just what's true. That a refused click gets a message is proved too, and its words are tested on a card that the test keeps out of date.
+- Each time that the foreman has lifts made, they, their warnings and what listed moves say of parkings and crews are compared with the floor as it is then. If a click came just after the floor had changed, nothing moves and the page says so. The comparison is proved to accept just what's true. That a refused click gets a message is proved too, and its words are tested on a card that the test keeps out of date.
 - Each time that a quote is accepted, the shop is forecast again with the real order in it. If the date or the harms differ from the quote's, or another tab has just saved, no order is taken and the page says so.
 - Moves that clear a tank's way come from searches that aren't proved. The planner checks each one on every call, and would panic rather than list a bad one.
 - A saved shop is checked against the rules about overlaps, repairs and waivers as it's read. If it's refused, the page says so, and opens on the first Monday. Its text is kept in the browser, under "shop.unread".
 
 ### Only tested
 
-- The planner finds moves for each trapped tank, and the driver gets every order out, on cluttered floors and with the book's tanks crowded toward the door. **The search can still give up.** With twelve tanks of the largest size, the page can say "No moves were found" where a way exists. An order would get "No date" and "Stuck" if the driver gave up, and wouldn't count as on time. No floor is known to do that, so the test of it supplies the forecast.
+- The planner finds moves for each trapped tank, and the driver gets every order out, on cluttered floors and with the book's tanks crowded toward the door. **The search can still give up.** With a dozen or more large tanks on the floor, the page can say "No moves were found" where a way exists. The driver can give up too. Orders then get "No date" and "Stuck", and don't count as on time. Ordinary play can lead to both, as REVIEWS.md shows. The test of "No date" supplies its own forecast.
 - No listed move can be left out. A different list may be shorter.
 - A suggestion is the spot in its bay that shuts in the fewest tanks.
 - A forecast comes to an end. If you do nothing, and no new flaw turns up, each tank ships at the hour that was forecast, with waivers or without.
-- A quote agrees with playing out every place, hour by hour. No floor is known on which there's no quote, so the test of that message takes the quote away.
+- A quote agrees with playing out every place, hour by hour. A jammed floor can have no quote, but the test of that message just takes the quote away.
 - Which names and dates the form takes, that the clock waits for it, and which orders have a stack in the yard.
 - A shop that was saved in play reads back the same, one from before new orders and waivers still opens with nothing waived, and one with absurd dates doesn't.
 - The driver's switch outlasts a reload, Undo, Redo and Start over.
@@ -90,8 +115,8 @@ No claim can say what a view draws. So it's proved that a lift comes with a true
 - A tank takes up a square cradle as wide as itself. It grows in height, and not in width.
 - Routes are checked inside the hall. The yard and the truck are always reachable from the door.
 - A lift happens at once, and then books the crane for an hour. The driver waits for that, but you don't.
-- A tank that you put down outside its bay is parked for five working days, or until you release it. The moves of a rescue release the tanks that they shift, and may take a tank from its crew.
-- In a tank's next bay, the driver picks the place that shuts in the fewest tanks. Where blockers block each other, he and a rescue use any free floor, including other bays and the aisle.
+- A tank that you put down outside its bay is parked for five working days, or until you release it. The moves that free a trapped tank release the tanks that they shift, and may take a tank from its crew.
+- In a tank's next bay, the driver picks the place that shuts in the fewest tanks. Where blockers block each other, he and the listed moves use any free floor, including other bays and the aisle.
 - A crew leaves a tank for a more urgent one in the same bay. The work that was done is kept.
 - An inspection passes unless you fail it. A porous weld that's let through leaks in its water test, and is repaired then. A repaired tank is polished again too.
 - If the weld of a tank that was finished by a waiver is failed, its stages keep the "Waived" line as history, and list a water test after the repair.
@@ -106,6 +131,6 @@ No claim can say what a view draws. So it's proved that a lift comes with a true
 
 site/src/rules has no vars or views. state/ has the page's vars, scene/ draws the hall, and panels/ has the rest of the page. state/findings.stet is a port that changes nothing, where a test can stand in.
 
-A quote takes up to twenty forecasts, so it's made in a worker, and stops at the first harmless place that's in time. In Chromium, with 97 orders of which 19 were open, a quote for the end of the book took 0.2 s, and one that tried every place 0.6 s. On a jumbled floor that rose to 2.5 s. The form can be typed in meanwhile.
+A quote takes up to twenty forecasts, so it's made in a worker, and stops at the first harmless place that's in time. In Chromium, with 97 orders of which 19 were open, a quote for the end of the book took 0.2 s, and one that tried every place 0.6 s. On a jumbled floor that rose to 2.5 s, and on one that was jammed with large tanks to about a minute. The form can be typed in meanwhile.
 
 The page uses Stet's look, sortable, zoomable, undo, icons, dialog, toasts, tooltips and shortcuts. It leaves extra/data_table, because the order book's order is the priority, which is set by dragging rows and mustn't be sorted away. It leaves extra/panes, because the picture has a fixed shape and can be zoomed.
