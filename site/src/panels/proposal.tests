@@ -1,5 +1,5 @@
 import test_tabs { css, open_tab, wait }
-import ../steps { is_standing_at, nudge, order_line, select, verdict }
+import ../steps { is_standing_at, nudge, open_after_the_two_moves, order_line, select, verdict }
 
 with test_tabs
 
@@ -139,4 +139,33 @@ test "a placement names the tanks that it would leave trapped, and needs no conf
   select(tab, "T3")
   tab.click("Suggest a place")
   expect verdict(tab) == ["Lift T3 to the inspection bay, 22 m", "It shuts nobody in."]
+}
+
+const parked = "No work can be done on it there, so it will be parked for a week."
+
+test "a placement names a tank that will still be trapped once it's welded, and needs no confirming" {
+  tab = open_after_the_two_moves()
+  nudge(tab, "T2", -10, -7)
+  expect verdict(tab)[1..] == ["Once the welding is done, this shuts in T5.", parked]
+  tab.click("Lift it anyway")
+  nudge(tab, "T2", 10, 7)
+  expect verdict(tab)[1..] == ["It shuts nobody in.", parked]
+  tab.click("Cancel")
+  nudge(tab, "T2", 1, 0)
+  expect verdict(tab)[1..]
+    == ["It shuts nobody in.", "Once the welding is done, still no way out for T5.", parked]
+  expect tab.is_enabled("Lift it")
+  tab.press("enter")
+  expect is_standing_at(tab, "T2", 3, 6)
+}
+
+test "a tank that's trapped already isn't named again for when the welding is done" {
+  tab = open_tab("/")
+  nudge(tab, "T2", -7, 4)
+  expect verdict(tab)[1..] == [
+    "It shuts nobody in.",
+    "Still no way out for T1 and T5.",
+    "Once the welding is done, still no way out for T6.",
+    parked,
+  ]
 }
