@@ -12,6 +12,12 @@ pub type Refusal = already_there | outside | no_room | no_route
 // `still_trapped` has the jobs that have no way out either before the lift or after it.
 pub type Verdict = allowed(Lift, Warning, still_trapped: List<Int>) | refused(Refusal)
 
+// Whether any line of the card has this tank in it.
+spec fn Verdict.names(self, id: Int) -> Bool {
+  self is :allowed(_, warning, still_trapped)
+    and (warning.now.has(id) or warning.later.has(id) or still_trapped.has(id))
+}
+
 spec fn is_past_the_wall(job: Job, spot: Spot) -> Bool { spot.x + job.order.diameter > hall.width }
 
 // The tank's middle has to be level with the door, from 6 to 11 m south of the north wall.
@@ -149,7 +155,8 @@ pub fn landings(shop: Shop, id: Int) -> List<Spot> {
 }
 
 // The harm that warnings are for. However long the crews work after a placement, a tank that's then
-// trapped was named in its warning, unless it was going to be trapped without that placement.
+// trapped was named on its card. It was in the warning, unless it was going to be trapped without
+// that placement.
 pub fn nobody_is_trapped_unwarned(
   shop: Shop,
   id: Int,
@@ -160,7 +167,8 @@ pub fn nobody_is_trapped_unwarned(
   require 0 <= victim < shop.jobs.size
   claim result
 
-  :allowed(lift, warning, _) = assess(shop, id, spot) else return proof_only(true)
+  verdict = assess(shop, id, spot)
+  :allowed(lift, warning, _) = verdict else return proof_only(true)
   spec placed = lift.outcome(shop.jobs, shop.floor())
   spec full_grown = warnings.grown(shop.jobs, placed)
   var later = copy shop
@@ -177,6 +185,6 @@ pub fn nobody_is_trapped_unwarned(
     not has_no_way_out(later.floor(), victim)
       or warning.now.has(victim)
       or warning.later.has(victim)
-      or has_no_way_out(warnings.grown(shop.jobs, shop.floor()), victim)
+      or (verdict.names(victim) and has_no_way_out(warnings.grown(shop.jobs, shop.floor()), victim))
   )
 }
