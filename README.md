@@ -20,7 +20,7 @@ The ticket for waivers offers one to any unfinished order. Two older rules outra
 
 - **Run** the clock, and the crane driver moves tanks from bay to bay. He doesn't ask before he shuts a tank in: he digs it out later, and the clock stops only if it's a finished one. Switch him off to make every lift yourself.
 - **Click a tank** to see its route to the door, or the moves that would free it. A move says "This ends T2's parking." if its tank is parked now, and "This takes T3 from its crew." if it has a crew now and the list leaves it outside its bay. A tank that's moved twice has these under its first move.
-- **Drag a tank** to a bay, or a finished one to the truck. You can also press *Suggest a place*, or tab to its tag and use the arrow keys. A move that would shut a tank in names it on the card, and waits for you to confirm it there. A key that's held down doesn't count. The card also names the tanks that are trapped now and would stay so, as in "Still no way out for T1 and T5." That needs no confirming, and says nothing of how deeply they're buried.
+- **Drag a tank** to a bay, or a finished one to the truck. You can also press *Suggest a place*, or tab to its tag and use the arrow keys. A move that would shut a tank in names it on the card, and waits for you to confirm it there. A key that's held down doesn't count. The card also names the tanks that are trapped now and would stay so, as in "Still no way out for T1 and T5." Any other tank that would be trapped when the shells have grown is in "Once the welding is done, still no way out for T6." Those two lines need no confirming, and say nothing of how deeply a tank is buried. Listed moves don't have them.
 - **Only the truck ships.** A place past the east wall is the truck when the tank's middle is level with the door, from 6 to 11 m from the north wall, both included. The rest is yard, where a tank from the floor is refused. Plates can be put back anywhere in the yard, and are refused on the truck.
 - **Drag an order** up the book to raise its priority, and watch the dates change.
 - **Fail a weld** at any time from its inspection until it ships. The clock stops when an X-ray shows pores.
@@ -62,6 +62,7 @@ Placing a tank:
 - **A suggested place is always allowed.** It's in the bay that the tank needs, if one lift can get it there, and otherwise in the parking bay. There's none only if the tank is as well off already, or can reach neither (placement.stet).
 - **A warning names exactly the tanks that your move shuts in,** at once or when the shells in the welding bay have grown. Until the next lift, no other tank becomes trapped, unless it would have anyway (warnings.stet, placement.stet).
 - **"Still no way out" names exactly the tanks that are trapped both before and after your move,** in the order of their numbers (placement.stet, traps.stet).
+- **A placement's card names every tank that would have no way out after it,** at once or when the welding is done. "Once the welding is done, still no way out" has exactly those that no other line has, in the order of their numbers. However long the crews then work, no tank that the card left out is trapped before the next lift (placement.stet).
 - **A move of yours that shuts a tank in can be confirmed only on the card that has its warning,** and never by a drop or by Enter on a tag (app.stet, state/session.stet, state/placing.stet).
 
 Welds and water tests:

@@ -1,5 +1,5 @@
 // What the place that's being tried would mean, with the buttons to take it or leave it.
-import ../rules/placement { Verdict }
+import ../rules/placement { StillTrapped, Verdict }
 import ../rules/shop { Lift }
 import ../rules/warnings { Warning }
 import ../state/placing
@@ -34,13 +34,18 @@ pub view Proposal(id: Int, verdict: Verdict) {
   </section>
 }
 
-view Outcome(lift: Lift, warning: Warning, still_trapped: [Int]) {
+view Outcome(lift: Lift, warning: Warning, still_trapped: StillTrapped) {
   job = session.shop.jobs[lift.id]
 
   <h3>{words.lift(lift, job)}</h3>
   for line in words.warning_lines(warning) { <p><strong>{line}</strong></p> }
   if warning.count() == 0 { <p>"It shuts nobody in."</p> }
-  if not still_trapped.is_empty() { <p>"Still no way out for {words.tags(still_trapped)}."</p> }
+  if not still_trapped.now.is_empty() {
+    <p>"Still no way out for {words.tags(still_trapped.now)}."</p>
+  }
+  if not still_trapped.later.is_empty() {
+    <p>"Once the welding is done, still no way out for {words.tags(still_trapped.later)}."</p>
+  }
   if not lift.ships and not job.can_be_worked_at(lift.end()) {
     <p>"No work can be done on it there, so it will be parked for a week."</p>
   }

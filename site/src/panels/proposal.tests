@@ -11,6 +11,7 @@ test "a suggestion moves nothing until it's confirmed" {
     "Lift T3 to the inspection bay, 22 m",
     "It shuts nobody in.",
     "Still no way out for T1, T3, T4 and T5.",
+    "Once the welding is done, still no way out for T6.",
   ]
   expect is_standing_at(tab, "T3", 25, 8)
   tab.click("Lift it")
@@ -80,7 +81,7 @@ test "an Enter that's still held from asking for a suggestion doesn't confirm it
   tab.key_down("enter")
   tab.key_repeat("enter")
   tab.key_up("enter")
-  expect verdict(tab).size == 3 and is_standing_at(tab, "T3", 25, 8)
+  expect verdict(tab).size == 4 and is_standing_at(tab, "T3", 25, 8)
   tab.press("enter")
   expect is_standing_at(tab, "T3", 11, 0)
 }

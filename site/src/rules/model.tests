@@ -116,7 +116,7 @@ test "every spot in and round the hall is allowed or refused as the plain pictur
 }
 
 test "a warning names just the tanks that turn out to be shut in, once the lift and the work are done" {
-  var shut_in_now = 0, shut_in_later = 0, left_trapped = 0
+  var shut_in_now = 0, shut_in_later = 0, left_trapped = 0, left_doomed = 0
   for seed in 0..150 {
     (shop, id) = (shop_with_shells(u64(seed)), seed % 8)
     spots = placement.landings(shop, id).filter(spot => spot.y <= 7 and not 8 < spot.x < 24)
@@ -129,13 +129,17 @@ test "a warning names just the tanks that turn out to be shut in, once the lift 
     later = trapped_once_the_crews_are_done(placed)
       .filter(other => not doomed.has(other) and not now.has(other))
     expect warning.now == now and warning.later == later
-    expect still_trapped == trapped(placed).filter(other => before.has(other))
-    left_trapped += still_trapped.size
+    expect still_trapped.now == trapped(placed).filter(other => before.has(other))
+    named = now + later + still_trapped.now
+    expect still_trapped.later
+      == trapped_once_the_crews_are_done(placed).filter(other => not named.has(other))
+    left_trapped += still_trapped.now.size
+    left_doomed += still_trapped.later.size
     shut_in_now += now.size
     shut_in_later += later.size
   }
 
-  expect shut_in_now >= 10 and shut_in_later >= 10 and left_trapped >= 10
+  expect shut_in_now >= 10 and shut_in_later >= 10 and left_trapped >= 10 and left_doomed >= 10
 }
 
 test "past the east wall, a finished tank of any size ships from the truck alone" {

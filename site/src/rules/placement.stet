@@ -9,13 +9,19 @@ import ./warnings { Warning }
 
 pub type Refusal = already_there | outside | no_room | no_route
 
-// `still_trapped` has the jobs that have no way out either before the lift or after it.
-pub type Verdict = allowed(Lift, Warning, still_trapped: List<Int>) | refused(Refusal)
+// The jobs that a lift doesn't shut in, but leaves with no way out: at once, or else when the
+// shells in the welding bay have reached their full height.
+pub data StillTrapped { now: List<Int>, later: List<Int> }
+
+pub type Verdict = allowed(Lift, Warning, StillTrapped) | refused(Refusal)
 
 // Whether any line of the card has this tank in it.
 spec fn Verdict.names(self, id: Int) -> Bool {
   self is :allowed(_, warning, still_trapped)
-    and (warning.now.has(id) or warning.later.has(id) or still_trapped.has(id))
+    and (warning.now.has(id)
+      or warning.later.has(id)
+      or still_trapped.now.has(id)
+      or still_trapped.later.has(id))
 }
 
 spec fn is_past_the_wall(job: Job, spot: Spot) -> Bool { spot.x + job.order.diameter > hall.width }
@@ -43,6 +49,10 @@ spec fn objection(shop: Shop, id: Int, spot: Spot) -> Refusal? {
   if not job.is_open() or not floor.has_route(id, job.load(), spot) { :no_route } else { none }
 }
 
+spec fn is_in_order(ids: [Int]) -> Bool {
+  every i in 1..ids.size { ids[i - 1] < ids[i] }
+}
+
 pub fn assess(shop: Shop, id: Int, spot: Spot) -> Verdict {
   claim match result {
     :allowed(lift, _, _) => objection(shop, id, spot) is none
@@ -63,14 +73,27 @@ pub fn assess(shop: Shop, id: Int, spot: Spot) -> Verdict {
   claim if result is :allowed(lift, warning, still_trapped) {
     after = lift.outcome(shop.jobs, shop.floor())
     every other: Int {
-      (warning.now.has(other) or still_trapped.has(other))
+      (warning.now.has(other) or still_trapped.now.has(other))
           == (0 <= other < shop.jobs.size and has_no_way_out(after, other))
-        and not (warning.now.has(other) and still_trapped.has(other))
+        and not (warning.now.has(other) and still_trapped.now.has(other))
+    }
+  }
+
+  // The last line has each tank that's trapped once the welding is done, and is in no other line.
+  claim if result is :allowed(lift, warning, still_trapped) {
+    welded = warnings.grown(shop.jobs, lift.outcome(shop.jobs, shop.floor()))
+    every other: Int {
+      still_trapped.later.has(other)
+        == (0 <= other < shop.jobs.size
+          and has_no_way_out(welded, other)
+          and not (warning.now.has(other)
+            or warning.later.has(other)
+            or still_trapped.now.has(other)))
     }
   }
 
   claim if result is :allowed(_, _, still_trapped) {
-    every i in 1..still_trapped.size { still_trapped[i - 1] < still_trapped[i] }
+    is_in_order(still_trapped.now) and is_in_order(still_trapped.later)
   }
 
   patch = spot.square(shop.jobs[id].order.diameter)
@@ -87,9 +110,12 @@ pub fn assess(shop: Shop, id: Int, spot: Spot) -> Verdict {
 }
 
 fn allow(shop: Shop, take lift: Lift, take warning: Warning) -> Verdict {
-  floor = shop.floor()
-  still_trapped = traps.still_trapped(floor, lift.outcome(shop.jobs, floor))
-  :allowed(lift, warning, still_trapped)
+  before = shop.floor()
+  after = lift.outcome(shop.jobs, before)
+  now = traps.still_trapped(before, after)
+  later = traps.still_trapped(warnings.grown(shop.jobs, before), warnings.grown(shop.jobs, after))
+    .filter(id => not (now.has(id) or warning.now.has(id)))
+  :allowed(lift, warning, StillTrapped { now, later })
 }
 
 fn assess_shipping(shop: Shop, id: Int) -> Verdict {

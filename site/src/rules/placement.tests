@@ -60,7 +60,8 @@ test "a tank that ships leaves trapped just those that something else blocks" {
     (job_at(:finished), at(11, 0)), (job_at(:finished), at(12, 3)), (job_at(:finished), at(27, 7)),
   ])
   expect shop.priority.filter(id => traps.is_trapped(shop.floor(), id)) == [0, 1]
-  expect assess(shop, 2, at(32, 7)) is :allowed(_, _, still_trapped) and still_trapped == [0]
+  expect assess(shop, 2, at(32, 7)) is :allowed(_, _, still_trapped)
+    and still_trapped == StillTrapped { now: [0], later: [] }
 }
 
 test "a tall tank that's penned in its bay can only be set down inside it" {
