@@ -1,5 +1,5 @@
 import test_tabs { BrowserTab, css, open_tab, wait }
-import ../steps { is_standing_at, order_line, verdict }
+import ../steps { is_standing_at, order_line, rows, verdict }
 
 with test_tabs
 
@@ -123,4 +123,41 @@ test "plates can be put back on their stack with no complaint, but not on the tr
   expect tab.count(css("[data-kind]")) == 1
   expect tab.is_visible("A tank leaves only when it's finished, and only by the door.")
   expect order_line(tab, "T8")[0] == "In the yard"
+}
+
+test "a tank that's dragged before its lift has been played doesn't land anywhere else" {
+  tab = open_wide()
+  tab.click("Make these 2 moves")
+
+  // This is its tag, by the door.
+  carry(tab, 6.3, (26.0, 9.0), (20.0, 13.0))
+  tab.pointer_up()
+  expect is_standing_at(tab, "T3", 11, 0) and order_line(tab, "T3")[0] == "In work"
+  expect tab.is_visible("T3 was being lifted, so it wasn't dragged. Take it from where it is now.")
+  wait(6s)
+  carry(tab, 6.3, (12.0, 1.0), (20.0, 13.0))
+  tab.pointer_up()
+  expect is_standing_at(tab, "T3", 19, 12) and order_line(tab, "T3")[0] == "Parked"
+}
+
+const out_of_view = "That place is outside the picture, so nothing was moved."
+
+test "a tank that's dropped on the order book stays with its crew, though the picture is zoomed in" {
+  tab = open_wide()
+  tab.resize(1440, 900)
+  tab.click("Make these 2 moves")
+  wait(6s)
+  tab.click("Zoom in")
+  wait(1s)
+  book = rows(tab)
+  base = Point { x: 19.5, y: 2.5 }.pixel()
+  tab.point_at(css("#hall"), base.x, base.y)
+  tab.pointer_down()
+  (held, row) =
+    (tab.bounding_box(css("[data-cradle=T4]")), tab.bounding_box(css("[data-order=T2]")))
+  tab.point_at(css("[data-order=T2]"), held.x + held.width / 2.0 - row.x, row.height / 2.0)
+  tab.pointer_up()
+  expect is_standing_at(tab, "T4", 18, 1) and rows(tab) == book
+  expect order_line(tab, "T4") == ["In work", "Tue 19 Jan", "2 days late"]
+  expect tab.is_visible(out_of_view) and verdict(tab).is_empty()
 }
