@@ -1,4 +1,5 @@
-import test_tabs { BrowserTab, css, open_tab, wait }
+import random
+import test_tabs { BoundingBox, BrowserTab, css, open_tab, wait }
 import ../steps { is_standing_at, order_line, rows, verdict }
 
 with test_tabs
@@ -160,4 +161,52 @@ test "a tank that's dropped on the order book stays with its crew, though the pi
   expect is_standing_at(tab, "T4", 18, 1) and rows(tab) == book
   expect order_line(tab, "T4") == ["In work", "Tue 19 Jan", "2 days late"]
   expect tab.is_visible(out_of_view) and verdict(tab).is_empty()
+}
+
+// Where the middle of T3's base is drawn, in the picture's units.
+fn t3_is_drawn_at(tab: BrowserTab) -> Pixel {
+  transform = tab.attribute(css("[data-tank=T3]"), "transform") else panic("it's drawn")
+  numbers = transform.replace("translate(", "").replace(")", "").split(' ').list()
+  [x, y] = numbers.filter_map(number => number.to_float()) else panic("it's a translation")
+  Pixel { x, y }
+}
+
+fn is_in_the_frame(tab: BrowserTab, pixel: Pixel) -> Bool {
+  picture = tab.bounding_box(css("#hall"))
+  scale = picture.width / camera.width
+  (x, y) = (picture.x + pixel.x * scale, picture.y + pixel.y * scale)
+  tab.bounding_box(css(".zoomable-frame")).overlaps(BoundingBox { x, y, width: 0.1, height: 0.1 })
+}
+
+type Upset = crane_at_work | undone_while_held | zoomed_in
+
+test "whatever the picture is doing, a drop puts a tank where it was carried, in view, or leaves it" {
+  set_time_limit(240s)
+  (upset, round) = (each(Upset.all), each(0..4))
+  var dice = random.new(u64(round + 4 * Int(upset)))
+  tab = open_wide()
+  tab.click("Make these 2 moves")
+  if upset == :zoomed_in { tab.click("Zoom in") }
+  wait(if upset == :crane_at_work { 1400ms * round } else { 6s })
+  base = t3_is_drawn_at(tab)
+  tab.point_at(css("#hall"), base.x, base.y - 10.0)
+  tab.pointer_down()
+  if upset == :undone_while_held { tab.press("ctrl+z") }
+  (x, y) = (16 + dice.below(4), 9 + round + dice.below(3))
+  goal = Point { x: F64(x + 1), y: F64(y + 1) }.pixel()
+  pointer = Pixel { ..goal, y: goal.y - 10.0 }
+  tab.point_at(css("#hall"), pointer.x, pointer.y)
+  tab.pointer_up()
+  if tab.is_visible("Lift it anyway") { tab.click("Lift it anyway") }
+  if is_standing_at(tab, "T3", x, y) {
+    expect is_in_the_frame(tab, pointer)
+  } else {
+    expect if upset == :undone_while_held {
+      is_standing_at(tab, "T3", 25, 8)
+    } else {
+      is_standing_at(tab, "T3", 11, 0)
+    }
+
+    expect tab.count(css("[data-kind=warning]")) == 1
+  }
 }
