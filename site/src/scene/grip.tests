@@ -134,14 +134,14 @@ test "a tank that's dragged before its lift has been played doesn't land anywher
   carry(tab, 6.3, (26.0, 9.0), (20.0, 13.0))
   tab.pointer_up()
   expect is_standing_at(tab, "T3", 11, 0) and order_line(tab, "T3")[0] == "In work"
-  expect tab.is_visible("T3 was being lifted, so it wasn't dragged. Take it from where it is now.")
+  expect tab.is_visible("T3 has moved, so it wasn't dragged. Take it from where it is now.")
   wait(6s)
   carry(tab, 6.3, (12.0, 1.0), (20.0, 13.0))
   tab.pointer_up()
   expect is_standing_at(tab, "T3", 19, 12) and order_line(tab, "T3")[0] == "Parked"
 }
 
-const out_of_view = "That place is outside the picture, so nothing was moved."
+const out_of_view = "That drop was outside the picture, so nothing was moved."
 
 test "a tank that's dropped on the order book stays with its crew, though the picture is zoomed in" {
   tab = open_wide()

@@ -87,7 +87,7 @@ pub view Scene() {
 view TankFigure(id: Int, pose: Pose) {
   <g
     class="tank"
-    on.pointerdown={grip.press(id, event)}
+    on.pointerdown={grip.press(id, pose, event)}
     data-tank={words.tag(id)}
     transform={pose.at.pixel(pose.altitude).translation()}
   >
@@ -113,7 +113,7 @@ view Tag(id: Int, pose: Pose) {
 
   <g
     class="tag"
-    on.pointerdown={grip.press(id, event)}
+    on.pointerdown={grip.press(id, pose, event)}
     role="button"
     tabindex="0"
     aria-label="{words.tag(id)} on the floor plan"
