@@ -1,0 +1,77 @@
+import test_tabs { BrowserTab, becomes_true, css, open_tab, wait }
+import ../steps { is_standing_at, open_after_the_two_moves, order_line, pass_hours, select }
+
+with test_tabs
+
+const card_changed = "The card has changed, so nothing was done. Have another look."
+const waive = "Waive the water test"
+
+fn run_until(tab: BrowserTab, time: Str) { expect becomes_true(60s, () => tab.is_visible(time)) }
+
+fn is_card_of(tab: BrowserTab, tag: Str) -> Bool { tab.texts(css(".job-card h2 b")) == [tag] }
+
+// At 14:00 T7's rolling will end, and the card will become T7's.
+fn watch_t4_until_13() -> BrowserTab {
+  tab = open_after_the_two_moves()
+  tab.set_frame_rate(10)
+  tab.click("Crane driver")
+  select(tab, "T4")
+  tab.click("Run")
+  run_until(tab, "Mon 11 Jan, 13:00")
+  tab
+}
+
+test "a press that's held while the card changes waives nobody's test, and the page says so" {
+  set_time_limit(120s)
+  tab = watch_t4_until_13()
+  tab.hover(waive)
+  tab.pointer_down()
+  run_until(tab, "Mon 11 Jan, 14:00")
+  tab.pointer_up()
+  expect is_card_of(tab, "T7") and tab.is_enabled(waive) and tab.is_visible(card_changed)
+}
+
+test "a click just after the card has changed parks nothing, and one a second after does" {
+  set_time_limit(120s)
+  tab = watch_t4_until_13()
+  run_until(tab, "Mon 11 Jan, 14:00")
+  wait(150ms)
+  tab.click("Park for a week")
+  expect order_line(tab, "T7")[0] == "Needs a lift" and tab.is_visible(card_changed)
+  wait(850ms)
+  tab.click("Park for a week")
+  expect order_line(tab, "T7")[0] == "Parked"
+}
+
+test "Enter on a button that was focused for another order fails no weld, however late it comes" {
+  set_time_limit(120s)
+  tab = open_after_the_two_moves()
+  tab.set_frame_rate(4)
+  select(tab, "T4")
+  tab.click("Run")
+  tab.focus("Fail the weld")
+  run_until(tab, "Tue 12 Jan, 16:00")
+  for pause in [0s, 1s, 1m] {
+    wait(pause)
+    tab.press("enter")
+    expect is_card_of(tab, "T5") and tab.count(css(".stages .failed")) == 0
+    expect tab.is_visible(card_changed)
+  }
+
+  tab.click("Fail the weld")
+  expect is_card_of(tab, "T5") and tab.count(css(".stages .failed")) == 1
+}
+
+test "moves that were listed after the press began aren't made" {
+  set_time_limit(120s)
+  tab = open_tab("/")
+  pass_hours(tab, 15)
+  wait(1s)
+  listed = tab.texts(css(".way-out li span"))
+  tab.hover("Make these 2 moves")
+  tab.pointer_down()
+  while tab.texts(css(".way-out li span")) == listed { tab.press("h") }
+
+  tab.pointer_up()
+  expect is_card_of(tab, "T5") and is_standing_at(tab, "T2", 27, 7) and tab.is_visible(card_changed)
+}
