@@ -1,5 +1,10 @@
+import json
 import test_tabs { BrowserTab, becomes_true, css, open_tab, wait }
-import ../steps { is_standing_at, open_after_the_two_moves, order_line, pass_hours, select }
+import ../rules/opening
+import ../rules/samples { after_the_two_moves }
+import ../steps {
+  is_standing_at, open_after_the_two_moves, open_saved, order_line, pass_hours, select,
+}
 
 with test_tabs
 
@@ -74,4 +79,62 @@ test "moves that were listed after the press began aren't made" {
 
   tab.pointer_up()
   expect is_card_of(tab, "T5") and is_standing_at(tab, "T2", 27, 7) and tab.is_visible(card_changed)
+}
+
+type Press = held_mouse | held_finger | held_space | focused_earlier | late_mouse
+
+// Presses where this button was, while `change` changes the card.
+fn press_across(tab: BrowserTab, press: Press, button: Str, change: fn()) {
+  (page, box) = (css(".console"), tab.bounding_box(button))
+  (x, y) = (box.x + box.width / 2.0, box.y + box.height / 2.0)
+  tab.point_at(page, x, y)
+  match press {
+    :held_mouse => tab.pointer_down()
+    :held_finger => tab.finger_down(page, x, y)
+    :held_space | :focused_earlier => tab.focus(button)
+    :late_mouse => {}
+  }
+
+  if press == :held_space { tab.key_down("space") }
+  change()
+  if press == :late_mouse {
+    wait(500ms)
+    tab.pointer_down()
+  }
+
+  wait(1s)
+  match press {
+    :held_mouse | :late_mouse => tab.pointer_up()
+    :held_finger => tab.finger_up()
+    :held_space => tab.key_up("space")
+    :focused_earlier => tab.press("enter")
+  }
+}
+
+// Between them, these cards have every button: for moves, for shipping, and for plates in the yard.
+test "no kind of press on any button outlives its card, and the page says so" {
+  set_time_limit(240s)
+  (press, tag) = (each(Press.all), each("T1", "T4", "T8"))
+  var shop = opening.shop()
+  if tag == "T1" { shop = after_the_two_moves() }
+  for _ in 0..4 { shop.work_an_hour() }
+
+  tab = open_saved(json.encode(shop))
+  tab.resize(1440, 1200)
+  tab.set_frame_rate(4)
+  tab.click("Crane driver")
+  select(tab, tag)
+  for button in tab.texts(css(".job-card button:enabled")) {
+    var saved: Text? = none
+    press_across(tab, press, button, () => {
+      tab.press("h")
+      saved = tab.stored(:local, "shop")
+    })
+
+    expect tab.stored(:local, "shop") == saved and tab.count(css("#placement")) == 0
+    expect is_card_of(tab, "T7") and tab.count(css("[data-kind]"), showing: card_changed) == 1
+    tab.store(:local, "shop", json.encode(shop))
+    select(tab, tag)
+    wait(6s)
+  }
 }
