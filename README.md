@@ -20,6 +20,7 @@ The ticket for waivers offers one to any unfinished order. Two older rules outra
 
 - **Run** the clock, and the crane driver moves tanks from bay to bay. He doesn't ask before he shuts a tank in: he digs it out later, and the clock stops only if it's a finished one. Switch him off to make every lift yourself.
 - **Click a tank** to see its route to the door, or the moves that would free it. A move says "This ends T2's parking." if its tank is parked now, and "This takes T3 from its crew." if it has a crew now and the list leaves it outside its bay. A tank that's moved twice has these under its first move.
+- **A press acts only on what the card offered when it began.** The page turns the card to another order when the clock stops for it, or when the order that you were looking at has gone. A press on the card, or on what's below it, that began before that or in the next 0.6 s does nothing, and the page says so. A button loses the focus then, so Enter can't reach the new order. Nor does a press count if the listed moves, the place or the parking change while it's held. A card that you choose takes a press at once.
 - **Drag a tank** to a bay, or a finished one to the truck. You can also press *Suggest a place*, or tab to its tag and use the arrow keys. A move that would shut a tank in names it on the card, and waits for you to confirm it there. A key that's held down doesn't count. The card also names the tanks that are trapped now and would stay so, as in "Still no way out for T1 and T5." Any other tank that would be trapped when the shells have grown is in "Once the welding is done, still no way out for T6." Those two lines need no confirming, and say nothing of how deeply a tank is buried. Listed moves don't have them.
 - **A drop goes where you see it go, or nowhere.** A tank can be dragged only from where it stands. If it's drawn somewhere else, as it is until the crane has played its lift, the picture catches up and the page says that it wasn't dragged. A drop outside the picture, or on something that covers it, moves nothing, and the page says so.
 - **Only the truck ships.** A place past the east wall is the truck when the tank's middle is level with the door, from 6 to 11 m from the north wall, both included. The rest is yard, where a tank from the floor is refused. Plates can be put back anywhere in the yard, and are refused on the truck.

@@ -1,3 +1,4 @@
+import browser
 import extra/zoomable { Zoomable }
 import widgets/dialog
 import widgets/toasts
@@ -19,6 +20,7 @@ import ./state/foreman
 import ./state/keys
 import ./state/ordering
 import ./state/placing
+import ./state/presses
 import ./state/session
 
 // session.advance and session.decide only take a shop that follows from lifts that were allowed.
@@ -68,7 +70,7 @@ view Page() {
         <Zoomable label="Floor plan" most={4.0}><Scene/></Zoomable>
         <Caption/>
       </section>
-      <aside class="stack">
+      <aside class="stack" on.mount={presses.guard(element)}>
         <JobCard id={session.selected}/>
         <Alerts/>
         <Guide/>

@@ -3,6 +3,7 @@ import ../rules/calendar
 import ../state/dates
 import ../state/foreman
 import ../state/placing
+import ../state/presses
 import ../state/session
 import ../words
 import ./badges { LatenessBadge, StatusBadge }
@@ -15,7 +16,12 @@ pub view JobCard(id: Int) {
   job = session.shop.jobs[id]
   order = job.order
 
-  <article class="card stack job-card" aria-label="Selected tank" tabindex="-1">
+  <article
+    class="card stack job-card"
+    aria-label="Selected tank"
+    tabindex="-1"
+    on.keydown.enter={presses.enter_on_card(event)}
+  >
     <header>
       <h2><b>{words.tag(id)}</b>" {order.customer}"</h2>
       <StatusBadge id={id}/>
@@ -27,7 +33,7 @@ pub view JobCard(id: Int) {
     if job.is_cancelled() {
       <p class="muted cancelled" role="status">"This order is cancelled, and has left the book."</p>
     } else {
-      <Progress id={id}/>
+      <Progress key={session.turns} id={id}/>
     }
   </article>
 }

@@ -57,7 +57,7 @@ pub fn announce(happenings: [News]) {
     show_toast(happening)
     if needs_foreman(happening.kind, settings.has_driver) {
       stop()
-      session.select(happening.id)
+      session.turn_to(happening.id)
     }
   }
 

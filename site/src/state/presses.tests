@@ -1,7 +1,7 @@
 import json
 import test_tabs { BrowserTab, becomes_true, css, open_tab, wait }
 import ../rules/opening
-import ../rules/samples { after_the_two_moves }
+import ../rules/samples { after_the_two_moves, order_of }
 import ../steps {
   is_standing_at, open_after_the_two_moves, open_saved, order_line, pass_hours, select,
 }
@@ -81,29 +81,60 @@ test "moves that were listed after the press began aren't made" {
   expect is_card_of(tab, "T5") and is_standing_at(tab, "T2", 27, 7) and tab.is_visible(card_changed)
 }
 
-type Press = held_mouse | held_finger | held_space | focused_earlier | late_mouse
+test "a press doesn't reach an order that another tab has given the same number" {
+  [ours, theirs] = [2, 4].map(diameter => {
+    var shop = opening.shop()
+    shop.take_order(order_of(diameter, 5), 12)
+    json.encode(shop)
+  }) else panic("there are two")
+
+  tab = open_saved(ours)
+  select(tab, "T13")
+  tab.focus("Cancel the order")
+  tab.store(:local, "shop", theirs)
+  tab.press("enter")
+  expect tab.is_visible(card_changed) and order_line(tab, "T13")[0] == "In the yard"
+}
+
+test "a card that the foreman has chosen takes a press at once, and what it does isn't a change" {
+  key = each("enter", "space")
+  tab = open_tab("/")
+  tab.click("Crane driver")
+  pass_hours(tab, 5)
+  tab.press_in("Park for a week", key)
+  expect is_card_of(tab, "T7") and tab.is_visible(card_changed)
+  tab.click("Dismiss")
+  select(tab, "T3")
+  tab.press_in("Suggest a place", key)
+  tab.press(key)
+  tab.press_in("Park for a week", key)
+  expect is_standing_at(tab, "T3", 11, 0) and tab.is_visible("Release it")
+  expect order_line(tab, "T7")[0] == "Needs a lift" and not tab.is_visible(card_changed)
+}
+
+type Manner = held_mouse | held_finger | held_space | focused_earlier | late_mouse
 
 // Presses where this button was, while `change` changes the card.
-fn press_across(tab: BrowserTab, press: Press, button: Str, change: fn()) {
+fn press_across(tab: BrowserTab, manner: Manner, button: Str, change: fn()) {
   (page, box) = (css(".console"), tab.bounding_box(button))
   (x, y) = (box.x + box.width / 2.0, box.y + box.height / 2.0)
   tab.point_at(page, x, y)
-  match press {
+  match manner {
     :held_mouse => tab.pointer_down()
     :held_finger => tab.finger_down(page, x, y)
     :held_space | :focused_earlier => tab.focus(button)
     :late_mouse => {}
   }
 
-  if press == :held_space { tab.key_down("space") }
+  if manner == :held_space { tab.key_down("space") }
   change()
-  if press == :late_mouse {
+  if manner == :late_mouse {
     wait(500ms)
     tab.pointer_down()
   }
 
   wait(1s)
-  match press {
+  match manner {
     :held_mouse | :late_mouse => tab.pointer_up()
     :held_finger => tab.finger_up()
     :held_space => tab.key_up("space")
@@ -114,7 +145,7 @@ fn press_across(tab: BrowserTab, press: Press, button: Str, change: fn()) {
 // Between them, these cards have every button: for moves, for shipping, and for plates in the yard.
 test "no kind of press on any button outlives its card, and the page says so" {
   set_time_limit(240s)
-  (press, tag) = (each(Press.all), each("T1", "T4", "T8"))
+  (manner, tag) = (each(Manner.all), each("T1", "T4", "T8"))
   var shop = opening.shop()
   if tag == "T1" { shop = after_the_two_moves() }
   for _ in 0..4 { shop.work_an_hour() }
@@ -126,7 +157,7 @@ test "no kind of press on any button outlives its card, and the page says so" {
   select(tab, tag)
   for button in tab.texts(css(".job-card button:enabled")) {
     var saved: Text? = none
-    press_across(tab, press, button, () => {
+    press_across(tab, manner, button, () => {
       tab.press("h")
       saved = tab.stored(:local, "shop")
     })

@@ -7,6 +7,7 @@ import ../rules/forecast { Outlook }
 import ../rules/geometry { Spot }
 import ../rules/listing
 import ../rules/opening
+import ../rules/order { Order }
 import ../rules/plans
 import ../rules/saving
 import ../rules/shop { Lift, Shop }
@@ -24,6 +25,10 @@ var history = undo.History<Shop>.new(max_steps: 200)
 
 pub var shop = @saved.value
 pub var selected = 0
+
+// How often the page has turned the card to another order, and whether it chose this one.
+pub var turns = 0
+pub var is_turned = false
 
 // The place that's being tried for the selected tank. It's dropped if that or the shop changes.
 pub var aim: Spot? = none
@@ -45,6 +50,19 @@ pub live selected_exit = Findings.way_out(exit.of(@shop, @selected))
 pub fn select(id: Int) {
   @selected = id
   @aim = none
+  @is_turned = false
+}
+
+// Selects an order that the foreman didn't ask for.
+pub fn turn_to(id: Int) {
+  if id != @selected { note_a_turn() }
+  @selected = id
+  @aim = none
+}
+
+fn note_a_turn() {
+  @turns += 1
+  @is_turned = true
 }
 
 pub fn aim_at(spot: Spot?) { @aim = spot }
@@ -112,19 +130,24 @@ pub fn catch_up() { @saved.read_again() }
 fn follow_other_tab() {
   @history.clear()
   @jumps += 1
+  shown = copy @shop.jobs[@selected].order
   @shop = @saved.value
-  keep_a_job_selected()
+  keep_a_job_selected(shown)
   revise_forecast()
 }
 
 fn jump_to(take next: Shop) {
   @jumps += 1
+  shown = copy @shop.jobs[@selected].order
   keep(next)
-  keep_a_job_selected()
+  keep_a_job_selected(shown)
   revise_forecast()
 }
 
-// The shop may have been swapped for one from before the selected order was taken.
-fn keep_a_job_selected() {
-  select(if @selected < @shop.jobs.size { @selected } else { 0 })
+// The shop may have been swapped for one from before the selected order was taken, or for one in
+// which another order has its number.
+fn keep_a_job_selected(shown: Order) {
+  if @shop.jobs.get(@selected)?.order != shown { note_a_turn() }
+  if @selected >= @shop.jobs.size { @selected = 0 }
+  @aim = none
 }
