@@ -1,7 +1,12 @@
 // Tabs that act before they've heard of each other's saves. Each is in a browser of its own, so
 // that a test can choose when a save gets across.
-import test_tabs { BrowserTab, open_blank_tab }
-import ../steps { open_after_the_two_moves, order_line, waive_test }
+import test_tabs { BrowserTab, css, open_blank_tab }
+import ../rules/driver
+import ../rules/saving
+import ../rules/shop { Shop }
+import ../steps {
+  ask_for_quote, cancel_order, nudge, open_after_the_two_moves, order_line, select, waive_test,
+}
 
 with test_tabs
 
@@ -40,4 +45,89 @@ test "if another tab's hour is saved over a waiver, the tab that waived says so"
   send(first, second)
   expect order_line(second, "T4")[1] == "Tue 19 Jan"
   expect second.is_visible(not_kept) and not first.is_visible(not_kept)
+}
+
+type Decision =
+  | waive
+  | fail_weld
+  | put_first
+  | reorder
+  | accept
+  | cancel
+  | park
+  | place
+  | undo
+  | redo
+  | start_over
+
+// Makes the decision, with `meanwhile` coming just before the press that settles it.
+fn decide(tab: BrowserTab, decision: Decision, meanwhile: fn()) {
+  select(tab, if decision is :put_first | :cancel { "T9" } else { "T4" })
+  match decision {
+    :reorder => {
+      tab.press_in("Move T9", "space")
+      tab.press("up")
+    }
+    :accept => ask_for_quote(tab, 2, 3)
+    :place => nudge(tab, "T4", 1, 0)
+    :start_over => tab.click("Start over")
+    else => {}
+  }
+
+  meanwhile()
+  match decision {
+    :waive => tab.click("Waive the water test")
+    :fail_weld => tab.click("Fail the weld")
+    :put_first => tab.click("Put it first")
+    :reorder => tab.press("space")
+    :accept => tab.click("Accept it")
+    :cancel => tab.click("Cancel the order")
+    :park => tab.click("Park for a week")
+    :place => tab.click("Lift it")
+    :undo => tab.click("Undo")
+    :redo => tab.click("Redo")
+    :start_over => tab.click("Go back")
+  }
+}
+
+// The second tab has a decision to undo, and one to redo.
+fn open_two_with_history() -> (BrowserTab, BrowserTab) {
+  (first, second) = open_two()
+  for tag in ["T10", "T11"] { waive_test(second, tag) }
+
+  second.click("Undo")
+  send(second, first)
+  (first, second)
+}
+
+fn shop_in(tab: BrowserTab) -> Shop { saving.read(save_of(tab)) else panic("it can be read") }
+
+fn shown(tab: BrowserTab) -> List<Text> { tab.texts(css(".now, .order :is(b, .status, .ships)")) }
+
+// How far a decision has got toward the other tab, when that passes an hour.
+type Progress = heard | arrived | on_its_way
+
+test "any decision outlasts another tab's hour, or else its tab says that it didn't" {
+  set_time_limit(120s)
+  (decision, progress) = (each(Decision.all), each(Progress.all))
+  (first, second) = open_two_with_history()
+  decide(second, decision, () => {})
+  expect shop_in(second) != shop_in(first)
+  var expected = shop_in(if progress == :on_its_way { first } else { second })
+  _ = driver.run_an_hour(edit expected)
+  if progress != :on_its_way { send(second, first, is_heard: progress == :heard) }
+  first.click("+1 hour")
+  send(first, second)
+  expect shop_in(second) == expected and shown(second) == shown(first)
+  expect second.is_visible(not_kept) == (progress == :on_its_way) and not first.is_visible(not_kept)
+}
+
+test "no decision is saved over one that has arrived unannounced, and the later tab is told" {
+  set_time_limit(120s)
+  decision = each(Decision.all.filter(it => it != :start_over))
+  (first, second) = open_two_with_history()
+  cancel_order(first, "T12")
+  decide(second, decision, () => send(first, second, is_heard: false))
+  expect save_of(second) == save_of(first) and shown(second) == shown(first)
+  expect second.count(css("[data-kind=warning]")) == 1
 }
