@@ -36,6 +36,8 @@ Twenty orders can be open, and numbers stop at T99. Beyond 20 rows, the orders t
 
 The first twelve promises can all be kept. The shop is saved in the browser, and Undo goes back to before your last decision, clock and all. A reload doesn't keep Undo. It does keep the driver's switch, which all of a browser's tabs share. Undo, Redo and Start over leave that alone, and he's on if it was never set.
 
+**A decision is kept, or the tab where you made it says that it wasn't.** That goes for Undo, Redo and Start over too. Tabs share one shop, and each looks for a newer save before it writes. If there is one, a running clock stops, *+1 hour* and Start over go on from it, and any other decision is refused with a message. A browser can't lock its storage, so a tab may still save over a decision that's on its way. Both tabs then show the later save, and the one that lost says so until you dismiss that, even if it was reloaded before it heard. One that's closed by then can't. For this, a save has a note of about 40 bytes for each visit in which something was decided. What you go on to do in another tab, such as starting over, isn't a loss.
+
 ## The rules that it keeps
 
 ### Proved
@@ -89,6 +91,7 @@ Orders:
 Saving:
 
 - **A saved shop is refused if its numbers are out of reason.** It must have 1 to 99 orders with no more than 20 open, an hour from 0 to a billion, no parking of over a week, and no crane booking of over 10,000 hours. That a good save opens is only tested (saving.stet).
+- **The shop is never saved without a look for another tab's save** in the same event. That the look finds one, and that a lost decision is noticed and told, is only tested (app.stet).
 - **The calendar has a date for any day** (calendar.stet).
 
 The claims in state/ and app.stet rest on Stet's model of a page, which is experimental. They cover every handler, but not a new line in state/session.stet that sets the shop directly.

@@ -40,7 +40,9 @@ claim never uses session.jump_to except [
 ]
 
 // The shop is never saved without a look at what another tab may have saved.
-claim before session.keep(_) { session.catch_up called }
+claim before session.keep(_) {
+  session.catch_up called or session.is_up_to_date returned true
+}
 
 // Only the clock makes lifts that come with no warning, and it proves that the driver chose them.
 claim never uses session.advance except [clock.pass_hour]

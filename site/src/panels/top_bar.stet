@@ -70,7 +70,7 @@ view ClockControls() {
         <Icon name={icons.play}/>"Run"
       }
     </button>
-    <button disabled={session.shop.is_done()} on.click={clock.pass_hour()}>"+1 hour"</button>
+    <button disabled={session.shop.is_done()} on.click={clock.step()}>"+1 hour"</button>
     <div class="segmented" role="group" aria-label="Speed">
       for speed in Speed.all {
         <button aria-pressed={speed == settings.speed} on.click={settings.set_speed(speed)}>

@@ -1,6 +1,7 @@
 // Which saved shops the page opens. A shop can keep all of its claims, and still have numbers in it
 // that would overflow, or that a forecast would take minutes to wait out.
-import json
+import format { Flat }
+import json { Json }
 import ./job { Job }
 import ./shop { Shop, last_number, most_open_orders, parking_hours }
 
@@ -9,9 +10,13 @@ import ./shop { Shop, last_number, most_open_orders, parking_hours }
 const last_hour = 1_000_000_000
 const longest_booking = 10_000
 
-pub fn read(text: Str) -> Shop? {
+// Just the shop of a save.
+pub fn read(text: Str) -> Shop? { read_save(text)?.shop.value }
+
+pub fn read_save(text: Str) -> Save? {
   // The page has a tank to select, and a forecast has only so long to wait for any of them.
-  claim if result is some(shop) {
+  claim if result is some(save) {
+    shop = save.shop.value
     1 <= shop.jobs.size <= last_number
       and shop.open_count() <= most_open_orders
       and 0 <= shop.hour <= last_hour
@@ -19,8 +24,21 @@ pub fn read(text: Str) -> Shop? {
       and every job in shop.jobs { job.parked_until - shop.hour <= parking_hours }
   }
 
-  shop = try json.try_decode<Shop>(text)
-  if is_within_reason(shop) { shop } else { none }
+  save = try json.try_decode<Save>(text)
+  if is_within_reason(save.shop.value) { save } else { none }
+}
+
+// A decision, by the visit to the page in which it was made, and its number in that visit.
+pub data Receipt { visit: Text, number: Int }
+pub Receipt is Json
+
+// A browser can't lock its storage, so one tab may save over another's decision before it has heard
+// of it. To let the other tell, a save has the latest decision of each visit that led up to it.
+pub data Save { shop: Flat<Shop>, decisions: Map<Text, Int> = Map() }
+pub Save is Json
+
+pub fn Save.follows(self, receipt: Receipt) -> Bool {
+  @decisions.get(receipt.visit) is some(latest) and latest >= receipt.number
 }
 
 fn is_within_reason(shop: Shop) -> Bool {

@@ -32,13 +32,19 @@ task halt_after_jump {
   crane.skip_to_end()
 }
 
-pub fn pass_hour() {
+// An hour that the foreman asks for is passed in the newest shop, whichever tab saved it.
+pub fn step() {
+  session.catch_up()
+  pass_hour()
+}
+
+fn pass_hour() {
   claim before session.advance(_, made, _) {
     made.is_empty() or (last driver.next_lifts returned chosen and chosen == made)
   }
 
   before = copy session.shop
-  if before.is_done() { return }
+  if before.is_done() or not session.is_up_to_date() { return }
   due = driver.next_lifts(before)
   lifts = if settings.has_driver { copy due } else { [] }
   next = driver.an_hour_on(before, lifts)

@@ -19,7 +19,7 @@ var listener = shortcuts.Listener()
 pub fn press(event: KeyEvent) {
   match @listener.press(event, @commands) else return {
     :run => clock.toggle()
-    :step => clock.pass_hour()
+    :step => clock.step()
     :cancel => placing.cancel()
     :undo => session.undo_decision()
     :redo => session.redo_decision()

@@ -1,6 +1,6 @@
 // Tabs that act before they've heard of each other's saves. Each is in a browser of its own, so
 // that a test can choose when a save gets across.
-import test_tabs { BrowserTab, css, open_blank_tab }
+import test_tabs { BrowserTab, css, open_blank_tab, wait }
 import ../rules/driver
 import ../rules/saving
 import ../rules/shop { Shop }
@@ -11,7 +11,7 @@ import ../steps {
 with test_tabs
 
 const not_kept =
-  "A decision that you made in this tab wasn't kept, because another tab saved over it."
+  "A decision that you made in this tab wasn't kept. Another tab may have saved over it."
 
 fn save_of(tab: BrowserTab) -> Text { tab.stored(:local, "shop") else panic("it has saved") }
 
@@ -130,4 +130,41 @@ test "no decision is saved over one that has arrived unannounced, and the later 
   decide(second, decision, () => send(first, second, is_heard: false))
   expect save_of(second) == save_of(first) and shown(second) == shown(first)
   expect second.count(css("[data-kind=warning]")) == 1
+}
+
+test "a running clock stops, and saves nothing, when another tab's save has arrived unannounced" {
+  (first, second) = open_two()
+  first.set_frame_rate(4)
+  wait(6s)
+  first.click("Run")
+  waive_test(second, "T4")
+  send(second, first, is_heard: false)
+  wait(2s)
+  expect save_of(first) == save_of(second) and shown(first) == shown(second)
+  expect first.texts(css(".run")) == ["Run"]
+}
+
+test "a loss is told once, though the tab is reloaded before it hears, and the message stays" {
+  (first, second) = open_two()
+  waive_test(second, "T4")
+  second.reload()
+  expect not second.is_visible(not_kept)
+  first.click("+1 hour")
+  send(first, second, is_heard: false)
+  second.reload()
+  wait(1m)
+  expect second.is_visible(not_kept) and shown(second) == shown(first)
+  second.reload()
+  expect not second.is_visible(not_kept)
+}
+
+test "of two decisions at once, the one that's saved over is told, but a later Start over isn't a loss" {
+  (first, second) = open_two()
+  waive_test(first, "T3")
+  waive_test(second, "T4")
+  send(second, first)
+  expect first.is_visible(not_kept) and not second.is_visible(not_kept)
+  decide(first, :start_over, () => {})
+  send(first, second)
+  expect order_line(second, "T1")[0] == "Trapped" and not second.is_visible(not_kept)
 }
