@@ -1,4 +1,9 @@
-import ./samples { at, cluttered_shop, crowded_shop, gridlocked_shop, job_at, shop_of }
+import ./forecast
+import ./order { Order }
+import ./quoting { Request }
+import ./samples {
+  after_the_two_moves, at, cluttered_shop, crowded_shop, gridlocked_shop, job_at, order_of, shop_of,
+}
 
 fn next_moved(shop: Shop) -> List<Int> { next_lifts(shop).map(lift => lift.id) }
 
@@ -42,4 +47,45 @@ test "left alone, the driver ships everything from a cluttered or crowded floor"
 
 test "the driver undoes a knot that has brought the shop to a halt" {
   expect not next_lifts(gridlocked_shop()).is_empty()
+}
+
+fn has_every_date(shop: Shop) -> Bool {
+  outlooks = forecast.of(shop)
+  shop.priority.all(id => outlooks[id].ships_at is not none)
+}
+
+fn put_first(edit shop: Shop, id: Int) {
+  shop.set_priority([id] + shop.priority.filter(other => other != id))
+}
+
+fn ships_everything(take shop: Shop) -> Bool {
+  for _ in 0..2000 { _ = run_an_hour(edit shop) }
+
+  shop.is_done()
+}
+
+test "a full book of large tanks, with the last put first each morning, never loses a date" {
+  set_time_limit(600s)
+  var shop = after_the_two_moves()
+
+  // Day 56 is Tue 30 Mar.
+  for _ in 0..=56 {
+    while shop.limit_reached() is none {
+      // There's a quote only if every order would have a date.
+      quote = quoting.make(shop, forecast.of(shop), Request { diameter: 4, height: 8 })
+        else panic("there's no quote")
+      shop.take_order(Order { ..order_of(4, 8), due_day: quote.promise }, quote.trial.position)
+    }
+
+    if shop.priority.last_where(id => shop.jobs[id].place == :yard) is some(id) {
+      put_first(edit shop, id)
+    }
+
+    expect has_every_date(shop)
+    for _ in 0..8 { _ = run_an_hour(edit shop) }
+
+    expect has_every_date(shop)
+  }
+
+  expect ships_everything(shop)
 }
