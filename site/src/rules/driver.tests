@@ -1,3 +1,5 @@
+import random
+import ./exit
 import ./forecast
 import ./order { Order }
 import ./quoting { Request }
@@ -88,4 +90,26 @@ test "a full book of large tanks, with the last put first each morning, never lo
   }
 
   expect ships_everything(shop)
+}
+
+// The book is kept full for twelve weeks, of tanks that are mostly too tall to pass one another.
+test "whatever is ordered and hurried, the driver can get out every tank that he has brought in" {
+  set_time_limit(240s)
+  var shop = after_the_two_moves(), dice = random.new(u64(each(0..12)))
+  (narrowest, shortest) = (3 + dice.below(2), 5 + dice.below(4))
+  while shop.hour < 480 {
+    while shop.limit_reached() is none {
+      order = order_of(narrowest + dice.below(5 - narrowest), shortest + dice.below(9 - shortest))
+      shop.take_order(order, dice.below(shop.priority.size + 1))
+    }
+
+    if dice.choice(shop.priority.filter(id => shop.jobs[id].place == :yard)) is some(id) {
+      put_first(edit shop, id)
+    }
+
+    for _ in 0..1 + dice.below(12) { _ = run_an_hour(edit shop) }
+  }
+
+  expect shop.priority.all(id => exit.of(shop, id) is not :stuck)
+  expect has_every_date(shop) and ships_everything(shop)
 }
