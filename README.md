@@ -19,6 +19,7 @@ The ticket for waivers offers one to any unfinished order. Two older rules outra
 ## Using it
 
 - **Run** the clock, and the crane driver moves tanks from bay to bay. He doesn't ask before he shuts a tank in: he digs it out later, and the clock stops only if it's a finished one. Switch him off to make every lift yourself.
+- **The driver fetches no plates while 12 tanks are on the floor,** so that he doesn't jam it. That counts parked and finished ones. An order in the yard then waits until a tank has shipped, even if it's first in the book, and the dates allow for that. You can still carry in more yourself.
 - **Click a tank** to see its route to the door, or the moves that would free it. A move says "This ends T2's parking." if its tank is parked now, and "This takes T3 from its crew." if it has a crew now and the list leaves it outside its bay. A tank that's moved twice has these under its first move.
 - **A press acts only on what the card offered when it began.** The page turns the card to another order when the clock stops for it, or when the order that you were looking at has gone. A press on the card, or on what's below it, that began before that or in the next 0.6 s does nothing, and the page says so. A button loses the focus then, so Enter can't reach the new order. Nor does a press count if the listed moves, the place or the parking change while it's held. A card that you choose takes a press at once.
 - **Drag a tank** to a bay, or a finished one to the truck. You can also press *Suggest a place*, or tab to its tag and use the arrow keys. A move that would shut a tank in names it on the card, and waits for you to confirm it there. A key that's held down doesn't count. The card also names the tanks that are trapped now and would stay so, as in "Still no way out for T1 and T5." Any other tank that would be trapped when the shells have grown is in "Once the welding is done, still no way out for T6." Those two lines need no confirming, and say nothing of how deeply a tank is buried. Listed moves don't have them.
@@ -46,7 +47,7 @@ The claims are in site/src/rules, unless a folder is named. They share these gap
 
 - **The controls and the picture are only tested.** That covers what the page draws, which place a drag or a key picks, and that a button does its own job, to the right order, and no more. So it's proved that a lift comes with a true warning, and only tested that you see it.
 - **The dates are only tested:** that a forecast is right, and that it's made again after each change. The rules about quotes take the dates as given.
-- **It isn't proved that the driver gets every order out, or that moves are found for every trapped tank.** On a crowded floor both can fail, as REVIEWS.md shows. Nor is it proved that an answer comes soon, or at all.
+- **It isn't proved that the driver gets every order out, or that moves are found for every trapped tank.** On a floor that you've crowded, both can fail. Nor is it proved that an answer comes soon, or at all.
 - **Who has a crew is only tested.**
 - **Undo, Redo, Start over and another tab's save swap the whole shop.** So they can move tanks, and take back work, orders and waivers.
 
@@ -105,7 +106,7 @@ The claims in state/ and app.stet rest on Stet's model of a page, which is exper
 
 ### Only tested
 
-- The planner finds moves for each trapped tank, and the driver gets every order out, on cluttered floors and with the book's tanks crowded toward the door. **The search can still give up.** With a dozen or more large tanks on the floor, the page can say "No moves were found" where a way exists. The driver can give up too. Orders then get "No date" and "Stuck", and don't count as on time. Ordinary play can lead to both, as REVIEWS.md shows. The test of "No date" supplies its own forecast.
+- The planner finds moves for each trapped tank, and the driver gets every order out, on cluttered floors, with the book's tanks crowded toward the door, and after weeks of a full book whose order keeps changing. He keeps to his limit of 12 tanks. **The search can still give up.** With a dozen or more large tanks on the floor, the page can say "No moves were found" where a way exists. The driver can give up too, on a floor that was crowded by hand or saved before he had his limit. Orders then get "No date" and "Stuck", and don't count as on time. The test of "No date" supplies its own forecast.
 - No listed move can be left out. A different list may be shorter.
 - A suggestion is the spot in its bay that shuts in the fewest tanks.
 - A forecast comes to an end. If you do nothing, and no new flaw turns up, each tank ships at the hour that was forecast, with waivers or without.

@@ -1,5 +1,6 @@
 // The little that a new foreman has to be told.
 import widgets/shortcuts
+import ../rules/driver
 import ../rules/hall
 import ../state/keys
 
@@ -17,7 +18,7 @@ pub view Guide() {
       </li>
       <li>
         <b>"The driver moves tanks on,"</b>
-        " but won't touch one that's parked or in work. Every lift, his or yours, books the crane for an hour."
+        " but won't touch one that's parked or in work, or fetch plates while {driver.most_on_the_floor} tanks are on the floor. Every lift, his or yours, books the crane for an hour."
       </li>
       <li>
         <b>"Dates assume that you leave him to it."</b>

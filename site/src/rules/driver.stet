@@ -5,6 +5,11 @@ import ./plans
 import ./shifts
 import ./shop { Lift, Shop }
 
+// He fetches no plates while this many tanks are on the floor, since more can wedge one another in.
+// The first Monday's book has no more than this, so he never holds those orders back for each
+// other.
+pub const most_on_the_floor = 12
+
 // The lifts that get the most urgent waiting tank to its next bay, or out of the door. He shifts
 // idle tanks that are in the way, but never one that's parked or has a crew on it.
 pub fn next_lifts(shop: Shop) -> List<Lift> {
@@ -39,6 +44,7 @@ fn walks_for_a_knot(shop: Shop) -> Size {
 
 // A tank is only taken to a bay if it will get a crew there.
 fn is_due_to_move(shop: Shop, id: Int) -> Bool {
+  if shop.jobs[id].place == :yard and is_floor_full(shop) { return false }
   bay = shop.jobs[id].stage.bay else return true
   ahead = shop.priority[..shop.priority.find(id) else panic("every job has a priority")]
 
@@ -46,6 +52,10 @@ fn is_due_to_move(shop: Shop, id: Int) -> Bool {
   if bay == :rolling and ahead.any(other => is_waiting_for_welders(shop, other)) { return false }
   ahead.count(other => shop.jobs[other].stage.bay == bay and shop.jobs[other].is_in_its_bay())
     < bay.crews
+}
+
+fn is_floor_full(shop: Shop) -> Bool {
+  shop.jobs.count(job => job.place is :floor(_)) >= most_on_the_floor
 }
 
 fn is_waiting_for_welders(shop: Shop, id: Int) -> Bool {

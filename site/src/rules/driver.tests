@@ -30,6 +30,18 @@ test "the driver doesn't take a tank from its crew" {
   expect next_moved(shop) == []
 }
 
+test "plates are fetched onto a floor of eleven tanks, but not of twelve, however urgent they are" {
+  standing = each(11, 12)
+  var shop = shop_of(List.filled_by(standing, i => (job_at(:finished, 2, 3), at(2 * i, 7))))
+  for id in 0..standing { shop.set_parked(id, true) }
+
+  shop.take_order(order_of(3, 6), 0)
+  expect next_moved(shop) == if standing == 11 { [11] } else { [] }
+
+  // The floor has room again once the parkings have run out, and a tank has left.
+  expect has_every_date(shop)
+}
+
 test "two lifts keep the crane busy for two hours" {
   var shop = shop_of([
     (job_at(:finished), at(27, 0)), (job_at(:finished), at(0, 0)), (job_at(:polishing), at(27, 7)),
