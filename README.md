@@ -9,13 +9,6 @@ It's a web page with no server, written in Stet. Stet's pages are experimental, 
     stet prove          # proves the claims
     stet release        # writes the site to site/dist
 
-## Open questions
-
-The ticket for waivers offers one to any unfinished order. Two older rules outrank it, so these tanks are still water tested, and will ship later than their customers may have been told.
-
-- **May a customer waive the test of a repaired weld?** For now, no. SPEC.md says that a repaired weld is always water tested again.
-- **May he waive it when the X-ray has shown pores?** For now, no. No tank is finished with a porous weld, and without the test one that's known to leak would ship.
-
 ## Using it
 
 - **Run** the clock, and the crane driver moves tanks from bay to bay. He doesn't ask before he shuts a tank in: he digs it out later, and the clock stops only if it's a finished one. Switch him off to make every lift yourself.
@@ -31,7 +24,7 @@ The ticket for waivers offers one to any unfinished order. Two older rules outra
 - **Read the quote.** It tries the order at the end of the book and just above each open order, and skips a place that leaves any order with no date. Of the places that ship in time, it takes the one that adds the fewest days of lateness to other orders, and of those the lowest. If none is in time, it says so, and quotes for the earliest day. It lists each order that it would make later than its promise, or later still. Enter in a field accepts only a quote that lists none, and an out-of-date quote is never accepted.
 - **Cancel an order** on its card, while its plates are in the yard. It leaves the book, the yard and the score, and its number isn't given again. Taking or cancelling an order moves no tank, and changes no other order's promise or work.
 - **Waive the water test** on the card of an open order that isn't finished. The tank is then finished when its polishing ends, or at once and where it stands if it's polished already. Its stages say "Waived", with no tick, and go on saying so after it ships. The order keeps its promise, its place in the book and any parking. You can take a waiver back only by Undo. The queues change with it, so another order can ship later as well as sooner.
-- **A porous or repaired weld is water tested, waiver or not.** Once an X-ray has shown pores, or the weld has been failed, the button is disabled and the card says why. A waiver that was given earlier lapses then, and the dates have the test again. A flaw that no X-ray has found yet doesn't stop a waiver.
+- **A porous or repaired weld is water tested, waiver or not.** A customer may not waive the test of either. Once an X-ray has shown pores, or the weld has been failed, the button is disabled and the card says why. A waiver that was given earlier lapses then, and the dates have the test again. A flaw that no X-ray has found yet doesn't stop a waiver.
 
 Twenty orders can be open, and numbers stop at T99. Beyond 20 rows, the orders that shipped longest ago leave the list, but stay in the score. The timeline shows five weeks, or as many as it takes to reach the last ship date. The yard shows its six most urgent orders, and counts the rest.
 

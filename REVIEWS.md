@@ -1,5 +1,7 @@
 # Reviews
 
+Bugs 1, 3, 5 and 6 below have been fixed. Bugs 2 and 4 remain on a floor that's crowded by hand, as README.md says. The owner has answered the questions: "Run the month again" and the message about pores stay as they are, the card names a tank that will still be trapped, and a drop outside the picture moves nothing.
+
 ## 8 January 2027, of commit 0be1456
 
 I played the built page in Chromium: the waiver ticket's dates, double clicks on buttons that change places, Undo and Start over during a lift, odd names, the edges of the wanted date, dragging in a book with hidden rows, full storage, a save that's cut short, and two tabs. In tests that aren't committed, I played 300 random games with waivers, failed welds, parkings and new orders. Every save read back, and every forecast came true. Then I crowded the floor with 20 large orders, which is where bugs 1, 2 and 4 are.
