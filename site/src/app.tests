@@ -65,6 +65,7 @@ test "random use doesn't break the page" {
   tab.run_random_steps(80)
 
   // The steps may take or cancel orders.
-  saved = saving.read(tab.stored(:local, "shop") else "") else panic("the shop was saved")
+  saved =
+    saving.read(tab.stored(:local, "shop") else "")?.shop.value else panic("the shop was saved")
   expect rows(tab) == saved.priority.map(id => "T{id + 1}")
 }

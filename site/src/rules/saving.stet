@@ -10,10 +10,7 @@ import ./shop { Shop, last_number, most_open_orders, parking_hours }
 const last_hour = 1_000_000_000
 const longest_booking = 10_000
 
-// Just the shop of a save.
-pub fn read(text: Str) -> Shop? { read_save(text)?.shop.value }
-
-pub fn read_save(text: Str) -> Save? {
+pub fn read(text: Str) -> Save? {
   // The page has a tank to select, and a forecast has only so long to wait for any of them.
   claim if result is some(save) {
     shop = save.shop.value

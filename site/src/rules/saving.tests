@@ -39,7 +39,12 @@ test "whatever is played, the shop reads back as it was saved" (events: Events) 
   var shop = opening.shop()
   for event in events {
     play(edit shop, event)
-    expect read(json.encode(shop)) == shop
+    save = Save {
+      shop: Flat(copy shop),
+      decisions: Map.of(["a", "b"], visit => (visit, shop.hour)),
+    }
+
+    expect read(json.encode(shop))?.shop.value == shop and read(json.encode(save)) == save
   }
 }
 
@@ -98,7 +103,7 @@ test "a shop that was saved before orders could be taken or cancelled still open
     `shing"},"hour":-12},{"mark":{"done":"water_test"},"hour":-1}],"parked_until":0}],"priority`,
     `":[2,0,1],"hour":3,"crane_free_at":2}`,
   ].join("")
-  shop = read(text) else panic("it opens")
+  shop = read(text)?.shop.value else panic("it opens")
   expect shop.priority == [2, 0, 1] and shop.open_count() == 2
   expect json.encode(shop)
     == text.replace(`"parked_until":0`, `"parked_until":0,"has_waiver":false`)

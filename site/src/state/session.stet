@@ -22,7 +22,7 @@ const shop_key = "shop"
 live saved = storage.slot(
   shop_key,
   Save { shop: Flat(opening.shop()) },
-  from_text: saving.read_save,
+  from_text: saving.read,
   on.outside_change: follow_other_tab(),
 )
 

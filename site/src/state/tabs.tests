@@ -100,7 +100,9 @@ fn open_two_with_history() -> (BrowserTab, BrowserTab) {
   (first, second)
 }
 
-fn shop_in(tab: BrowserTab) -> Shop { saving.read(save_of(tab)) else panic("it can be read") }
+fn shop_in(tab: BrowserTab) -> Shop {
+  saving.read(save_of(tab))?.shop.value else panic("it can be read")
+}
 
 fn shown(tab: BrowserTab) -> List<Text> { tab.texts(css(".now, .order :is(b, .status, .ships)")) }
 
