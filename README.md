@@ -129,7 +129,7 @@ The claims in state/ and app.stet rest on Stet's model of a page, which is exper
 
 ## The code
 
-site/src/rules has no vars or views. state/ has the page's vars, scene/ draws the hall, and panels/ has the rest of the page. state/findings.stet is a port that changes nothing, where a test can stand in.
+site/src/rules has no vars or views. state/ has the page's vars, scene/ draws the hall, and panels/ has the rest of the page. state/findings.stet is a port that changes nothing, where a test can stand in. state/presses.stet guards every button on the card, so a new one needs no guard of its own, unless what it does depends on something that `Offer` lacks.
 
 A quote takes up to twenty forecasts, so it's made in a worker, and stops at the first harmless place that's in time. In Chromium, with 97 orders of which 19 were open, a quote for the end of the book took 0.2 s, and one that tried every place 0.6 s. On a jumbled floor that rose to 2.5 s, and on one that was jammed with large tanks to about a minute. The form can be typed in meanwhile.
 

@@ -6,8 +6,7 @@ import ./shifts
 import ./shop { Lift, Shop }
 
 // He fetches no plates while this many tanks are on the floor, since more can wedge one another in.
-// The first Monday's book has no more than this, so he never holds those orders back for each
-// other.
+// The first Monday's twelve orders all fit, so this doesn't change their dates.
 pub const most_on_the_floor = 12
 
 // The lifts that get the most urgent waiting tank to its next bay, or out of the door. He shifts

@@ -66,6 +66,20 @@ test "a drop that would shut a tank in has to be confirmed, and a drop on the tr
   expect order_line(tab, "T1")[0] == "Shipped"
 }
 
+test "a drop needs no confirming for a tank that would have been trapped anyway" {
+  tab = open_wide()
+  tab.click("Make these 2 moves")
+  wait(6s)
+  carry(tab, 6.0, (13.5, 14.5), (3.5, 7.5))
+  tab.pointer_up()
+  tab.click("Lift it anyway")
+  wait(3s)
+  carry(tab, 6.0, (3.5, 7.5), (4.5, 7.5))
+  expect verdict(tab).has("Once the welding is done, still no way out for T5.")
+  tab.pointer_up()
+  expect is_standing_at(tab, "T2", 3, 6)
+}
+
 test "Escape abandons a drag" {
   tab = open_wide()
   carry(tab, 6.0, (26.0, 9.0), (14.0, 3.0))
