@@ -1,6 +1,6 @@
 import test_tabs { BrowserTab, css, open_tab, wait }
 import ./rules/saving
-import ./steps { is_standing_at, raise, rows }
+import ./steps { is_standing_at, open_after_the_two_moves, pass_hours, raise, rows, score }
 
 with test_tabs
 
@@ -68,4 +68,27 @@ test "random use doesn't break the page" {
   saved =
     saving.read(tab.stored(:local, "shop") else "")?.shop.value else panic("the shop was saved")
   expect rows(tab) == saved.priority.map(id => "T{id + 1}")
+}
+
+test "a porous weld that's let through leaks, the month ends late, and it can be run again" {
+  // This plays a whole month, a click at a time.
+  set_time_limit(240s)
+  tab = open_after_the_two_moves()
+  pass_hours(tab, 65)
+  expect tab.is_visible("Thu 21 Jan, 09:00")
+  expect tab.is_visible("T5 leaked in its water test, and needs a repair.")
+  expect tab.texts(css(".job-card h2 b")) == ["T5"] and tab.is_disabled("Waive the water test")
+  expect tab.texts(css(".stages span"))[3..]
+    == ["Polishing", "Leaked under water", "Weld repair", "Inspection", "Polishing", "Water test"]
+  expect tab.texts(css(".stages small"))[4..] == ["Thu 21 Jan", "0 of 8 h", "6 h", "19 h", "13 h"]
+
+  pass_hours(tab, 124)
+  expect tab.is_visible("Thu 11 Feb, 14:00")
+  expect tab.texts(css(".ending :is(h2, p)"))[..2]
+    == ["The floor is empty", "5 orders left late, by 15 days in all."]
+
+  tab.click("Run the month again")
+  expect not tab.is_visible("Go back to the first Monday?")
+  expect tab.is_visible("Mon 11 Jan, 08:00") and score(tab) == "3 of 12 on time"
+  expect tab.is_disabled("Undo") and tab.is_disabled("Redo")
 }

@@ -5,7 +5,10 @@ import ../rules/forecast { Outlook }
 import ../rules/quoting { Quote }
 import ../rules/samples { full_book, long_game }
 import ../state/findings { Findings }
-import ../steps { open_saved, order_line, pass_hours, raise, rows, score, select, waive_test }
+import ../steps {
+  open_after_the_two_moves, open_saved, order_line, pass_hours, raise, rows, score, select,
+  waive_test,
+}
 
 with test_tabs
 
@@ -36,6 +39,14 @@ test "the timeline, which is 200 hours long, shows the work that's left and the 
   // T5 is welded until hour 14, and promised by the end of its twelfth day.
   expect tab.attribute(css("[data-order=T5] .tone-welding"), "style") == "left: 2%; width: 5%;"
   expect tab.attribute(css("[data-order=T5] .promise"), "style") == "left: 48%;"
+}
+
+test "a row's tips say how far its date has moved, and what was promised" {
+  tab = open_after_the_two_moves()
+  shift = css("[data-order=T4] .shift")
+  expect tab.texts(shift) == ["−2d"]
+  expect tab.attribute(shift, "data-tip") == "2 days sooner than before the last change"
+  expect tab.attribute(css("[data-order=T4] .promise"), "data-tip") == "Promised for Fri 15 Jan"
 }
 
 test "dates slip while the driver is off and a tank waits for him" {

@@ -170,3 +170,17 @@ test "a tank that's trapped already isn't named again for when the welding is do
     parked,
   ]
 }
+
+test "a place that's in no bay is called the aisle, or the floor between bays" {
+  tab = open_tab("/")
+  nudge(tab, "T4", 3, 6)
+  expect verdict(tab)[0] == "Lift T4 to the aisle, 9 m"
+  nudge(tab, "T2", -17, 5)
+  expect tab.count(css(".landing[x='10'][y='12']")) == 1
+  expect verdict(tab) == [
+    "Lift T2 to the floor between bays, 22 m",
+    "It shuts nobody in.",
+    "Still no way out for T1 and T5.",
+    parked,
+  ]
+}

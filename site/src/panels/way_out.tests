@@ -1,8 +1,10 @@
 import json
-import test_tabs { css, open_tab }
+import test_tabs { css, open_tab, wait }
 import ../rules/samples { cluttered_shop, gridlocked_shop, packed_shop }
 import ../rules/shop { Shop }
-import ../steps { is_standing_at, nudge, open_saved, order_line, select, verdict }
+import ../steps {
+  is_standing_at, nudge, open_after_the_two_moves, open_saved, order_line, select, verdict,
+}
 
 with test_tabs
 
@@ -23,6 +25,21 @@ test "the listed moves free the finished tank, which then ships on time" {
   tab.click("Ship it")
   expect order_line(tab, "T1") == ["Shipped", "Mon 11 Jan", "On time"]
   expect tab.count(css(".way-out, .actions")) == 0
+}
+
+test "a finished tank that the foreman shuts in gets the card, with the one move that frees it" {
+  tab = open_after_the_two_moves()
+  nudge(tab, "T2", 15, -6)
+  tab.click("Lift it anyway")
+  expect is_standing_at(tab, "T2", 27, 7) and tab.is_visible("T1 is finished, but can't get out.")
+  expect tab.texts(css(".job-card h2 b")) == ["T1"]
+  expect tab.texts(css(".way-out li > *"))
+    == ["Lift T2 to the parking bay, 21 m", "This ends T2's parking."]
+
+  // A card that has only just turned takes no press.
+  wait(1s)
+  tab.click("Make this move")
+  expect is_standing_at(tab, "T2", 12, 13) and tab.is_enabled("Ship it")
 }
 
 test "an unfinished tank's route is drawn, but it can't be shipped" {

@@ -161,6 +161,18 @@ test "a cancelled order's number isn't given again" {
   expect rows(tab)[11..] == ["T12", "T14"]
 }
 
+test "an undone order's number is given again, and that order can't then be redone" {
+  tab = open_after_the_two_moves()
+  order(tab, 3, 6)
+  tab.click("Undo")
+  order(tab, 2, 3)
+  expect rows(tab)[11..] == ["T12", "T13"] and tab.is_disabled("Redo")
+  tab.reload()
+  expect rows(tab)[11..] == ["T12", "T13"] and tab.is_disabled("Undo")
+  steps.select(tab, "T13")
+  expect tab.is_visible("Brine tank · 2 m wide, 3 m tall · 94 hl")
+}
+
 test "an order can be swapped away while the crane is still carrying it" {
   set_time_limit(240s)
   tab = open_tab("/")

@@ -123,6 +123,12 @@ test "the foreman is told if his saved shop can't be opened, until it has been r
   expect tab.count(css(".unread")) == 0
 }
 
+test "a save that can't be opened is put aside when it's replaced" {
+  tab = open_saved("not a shop")
+  pass_hours(tab, 1)
+  expect tab.is_visible("Mon 11 Jan, 09:00") and tab.stored(:local, "shop.unread") == "not a shop"
+}
+
 // Each sample changes one digit of a real save, which may or may not spoil it.
 test "the page shows the saved shop, or else says that it can't" {
   set_time_limit(240s)

@@ -47,6 +47,21 @@ test "if another tab's hour is saved over a waiver, the tab that waived says so"
   expect second.is_visible(not_kept) and not first.is_visible(not_kept)
 }
 
+test "a waiver is refused if another tab's hour has arrived unannounced, and taken at a second press" {
+  (first, second) = open_two()
+  select(first, "T4")
+  second.click("+1 hour")
+  send(second, first, is_heard: false)
+  first.click("Waive the water test")
+  expect first.is_visible(
+    "Another tab had just changed the shop, so that wasn't kept. Have another look."
+  )
+  expect first.is_visible("Mon 11 Jan, 09:00")
+  expect first.texts(css(".stages small")).last() == "10 h"
+  first.click("Waive the water test")
+  expect first.texts(css(".stages small")).last() == "Waived"
+}
+
 type Decision =
   | waive
   | fail_weld
