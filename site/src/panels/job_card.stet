@@ -5,6 +5,7 @@ import ../state/foreman
 import ../state/placing
 import ../state/presses
 import ../state/session
+import ../state/turning
 import ../words
 import ./badges { LatenessBadge, StatusBadge }
 import ./proposal { Proposal }
@@ -33,7 +34,9 @@ pub view JobCard(id: Int) {
     if job.is_cancelled() {
       <p class="muted cancelled" role="status">"This order is cancelled, and has left the book."</p>
     } else {
-      <Progress key={session.turns} id={id}/>
+      // The key gives a turned card new buttons, so that one that had the focus for the last order
+      // can't take Enter for this one.
+      <Progress key={turning.turns} id={id}/>
     }
   </article>
 }

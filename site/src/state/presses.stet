@@ -4,33 +4,19 @@ import browser
 import widgets/toasts
 import ../rules/geometry { Spot }
 import ./session
+import ./turning
 
 // All that decides what the card's buttons do.
 data Offer { turns: Int, is_parked: Bool, aim: Spot?, moves: List<(Int, Spot)> }
 
 live offer = Offer {
-  turns: session.turns,
+  turns: turning.turns,
   is_parked: session.shop.is_parked(session.selected),
   aim: session.aim,
   moves: match session.selected_exit {
     :trapped(rescue) => rescue.steps.map(step => (step.lift.id, step.lift.end()))
     else => []
   },
-}
-
-// Half a second for him to notice another order's card, and a little more for it to be painted.
-const time_to_notice = 600ms
-
-var turns_noticed = 0
-live is_unnoticed = session.is_turned and @turns_noticed != session.turns
-
-task let_him_notice {
-  run while @is_unnoticed
-  restart on session.turns
-
-  await next_draw()
-  await sleep(time_to_notice)
-  @turns_noticed = session.turns
 }
 
 // A press is `refused` from its release until the click that may follow.
@@ -50,7 +36,7 @@ pub fn guard(column: HTMLElement) {
 }
 
 fn begin() {
-  @press = if @is_unnoticed { :too_soon } else { :held(@offer) }
+  @press = if turning.is_unnoticed { :too_soon } else { :held(@offer) }
 }
 
 fn end() {
@@ -67,7 +53,7 @@ fn end_space(event: KeyboardEvent) {
 // A click with no count comes from a key, and has nothing to do with the pointer's last press.
 fn check_click(event: MouseEvent) {
   was_refused = @press == :refused and event.detail > 0
-  if not was_refused and not @is_unnoticed { return }
+  if not was_refused and not turning.is_unnoticed { return }
   event.prevent_default()
   event.stop_propagation()
   if not was_refused { say_so() }
@@ -75,7 +61,7 @@ fn check_click(event: MouseEvent) {
 
 // A turned card has new buttons, so a focus that was on an old one is left on the card itself.
 pub fn enter_on_card(event: KeyEvent) {
-  if session.is_turned and event.target_is_self and not event.repeat { say_so() }
+  if turning.is_turned and event.target_is_self and not event.repeat { say_so() }
 }
 
 fn say_so() {

@@ -16,6 +16,7 @@ import ../rules/saving { Receipt, Save }
 import ../rules/shop { Lift, Shop }
 import ../rules/status
 import ./findings { Findings }
+import ./turning
 
 const shop_key = "shop"
 
@@ -41,10 +42,6 @@ var history = undo.History<Shop>.new(max_steps: 200)
 pub var shop = @saved.value.shop.value
 pub var selected = 0
 
-// How often the page has turned the card to another order, and whether it chose this one.
-pub var turns = 0
-pub var is_turned = false
-
 // The place that's being tried for the selected tank. It's dropped if that or the shop changes.
 pub var aim: Spot? = none
 
@@ -65,19 +62,14 @@ pub live selected_exit = Findings.way_out(exit.of(@shop, @selected))
 pub fn select(id: Int) {
   @selected = id
   @aim = none
-  @is_turned = false
+  turning.note_his_choice()
 }
 
 // Selects an order that the foreman didn't ask for.
 pub fn turn_to(id: Int) {
-  if id != @selected { note_a_turn() }
+  if id != @selected { turning.note_a_turn() }
   @selected = id
   @aim = none
-}
-
-fn note_a_turn() {
-  @turns += 1
-  @is_turned = true
 }
 
 pub fn aim_at(spot: Spot?) { @aim = spot }
@@ -216,7 +208,7 @@ fn jump_to(take next: Shop) {
 // The shop may have been swapped for one from before the selected order was taken, or for one in
 // which another order has its number.
 fn keep_a_job_selected(shown: Order) {
-  if @shop.jobs.get(@selected)?.order != shown { note_a_turn() }
+  if @shop.jobs.get(@selected)?.order != shown { turning.note_a_turn() }
   if @selected >= @shop.jobs.size { @selected = 0 }
   @aim = none
 }
