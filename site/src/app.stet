@@ -17,32 +17,33 @@ import ./scene/scene { Scene }
 import ./state/clock
 import ./state/findings { Findings }
 import ./state/foreman
+import ./state/history
 import ./state/keys
 import ./state/ordering
 import ./state/placing
 import ./state/presses
+import ./state/saves
 import ./state/session
 
 // session.advance and session.decide only take a shop that follows from lifts that were allowed.
-// session.revise_book only takes one in which no tank has moved. The only other ways to change the
-// shop are Undo, Redo, Start over and another tab's save.
-claim never uses session.keep except [
-  session.advance,
-  session.decide,
-  session.revise_book,
-  session.jump_to,
+// session.revise_book only takes one in which no tank has moved.
+claim never uses session.keep except [session.advance, session.decide, session.revise_book]
+
+// The only other ways to change the shop are Undo, Redo, Start over and another tab's save.
+claim never uses session.jump_to except [history.go_to, saves.follow_other_tab]
+
+claim never uses history.go_to except [
+  history.undo_decision,
+  history.redo_decision,
+  history.start_over,
 ]
 
-claim never uses session.jump_to except [
-  session.undo_decision,
-  session.redo_decision,
-  session.start_over,
-]
+// Undo can only bring back a shop that the foreman really had.
+claim never uses history.record except [session.keep_decision]
 
-// The shop is never saved without a look at what another tab may have saved.
-claim before session.keep(_) {
-  session.catch_up called or session.is_up_to_date returned true
-}
+// Nothing else saves the shop, and it's never saved without a look for another tab's save.
+claim never uses saves.write except [session.keep, history.go_to]
+claim before saves.write(_, _) { saves.catch_up called or saves.is_up_to_date returned true }
 
 // Only the clock makes lifts that come with no warning, and it proves that the driver chose them.
 claim never uses session.advance except [clock.pass_hour]
@@ -65,7 +66,7 @@ with Findings = findings.AsFound {}
 view Page() {
   <div class="console dark" class.is-running={clock.is_running} on.keydown={keys.press(event)}>
     <TopBar/>
-    if session.has_unread_save {
+    if saves.is_unreadable {
       <p class="notice is-warning unread" role="alert">
         "The shop that was saved in this browser can't be opened. The one that you see will replace it as soon as you go on."
       </p>

@@ -1,5 +1,6 @@
 // The words that are laid over the picture: what to do, and at the end how it went.
 import ../state/dates
+import ../state/history
 import ../state/session
 import ../words
 
@@ -34,6 +35,6 @@ view Ending() {
     <p class="muted">
       "The last truck went on {words.ship_date(dates.ship_days.filter_map(day => day).max())}."
     </p>
-    <button class="primary" on.click={session.start_over()}>"Run the month again"</button>
+    <button class="primary" on.click={history.start_over()}>"Run the month again"</button>
   </div>
 }

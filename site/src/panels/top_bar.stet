@@ -3,6 +3,7 @@ import icons { Icon }
 import widgets/dialog
 import ../rules/calendar
 import ../state/clock
+import ../state/history
 import ../state/session
 import ../state/settings { Speed }
 
@@ -14,7 +15,7 @@ fn start_over() {
     accept: "Go back",
     is_destructive: true,
   ) {
-    session.start_over()
+    history.start_over()
   }
 }
 
@@ -42,8 +43,8 @@ pub view TopBar() {
         class="ghost icon"
         aria-label="Undo"
         data-tip="Go back to before your last decision"
-        disabled={not session.can_undo}
-        on.click={session.undo_decision()}
+        disabled={not history.can_undo}
+        on.click={history.undo_decision()}
       >
         <Icon name={icons.undo_2}/>
       </button>
@@ -51,8 +52,8 @@ pub view TopBar() {
         class="ghost icon"
         aria-label="Redo"
         data-tip="Redo"
-        disabled={not session.can_redo}
-        on.click={session.redo_decision()}
+        disabled={not history.can_redo}
+        on.click={history.redo_decision()}
       >
         <Icon name={icons.redo_2}/>
       </button>

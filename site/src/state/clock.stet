@@ -5,6 +5,7 @@ import ../rules/news { Kind, News }
 import ../words
 import ./crane
 import ./ordering
+import ./saves
 import ./session
 import ./settings
 
@@ -34,7 +35,7 @@ task halt_after_jump {
 
 // An hour that the foreman asks for is passed in the newest shop, whichever tab saved it.
 pub fn step() {
-  session.catch_up()
+  saves.catch_up()
   pass_hour()
 }
 
@@ -44,7 +45,7 @@ fn pass_hour() {
   }
 
   before = copy session.shop
-  if before.is_done() or not session.is_up_to_date() { return }
+  if before.is_done() or not saves.is_up_to_date() { return }
   due = driver.next_lifts(before)
   lifts = if settings.has_driver { copy due } else { [] }
   next = driver.an_hour_on(before, lifts)

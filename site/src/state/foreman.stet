@@ -10,6 +10,7 @@ import ../rules/shop { Lift, Shop }
 import ../words
 import ./clock
 import ./crane
+import ./saves
 import ./session
 
 // Makes the lifts that he agreed to, and then the change. A click can come just after the shop has
@@ -18,7 +19,7 @@ fn decide(agreed: [Step], change: fn(edit Shop), is_rescue: Bool = false) {
   // A button is never just dead.
   claim session.decide called or toasts.show called
 
-  if not session.may_decide() { return }
+  if not saves.may_decide() { return }
   before = copy session.shop
   if not briefing.still_holds(before, agreed)
       or (is_rescue and not briefing.has_true_upsets(before, agreed)) {
@@ -80,7 +81,7 @@ pub fn take_order(order: Order, quoted: Trial) -> Bool {
 pub fn cancel_order(id: Int) {
   claim session.revise_book called or toasts.show called
 
-  if not session.may_decide() { return }
+  if not saves.may_decide() { return }
   var next = copy session.shop
   if not next.cancel_order(id) {
     toasts.show(

@@ -1,8 +1,8 @@
 // The keyboard shortcuts that work anywhere on the page.
 import widgets/shortcuts { Command }
 import ./clock
+import ./history
 import ./placing
-import ./session
 
 pub type Action = run | step | cancel | undo | redo
 
@@ -21,7 +21,7 @@ pub fn press(event: KeyEvent) {
     :run => clock.toggle()
     :step => clock.step()
     :cancel => placing.cancel()
-    :undo => session.undo_decision()
-    :redo => session.redo_decision()
+    :undo => history.undo_decision()
+    :redo => history.redo_decision()
   }
 }

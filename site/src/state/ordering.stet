@@ -8,6 +8,7 @@ import ../rules/quoting { Quote, Request }
 import ../rules/shop { Shop }
 import ./findings { Findings }
 import ./foreman
+import ./saves
 import ./session
 
 pub type Offer = bad_fields | pending | no_place | quoted(Quote)
@@ -60,12 +61,12 @@ pub fn fill_in(change: fn(edit Draft)) { change(edit @typed) }
 
 // This is what Enter in a field does, and the button of a quote that harms nobody.
 pub fn submit(shown: Offer) {
-  session.catch_up()
+  saves.catch_up()
   accept_if_harmless(shown)
 }
 
 pub fn accept_anyway(shown: Quote) {
-  session.catch_up()
+  saves.catch_up()
   accept(shown)
 }
 

@@ -1,7 +1,9 @@
 import json
 import test_tabs { css, open_blank_tab, open_tab, wait }
 import ../rules/driver
+import ../rules/opening
 import ../rules/samples { at, job_at, shop_of }
+import ../rules/shop { Shop }
 import ../steps { is_standing_at, open_saved, order_line, pass_hours }
 
 with test_tabs
