@@ -43,7 +43,7 @@ claim never uses history.record except [session.keep_decision]
 
 // Nothing else saves the shop, and it's never saved without a look for another tab's save.
 claim never uses saves.write except [session.keep, history.go_to]
-claim before saves.write(_, _) { saves.catch_up called or saves.is_up_to_date returned true }
+claim before saves.write(_, _) { saves.may_write returned true or saves.catch_up called }
 
 // Only the clock makes lifts that come with no warning, and it proves that the driver chose them.
 claim never uses session.advance except [clock.pass_hour]

@@ -22,7 +22,7 @@ task tick {
 
   loop {
     await sleep(settings.speed.hour_lasts)
-    pass_hour()
+    if saves.may_write(tells_foreman: false) { pass_hour() }
   }
 }
 
@@ -45,7 +45,7 @@ fn pass_hour() {
   }
 
   before = copy session.shop
-  if before.is_done() or not saves.is_up_to_date() { return }
+  if before.is_done() { return }
   due = driver.next_lifts(before)
   lifts = if settings.has_driver { copy due } else { [] }
   next = driver.an_hour_on(before, lifts)

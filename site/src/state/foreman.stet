@@ -19,7 +19,7 @@ fn decide(agreed: [Step], change: fn(edit Shop), is_rescue: Bool = false) {
   // A button is never just dead.
   claim session.decide called or toasts.show called
 
-  if not saves.may_decide() { return }
+  if not saves.may_write() { return }
   before = copy session.shop
   if not briefing.still_holds(before, agreed)
       or (is_rescue and not briefing.has_true_upsets(before, agreed)) {
@@ -81,7 +81,7 @@ pub fn take_order(order: Order, quoted: Trial) -> Bool {
 pub fn cancel_order(id: Int) {
   claim session.revise_book called or toasts.show called
 
-  if not saves.may_decide() { return }
+  if not saves.may_write() { return }
   var next = copy session.shop
   if not next.cancel_order(id) {
     toasts.show(

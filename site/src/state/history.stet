@@ -15,13 +15,13 @@ pub fn record(before_a_decision: Shop) { @shops.record(before_a_decision) }
 pub fn clear() { @shops.clear() }
 
 pub fn undo_decision() {
-  if not saves.may_decide() { return }
+  if not saves.may_write() { return }
   var earlier = copy session.shop
   if @shops.undo(edit earlier) { go_to(earlier) }
 }
 
 pub fn redo_decision() {
-  if not saves.may_decide() { return }
+  if not saves.may_write() { return }
   var later = copy session.shop
   if @shops.redo(edit later) { go_to(later) }
 }

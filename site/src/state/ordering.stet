@@ -71,6 +71,7 @@ pub fn accept_anyway(shown: Quote) {
 }
 
 // `shown` is the quote that was on the page, which a click can reach just after it has lapsed.
+// The callers have caught up with other tabs, so a newer save has made it lapse too.
 fn accept(shown: Quote) {
   claim before foreman.take_order(order, trial) {
     @offer == :quoted(shown) and trial == shown.trial and order.due_day == shown.promise

@@ -1,4 +1,8 @@
 // The shop in the browser's storage, which all of its tabs share.
+//
+// Another tab may have saved a moment ago, and the browser be yet to say so. So whatever changes
+// the shop first asks `may_write`, as the decisions in foreman.stet do. Only what can go on from
+// any shop, as "+1 hour" can, calls `catch_up` instead.
 import format { Flat }
 import storage
 import widgets/toasts
@@ -29,6 +33,33 @@ var is_behind = false
 // This is the first Monday's shop if there's no save that can be read.
 pub fn saved_shop() -> Shop { @saved.value.shop.value }
 
+// Whether a save from here would erase nothing. If it would, this tab catches up in a moment, and
+// not under the code that's asking.
+pub fn may_write(tells_foreman: Bool = true) -> Bool {
+  @is_behind = stored_text() != @known_text
+  if @is_behind and tells_foreman {
+    toasts.show(
+      "Another tab had just changed the shop, so that wasn't kept. Have another look.",
+      kind: :warning,
+    )
+  }
+
+  not @is_behind
+}
+
+task catch_up_when_behind {
+  run while @is_behind
+
+  catch_up()
+}
+
+// Takes another tab's save at once, so the shop may be a different one when this returns.
+pub fn catch_up() {
+  @saved.read_again()
+  @known_text = stored_text()
+  @is_behind = false
+}
+
 pub fn write(next: Shop, is_decision: Bool) {
   var decisions = copy @saved.value.decisions
   if is_decision {
@@ -49,34 +80,4 @@ fn follow_other_tab() {
   // Undo would otherwise erase what was done in the other tab.
   history.clear()
   session.jump_to(saved_shop())
-}
-
-// Another tab may have saved a moment ago, and the browser be yet to say so.
-pub fn catch_up() {
-  @saved.read_again()
-  @known_text = stored_text()
-  @is_behind = false
-}
-
-// Whether a save from here would erase nothing. If it would, this tab catches up in a moment, and
-// not under the code that's asking.
-pub fn is_up_to_date() -> Bool {
-  @is_behind = stored_text() != @known_text
-  not @is_behind
-}
-
-task catch_up_when_behind {
-  run while @is_behind
-
-  catch_up()
-}
-
-// A decision is refused, with a message, if the shop that it was made about has been replaced.
-pub fn may_decide() -> Bool {
-  if is_up_to_date() { return true }
-  toasts.show(
-    "Another tab had just changed the shop, so that wasn't kept. Have another look.",
-    kind: :warning,
-  )
-  false
 }
