@@ -7,7 +7,7 @@ import ./rules/job { Job }
 import ./rules/placement { Refusal }
 import ./rules/quoting { Harm }
 import ./rules/shop { Lift, Limit, last_number, most_open_orders }
-import ./rules/warnings { Warning }
+import ./rules/warnings { Trapped }
 
 // The number that's painted on a tank.
 pub fn tag(id: Int) -> Text { "T{id + 1}" }
@@ -46,17 +46,23 @@ fn place(patch: Patch) -> Text {
   if hall.aisle.overlaps(patch) { "the aisle" } else { "the floor between bays" }
 }
 
-pub fn warning_lines(warning: Warning) -> List<Text> {
+pub fn warning_lines(warning: Trapped) -> List<Text> { trapped_lines("This shuts in", warning) }
+
+pub fn still_trapped_lines(still_trapped: Trapped) -> List<Text> {
+  trapped_lines("Still no way out for", still_trapped)
+}
+
+fn trapped_lines(phrase: Str, trapped: Trapped) -> List<Text> {
   var lines = List<Text>()
-  if not warning.now.is_empty() { lines.push("This shuts in {tags(warning.now)}.") }
-  if not warning.later.is_empty() {
-    lines.push("Once the welding is done, this shuts in {tags(warning.later)}.")
+  if not trapped.now.is_empty() { lines.push("{phrase} {tags(trapped.now)}.") }
+  if not trapped.later.is_empty() {
+    lines.push("Once the welding is done, {phrase.lower_ascii()} {tags(trapped.later)}.")
   }
 
   lines
 }
 
-expect warning_lines(Warning { now: [0, 1, 4], later: [2] })
+expect warning_lines(Trapped { now: [0, 1, 4], later: [2] })
   == ["This shuts in T1, T2 and T5.", "Once the welding is done, this shuts in T3."]
 
 pub fn upset_lines(upset: Upset, id: Int) -> List<Text> {

@@ -1,7 +1,5 @@
 // What the place that's being tried would mean, with the buttons to take it or leave it.
-import ../rules/placement { StillTrapped, Verdict }
-import ../rules/shop { Lift }
-import ../rules/warnings { Warning }
+import ../rules/placement { Placement, Verdict }
 import ../state/placing
 import ../state/session
 import ../words
@@ -16,11 +14,7 @@ pub view Proposal(id: Int, verdict: Verdict) {
   >
     <div class="verdict" role="status">
       match verdict {
-        :allowed(lift, warning, still_trapped) => <Outcome
-          lift={lift}
-          warning={warning}
-          still_trapped={still_trapped}
-        />
+        :allowed(allowed) => <Outcome allowed={allowed}/>
         :refused(refusal) => <h3>{words.refusal(refusal, id, session.shop.jobs[id])}</h3>
       }
     </div>
@@ -34,18 +28,14 @@ pub view Proposal(id: Int, verdict: Verdict) {
   </section>
 }
 
-view Outcome(lift: Lift, warning: Warning, still_trapped: StillTrapped) {
+view Outcome(allowed: Placement) {
+  lift = allowed.lift
   job = session.shop.jobs[lift.id]
 
   <h3>{words.lift(lift, job)}</h3>
-  for line in words.warning_lines(warning) { <p><strong>{line}</strong></p> }
-  if warning.count() == 0 { <p>"It shuts nobody in."</p> }
-  if not still_trapped.now.is_empty() {
-    <p>"Still no way out for {words.tags(still_trapped.now)}."</p>
-  }
-  if not still_trapped.later.is_empty() {
-    <p>"Once the welding is done, still no way out for {words.tags(still_trapped.later)}."</p>
-  }
+  for line in words.warning_lines(allowed.warning) { <p><strong>{line}</strong></p> }
+  if allowed.warning.count() == 0 { <p>"It shuts nobody in."</p> }
+  for line in words.still_trapped_lines(allowed.still_trapped) { <p>{line}</p> }
   if not lift.ships and not job.can_be_worked_at(lift.end()) {
     <p>"No work can be done on it there, so it will be parked for a week."</p>
   }

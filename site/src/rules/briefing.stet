@@ -3,12 +3,12 @@
 import ./driver
 import ./plans
 import ./shop { Lift, Shop }
-import ./warnings { Warning }
+import ./warnings { Trapped }
 
 // What a rescue undoes by moving a tank.
 pub data Upset { ends_parking: Bool = false, takes_from_crew: Bool = false }
 
-pub data Step { lift: Lift, warning: Warning, upset: Upset = Upset {} }
+pub data Step { lift: Lift, warning: Trapped, upset: Upset = Upset {} }
 
 // No parking has ended, and no tank is outside the bay where it had a crew, unless a step said so.
 pub spec fn hides_nothing(before: Shop, steps: [Step], after: Shop) -> Bool {
@@ -26,7 +26,8 @@ pub spec fn hides_nothing(before: Shop, steps: [Step], after: Shop) -> Bool {
 pub spec fn is_true(shop: Shop, steps: [Step]) -> Bool {
   lifts = steps.map(step => step.lift)
   plans.are_allowed(shop, lifts) and every i, step in steps {
-    step.warning.is_exact(
+    warnings.is_exact(
+      step.warning,
       shop.jobs,
       plans.floor_after(shop, lifts[..i]),
       plans.floor_after(shop, lifts[..i + 1]),
@@ -112,7 +113,8 @@ pub fn of(shop: Shop, lifts: [Lift]) -> List<Step> {
     invariant every j, step in steps {
       step.lift == lifts[j]
         and step.upset == due[j]
-        and step.warning.is_exact(
+        and warnings.is_exact(
+          step.warning,
           shop.jobs,
           plans.floor_after(shop, lifts[..j]),
           plans.floor_after(shop, lifts[..j + 1]),
@@ -156,7 +158,12 @@ spec fn is_true_at(shop: Shop, steps: [Step], i: Int) -> Bool {
   before = plans.floor_after(shop, lifts[..i])
   lifts[i].is_clear(shop.jobs, before)
     and (not lifts[i].ships or (i == steps.size - 1 and shop.jobs[lifts[i].id].stage == :finished))
-    and steps[i].warning.is_exact(shop.jobs, before, plans.floor_after(shop, lifts[..i + 1]))
+    and warnings.is_exact(
+      steps[i].warning,
+      shop.jobs,
+      before,
+      plans.floor_after(shop, lifts[..i + 1]),
+    )
 }
 
 // Hands the tanks that a rescue has moved back to the driver.

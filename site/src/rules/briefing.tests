@@ -6,20 +6,20 @@ fn two_tall_tanks() -> Shop {
   shop_of([(job_at(:finished), at(27, 0)), (job_at(:polishing), at(12, 12))])
 }
 
-fn into_the_doorway(shop: Shop, warning: Warning) -> Step {
+fn into_the_doorway(shop: Shop, warning: Trapped) -> Step {
   Step { lift: shop.lift_to(1, at(27, 7)) else panic("the doorway is free"), warning }
 }
 
 test "a lift holds only with the warning that's due" {
   shop = two_tall_tanks()
-  expect still_holds(shop, [into_the_doorway(shop, Warning { now: [0], later: [] })])
+  expect still_holds(shop, [into_the_doorway(shop, Trapped { now: [0], later: [] })])
   expect not still_holds(shop, [into_the_doorway(shop, warnings.nobody)])
-  expect not still_holds(shop, [into_the_doorway(shop, Warning { now: [], later: [0] })])
+  expect not still_holds(shop, [into_the_doorway(shop, Trapped { now: [], later: [0] })])
 }
 
 test "a lift no longer holds once it has been made, or a tank stands in its way" {
   var shop = two_tall_tanks()
-  step = into_the_doorway(shop, Warning { now: [0], later: [] })
+  step = into_the_doorway(shop, Trapped { now: [0], later: [] })
   expect shop.lift(each(step.lift, shop.lift_to(0, at(26, 6)) else panic("the aisle is free")))
   expect not still_holds(shop, [step])
 }

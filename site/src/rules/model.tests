@@ -3,7 +3,7 @@
 import random
 import ./geometry { Spot }
 import ./job { Job }
-import ./placement { Refusal }
+import ./placement { Placement, Refusal }
 import ./samples { at, job_at }
 import ./shop { Shop }
 import ./order
@@ -121,7 +121,8 @@ test "a warning names just the tanks that turn out to be shut in, once the lift 
     (shop, id) = (shop_with_shells(u64(seed)), seed % 8)
     spots = placement.landings(shop, id).filter(spot => spot.y <= 7 and not 8 < spot.x < 24)
     spot = spots.get(seed * 7 % max(spots.size, 1)) else continue
-    :allowed(lift, warning, still_trapped) = placement.assess(shop, id, spot) else continue
+    :allowed(Placement { lift, warning, still_trapped }) =
+      placement.assess(shop, id, spot) else continue
     var placed = copy shop
     expect placed.lift(lift)
     (before, doomed) = (trapped(shop), trapped_once_the_crews_are_done(copy shop))
@@ -149,7 +150,7 @@ test "past the east wall, a finished tank of any size ships from the truck alone
     for y in -20..=30 {
       verdict = placement.assess(shop, 0, at(x, y))
       if norths_on_the_truck.0 <= y <= norths_on_the_truck.1 {
-        expect verdict is :allowed(lift, _, _) and lift.ships
+        expect verdict is :allowed(Placement { lift, .. }) and lift.ships
       } else {
         expect verdict == :refused(:outside)
       }

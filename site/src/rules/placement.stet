@@ -5,23 +5,22 @@ import ./job { Job }
 import ./planner
 import ./shop { Lift, Shop }
 import ./traps { has_no_way_out }
-import ./warnings { Warning }
+import ./warnings { Trapped }
 
 pub type Refusal = already_there | outside | no_room | no_route
 
-// The jobs that a lift doesn't shut in, but leaves with no way out: at once, or else when the
-// shells in the welding bay have reached their full height.
-pub data StillTrapped { now: List<Int>, later: List<Int> }
+// What the card says of a place that's allowed. `warning` has the tanks that the lift shuts in, and
+// `still_trapped` those that would have been trapped anyway.
+pub data Placement { lift: Lift, warning: Trapped, still_trapped: Trapped }
 
-pub type Verdict = allowed(Lift, Warning, StillTrapped) | refused(Refusal)
+pub type Verdict = allowed(Placement) | refused(Refusal)
 
 // Whether any line of the card has this tank in it.
-spec fn Verdict.names(self, id: Int) -> Bool {
-  self is :allowed(_, warning, still_trapped)
-    and (warning.now.has(id)
-      or warning.later.has(id)
-      or still_trapped.now.has(id)
-      or still_trapped.later.has(id))
+spec fn Placement.names(self, id: Int) -> Bool {
+  @warning.now.has(id)
+    or @warning.later.has(id)
+    or @still_trapped.now.has(id)
+    or @still_trapped.later.has(id)
 }
 
 spec fn is_past_the_wall(job: Job, spot: Spot) -> Bool { spot.x + job.order.diameter > hall.width }
@@ -55,7 +54,7 @@ spec fn is_in_order(ids: [Int]) -> Bool {
 
 pub fn assess(shop: Shop, id: Int, spot: Spot) -> Verdict {
   claim match result {
-    :allowed(lift, _, _) => objection(shop, id, spot) is none
+    :allowed(Placement { lift, .. }) => objection(shop, id, spot) is none
       and shop.would_allow(lift)
       and lift.id == id
       and lift.ships == is_the_truck(shop.jobs[id], spot)
@@ -64,13 +63,13 @@ pub fn assess(shop: Shop, id: Int, spot: Spot) -> Verdict {
   }
 
   // Nothing that the shop would do is refused, unless it would move nothing.
-  claim if shop.can_set_down(id, spot) { result is :allowed(_, _, _) | :refused(:already_there) }
-  claim if result is :allowed(lift, warning, _) {
-    warning.is_exact(shop.jobs, shop.floor(), lift.outcome(shop.jobs, shop.floor()))
+  claim if shop.can_set_down(id, spot) { result is :allowed(_) | :refused(:already_there) }
+  claim if result is :allowed(Placement { lift, warning, .. }) {
+    warnings.is_exact(warning, shop.jobs, shop.floor(), lift.outcome(shop.jobs, shop.floor()))
   }
 
   // Each tank that the lift leaves trapped is named once, as shut in or as trapped already.
-  claim if result is :allowed(lift, warning, still_trapped) {
+  claim if result is :allowed(Placement { lift, warning, still_trapped }) {
     after = lift.outcome(shop.jobs, shop.floor())
     every other: Int {
       (warning.now.has(other) or still_trapped.now.has(other))
@@ -80,7 +79,7 @@ pub fn assess(shop: Shop, id: Int, spot: Spot) -> Verdict {
   }
 
   // The last line has each tank that's trapped once the welding is done, and is in no other line.
-  claim if result is :allowed(lift, warning, still_trapped) {
+  claim if result is :allowed(Placement { lift, warning, still_trapped }) {
     welded = warnings.grown(shop.jobs, lift.outcome(shop.jobs, shop.floor()))
     every other: Int {
       still_trapped.later.has(other)
@@ -92,7 +91,7 @@ pub fn assess(shop: Shop, id: Int, spot: Spot) -> Verdict {
     }
   }
 
-  claim if result is :allowed(_, _, still_trapped) {
+  claim if result is :allowed(Placement { still_trapped, .. }) {
     is_in_order(still_trapped.now) and is_in_order(still_trapped.later)
   }
 
@@ -109,13 +108,16 @@ pub fn assess(shop: Shop, id: Int, spot: Spot) -> Verdict {
   allow(shop, lift, warnings.for_placing(shop.jobs, shop.floor(), id, spot))
 }
 
-fn allow(shop: Shop, take lift: Lift, take warning: Warning) -> Verdict {
+fn allow(shop: Shop, take lift: Lift, take warning: Trapped) -> Verdict {
   before = shop.floor()
   after = lift.outcome(shop.jobs, before)
   now = traps.still_trapped(before, after)
+
+  // Growing frees nobody, so a tank that is trapped at once can turn up here too. The card
+  // names each tank only once, and has that one in an earlier line.
   later = traps.still_trapped(warnings.grown(shop.jobs, before), warnings.grown(shop.jobs, after))
     .filter(id => not (now.has(id) or warning.now.has(id)))
-  :allowed(lift, warning, StillTrapped { now, later })
+  :allowed(Placement { lift, warning, still_trapped: Trapped { now, later } })
 }
 
 fn assess_shipping(shop: Shop, id: Int) -> Verdict {
@@ -193,8 +195,8 @@ pub fn nobody_is_trapped_unwarned(
   require 0 <= victim < shop.jobs.size
   claim result
 
-  verdict = assess(shop, id, spot)
-  :allowed(lift, warning, _) = verdict else return proof_only(true)
+  :allowed(told) = assess(shop, id, spot) else return proof_only(true)
+  (lift, warning) = (told.lift, told.warning)
   spec placed = lift.outcome(shop.jobs, shop.floor())
   spec full_grown = warnings.grown(shop.jobs, placed)
   var later = copy shop
@@ -211,6 +213,6 @@ pub fn nobody_is_trapped_unwarned(
     not has_no_way_out(later.floor(), victim)
       or warning.now.has(victim)
       or warning.later.has(victim)
-      or (verdict.names(victim) and has_no_way_out(warnings.grown(shop.jobs, shop.floor()), victim))
+      or (told.names(victim) and has_no_way_out(warnings.grown(shop.jobs, shop.floor()), victim))
   )
 }

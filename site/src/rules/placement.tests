@@ -36,7 +36,7 @@ test "no tank ever loses its way out without a warning" (seed: u64, pick: u16) {
   before = shop.floor()
   id = Int(pick % 9)
   spots = landings(shop, id)
-  :allowed(lift, warning, _) =
+  :allowed(Placement { lift, warning, .. }) =
     assess(shop, id, spots.get(pick % max(spots.size, 1)) else return) else return
   expect shop.lift(lift)
   for other in shop.priority {
@@ -48,7 +48,7 @@ test "no tank ever loses its way out without a warning" (seed: u64, pick: u16) {
 
 test "a finished tank with a way out is shipped by a drop on the truck" {
   var shop = shop_of([(job_at(:finished), at(27, 0))])
-  :allowed(lift, warning, _) =
+  :allowed(Placement { lift, warning, .. }) =
     assess(shop, 0, at(each(28, 50), each(5, 7, 9))) else panic("it's clear")
   expect lift.ships and lift.meters() == 6 and warning.count() == 0
   expect shop.lift(lift) and shop.is_done()
@@ -60,8 +60,8 @@ test "a tank that ships leaves trapped just those that something else blocks" {
     (job_at(:finished), at(11, 0)), (job_at(:finished), at(12, 3)), (job_at(:finished), at(27, 7)),
   ])
   expect shop.priority.filter(id => traps.is_trapped(shop.floor(), id)) == [0, 1]
-  expect assess(shop, 2, at(32, 7)) is :allowed(_, _, still_trapped)
-    and still_trapped == StillTrapped { now: [0], later: [] }
+  expect assess(shop, 2, at(32, 7)) is :allowed(Placement { still_trapped, .. })
+    and still_trapped == Trapped { now: [0], later: [] }
 }
 
 test "a tall tank that's penned in its bay can only be set down inside it" {
@@ -70,7 +70,7 @@ test "a tall tank that's penned in its bay can only be set down inside it" {
 }
 
 fn harm_at(shop: Shop, id: Int, spot: Spot) -> Int? {
-  if assess(shop, id, spot) is :allowed(_, warning, _) { warning.count() } else { none }
+  if assess(shop, id, spot) is :allowed(Placement { warning, .. }) { warning.count() } else { none }
 }
 
 test "no other place in its bay would shut in fewer tanks than the suggested one" {

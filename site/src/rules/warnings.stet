@@ -4,15 +4,15 @@ import ./geometry { Spot }
 import ./job { Job }
 import ./traps { is_shut_in }
 
-// The jobs that would be shut in at once, and those that would be once the shells in the welding
-// bay have reached their full height. The tank that's placed can be one of them.
-pub data Warning { now: List<Int>, later: List<Int> }
+// Some jobs that would have no way out after a lift: at once, or else when the shells in the
+// welding bay have reached their full height. The tank that's lifted can be one of them.
+pub data Trapped { now: List<Int>, later: List<Int> }
 
-pub const nobody = Warning { now: [], later: [] }
+pub const nobody = Trapped { now: [], later: [] }
 
-pub fn Warning.count(self) -> Int { @now.size + @later.size }
+pub fn Trapped.count(self) -> Int { @now.size + @later.size }
 
-pub fn Warning.names_the_same(self, other: Warning) -> Bool {
+pub fn Trapped.names_the_same(self, other: Trapped) -> Bool {
   claim result == every id: Int {
     @now.has(id) == other.now.has(id) and @later.has(id) == other.later.has(id)
   }
@@ -24,22 +24,23 @@ fn has_the_same_ids(a: [Int], b: [Int]) -> Bool {
   a.all(id => b.has(id)) and b.all(id => a.has(id))
 }
 
-// Whether this is just the warning that's due, when the floor `before` becomes the floor `after`.
-pub spec fn Warning.is_exact(self, jobs: [Job], before: Floor, after: Floor) -> Bool {
-  (every id: Int { @now.has(id) == is_shut_in(before, after, id) }) and every id: Int {
-    @later.has(id) == (is_shut_in(grown(jobs, before), grown(jobs, after), id) and not @now.has(id))
+// A warning has just the jobs that are shut in when the floor `before` becomes the floor `after`.
+pub spec fn is_exact(warning: Trapped, jobs: [Job], before: Floor, after: Floor) -> Bool {
+  (every id: Int { warning.now.has(id) == is_shut_in(before, after, id) }) and every id: Int {
+    warning.later.has(id)
+      == (is_shut_in(grown(jobs, before), grown(jobs, after), id) and not warning.now.has(id))
   }
 }
 
-pub fn for_change(jobs: [Job], before: Floor, after: Floor) -> Warning {
-  claim result.is_exact(jobs, before, after)
+pub fn for_change(jobs: [Job], before: Floor, after: Floor) -> Trapped {
+  claim is_exact(result, jobs, before, after)
 
   now = traps.shut_in(before, after)
   once_grown = traps.shut_in(grown(jobs, before), grown(jobs, after))
-  Warning { now, later: once_grown.filter(other => not now.has(other)) }
+  Trapped { now, later: once_grown.filter(other => not now.has(other)) }
 }
 
-pub fn for_placing(jobs: [Job], floor: Floor, id: Int, spot: Spot) -> Warning {
+pub fn for_placing(jobs: [Job], floor: Floor, id: Int, spot: Spot) -> Trapped {
   for_change(jobs, floor, floor.with_tank(id, jobs[id].load().moved_to(spot)))
 }
 
@@ -67,7 +68,7 @@ pub proof fn leaving_shuts_nobody_in(jobs: [Job], floor: Floor, id: Int) {
   require jobs.size == floor.tanks.size and 0 <= id < jobs.size
 
   spec after = floor.with_tank(id, none)
-  claim nobody.is_exact(jobs, floor, after)
+  claim is_exact(nobody, jobs, floor, after)
 
   prove every other in 0..jobs.size {
     not is_shut_in(floor, after, other)

@@ -1,7 +1,7 @@
 // Routes and landing places, marked on the floor.
 import ../rules/exit { Exit }
 import ../rules/geometry { Spot }
-import ../rules/placement
+import ../rules/placement { Placement }
 import ../rules/shop { Lift }
 import ../state/placing
 import ../state/session
@@ -33,7 +33,7 @@ pub view Options() {
 
 pub view PlacementMarks(spot: Spot) {
   <g class={placing.tone}>
-    if placing.verdict is some(:allowed(lift, _, _)) { <Route lift={lift}/> }
+    if placing.verdict is some(:allowed(Placement { lift, .. })) { <Route lift={lift}/> }
     <Area class="landing" patch={spot.square(session.shop.jobs[session.selected].order.diameter)}/>
   </g>
 }

@@ -88,11 +88,11 @@ fn is_over_the_picture() -> Bool {
 
 fn let_go() {
   match placing.verdict else return {
-    :allowed(_, _, _) if not is_over_the_picture() => {
+    :allowed(_) if not is_over_the_picture() => {
       toasts.show("That drop was outside the picture, so nothing was moved.", kind: :warning)
       placing.cancel()
     }
-    :allowed(_, _, _) => placing.confirm_if_harmless()
+    :allowed(_) => placing.confirm_if_harmless()
     :refused(:already_there) => placing.cancel()
     :refused(refusal) => {
       toasts.show(

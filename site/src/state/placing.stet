@@ -3,7 +3,7 @@ import widgets/toasts
 import ../rules/briefing { Step }
 import ../rules/geometry { Spot }
 import ../rules/hall
-import ../rules/placement
+import ../rules/placement { Placement }
 import ../words
 import ./crane
 import ./foreman
@@ -13,7 +13,7 @@ pub live verdict = session.aim.map(spot => placement.assess(session.shop, sessio
 
 // The tanks that the placement would shut in.
 pub live threatened: List<Int> = match @verdict {
-  some(:allowed(_, warning, _)) => warning.now + warning.later
+  some(:allowed(Placement { warning, .. })) => warning.now + warning.later
   else => []
 }
 
@@ -53,7 +53,9 @@ pub fn confirm() {
         and placement.is_the_truck(session.shop.jobs[step.lift.id], spot))
   }
 
-  if @verdict is some(:allowed(lift, warning, _)) { foreman.place(Step { lift, warning }) }
+  if @verdict is some(:allowed(Placement { lift, warning, .. })) {
+    foreman.place(Step { lift, warning })
+  }
 }
 
 // Confirms from the picture, where the card may be out of sight. If the card has a warning or a
@@ -63,7 +65,7 @@ pub fn confirm_if_harmless() {
     step.warning.now.is_empty() and step.warning.later.is_empty()
   }
 
-  if @verdict is some(:allowed(_, warning, _)) and warning.count() == 0 {
+  if @verdict is some(:allowed(Placement { warning, .. })) and warning.count() == 0 {
     confirm()
   } else {
     Window.focus("placement")
