@@ -1,5 +1,5 @@
 // Whether the selected tank can reach the door, and the moves that would free it.
-import ../rules/briefing { Step }
+import ../rules/briefing { Move, Step }
 import ../rules/exit { Rescue }
 import ../rules/shop { Lift }
 import ../rules/warnings
@@ -49,17 +49,19 @@ view ShipButton(lift: Lift) {
 view Moves(id: Int, rescue: Rescue) {
   <p>"To free {words.tag(id)}:"</p>
   <ol>
-    for i, step in rescue.steps key i { <Move step={step}/> }
+    for i, move in rescue.moves key i { <ListedMove move={move}/> }
   </ol>
-  <button class="primary" on.click={foreman.make_moves(rescue.steps)}>
-    if rescue.steps.size == 1 { "Make this move" } else { "Make these {rescue.steps.size} moves" }
+  <button class="primary" on.click={foreman.make_moves(rescue.moves)}>
+    if rescue.moves.size == 1 { "Make this move" } else { "Make these {rescue.moves.size} moves" }
   </button>
 }
 
-view Move(step: Step) {
+view ListedMove(move: Move) {
+  step = move.step
+
   <li>
     <span>{words.lift(step.lift, session.shop.jobs[step.lift.id])}</span>
     for line in words.warning_lines(step.warning) { <p class="warning">{line}</p> }
-    for line in words.upset_lines(step.upset, step.lift.id) { <p class="upset">{line}</p> }
+    for line in words.upset_lines(move.upset, step.lift.id) { <p class="upset">{line}</p> }
   </li>
 }

@@ -54,7 +54,7 @@ test "a listed move that would shut another tank in says so" {
     shop = cluttered_shop(u64(seed), 12)
     for id in shop.priority {
       :trapped(rescue) = exit.of(shop, id) else continue
-      [victim] = rescue.steps[0].warning.now else continue
+      [victim] = rescue.moves[0].step.warning.now else continue
       tab = open_saved(json.encode(shop))
       select(tab, "T{id + 1}")
       expect tab.texts(css(".way-out li:first-child .warning"))[0] == "This shuts in T{victim + 1}."
@@ -130,12 +130,12 @@ test "every listed move is drawn with its whole warning, and the moves can be ma
 
   tab = open_saved(json.encode(shop))
   select(tab, "T{id + 1}")
-  for i, step in rescue.steps {
+  for i, move in rescue.moves {
     expect tab.texts(css(".way-out li:nth-child({i + 1}) .warning"))
-      == words.warning_lines(step.warning)
+      == words.warning_lines(move.step.warning)
   }
 
-  tab.click("Make these {rescue.steps.size} moves")
+  tab.click("Make these {rescue.moves.size} moves")
   expect tab.count(css(".way-out.is-good")) == 1
 }
 
@@ -145,7 +145,7 @@ fn rescue_where(is_wanted: fn(Step) -> Bool) -> (Shop, Int, Rescue) {
     shop = cluttered_shop(u64(seed), 12)
     for id in shop.priority {
       :trapped(rescue) = exit.of(shop, id) else continue
-      if rescue.steps[1..].any(is_wanted) { return (copy shop, id, copy rescue) }
+      if rescue.moves[1..].any(move => is_wanted(move.step)) { return (copy shop, id, copy rescue) }
     }
   }
 

@@ -5,19 +5,27 @@ import ./plans
 import ./shop { Lift, Shop }
 import ./warnings { Trapped }
 
+// A lift, and the tanks that it shuts in.
+pub data Step { lift: Lift, warning: Trapped }
+
 // What a rescue undoes by moving a tank.
 pub data Upset { ends_parking: Bool = false, takes_from_crew: Bool = false }
 
-pub data Step { lift: Lift, warning: Trapped, upset: Upset = Upset {} }
+// One of the moves that are listed to free a trapped tank.
+pub data Move { step: Step, upset: Upset }
 
-// No parking has ended, and no tank is outside the bay where it had a crew, unless a step said so.
-pub spec fn hides_nothing(before: Shop, steps: [Step], after: Shop) -> Bool {
+pub fn steps_of(moves: [Move]) -> List<Step> { moves.map(move => move.step) }
+
+pub fn lifts_of(moves: [Move]) -> List<Lift> { steps_of(moves).map(step => step.lift) }
+
+// No parking has ended, and no tank is outside the bay where it had a crew, unless a move said so.
+pub spec fn hides_nothing(before: Shop, moves: [Move], after: Shop) -> Bool {
   every id in 0..before.jobs.size {
     (if before.is_parked(id) and not after.is_parked(id) {
-      any step in steps { step.lift.id == id and step.upset.ends_parking }
+      any move in moves { move.step.lift.id == id and move.upset.ends_parking }
     })
       and if before.staffed().has(id) and not after.jobs[id].is_in_its_bay() {
-        any step in steps { step.lift.id == id and step.upset.takes_from_crew }
+        any move in moves { move.step.lift.id == id and move.upset.takes_from_crew }
       }
   }
 }
@@ -73,23 +81,27 @@ fn upsets(shop: Shop, lifts: [Lift]) -> List<Upset> {
   })
 }
 
-pub fn has_true_upsets(shop: Shop, steps: [Step]) -> Bool {
-  proved require is_true(shop, steps)
-  claim result == are_due(shop, steps.map(step => step.lift), steps.map(step => step.upset))
+pub fn has_true_upsets(shop: Shop, moves: [Move]) -> Bool {
+  proved require is_true(shop, steps_of(moves))
+  claim result == are_due(shop, lifts_of(moves), moves.map(move => move.upset))
 
   // Every tank that's moved has a first move, so nothing goes untold.
   claim if result {
-    every moved in steps {
-      (if shop.is_parked(moved.lift.id) {
-        any step in steps { step.lift.id == moved.lift.id and step.upset.ends_parking }
+    every moved in moves {
+      (if shop.is_parked(moved.step.lift.id) {
+        any move in moves {
+          move.step.lift.id == moved.step.lift.id and move.upset.ends_parking
+        }
       })
-        and if loses_its_crew(shop, steps.map(step => step.lift), moved.lift.id) {
-          any step in steps { step.lift.id == moved.lift.id and step.upset.takes_from_crew }
+        and if loses_its_crew(shop, lifts_of(moves), moved.step.lift.id) {
+          any move in moves {
+            move.step.lift.id == moved.step.lift.id and move.upset.takes_from_crew
+          }
         }
     }
   }
 
-  lifts = steps.map(step => step.lift)
+  lifts = lifts_of(moves)
   prove every lift in lifts {
     any first in 0..lifts.size { lifts[first].id == lift.id and is_first_move(lifts, first) }
   } by {
@@ -98,23 +110,23 @@ pub fn has_true_upsets(shop: Shop, steps: [Step]) -> Bool {
     }
   }
 
-  steps.map(step => step.upset) == upsets(shop, lifts)
+  moves.map(move => move.upset) == upsets(shop, lifts)
 }
 
-pub fn of(shop: Shop, lifts: [Lift]) -> List<Step> {
+pub fn of(shop: Shop, lifts: [Lift]) -> List<Move> {
   proved require plans.are_allowed(shop, lifts)
-  claim result.map(step => step.lift) == lifts and is_true(shop, result)
-  claim are_due(shop, lifts, result.map(step => step.upset))
+  claim lifts_of(result) == lifts and is_true(shop, steps_of(result))
+  claim are_due(shop, lifts, result.map(move => move.upset))
 
   due = upsets(shop, lifts)
-  var steps = List<Step>(), floor = shop.floor()
+  var moves = List<Move>(), floor = shop.floor()
   for i, lift in lifts {
-    invariant floor == plans.floor_after(shop, lifts[..i]) and steps.size == i
-    invariant every j, step in steps {
-      step.lift == lifts[j]
-        and step.upset == due[j]
+    invariant floor == plans.floor_after(shop, lifts[..i]) and moves.size == i
+    invariant every j, move in moves {
+      move.step.lift == lifts[j]
+        and move.upset == due[j]
         and warnings.is_exact(
-          step.warning,
+          move.step.warning,
           shop.jobs,
           plans.floor_after(shop, lifts[..j]),
           plans.floor_after(shop, lifts[..j + 1]),
@@ -123,11 +135,12 @@ pub fn of(shop: Shop, lifts: [Lift]) -> List<Step> {
 
     prove lifts[..i + 1][..i] == lifts[..i]
     after = lift.outcome(shop.jobs, floor)
-    steps.push(Step { lift, warning: warnings.for_change(shop.jobs, floor, after), upset: due[i] })
+    step = Step { lift, warning: warnings.for_change(shop.jobs, floor, after) }
+    moves.push(Move { step, upset: due[i] })
     floor = after
   }
 
-  steps
+  moves
 }
 
 pub fn still_holds(shop: Shop, steps: [Step]) -> Bool {

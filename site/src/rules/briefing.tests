@@ -26,10 +26,10 @@ test "a lift no longer holds once it has been made, or a tank stands in its way"
 
 test "a rescue's upsets no longer hold once its tank has been parked" {
   var shop = two_tall_tanks()
-  steps = of(shop, [into_the_doorway(shop, warnings.nobody).lift])
-  expect has_true_upsets(shop, steps)
+  moves = of(shop, [into_the_doorway(shop, warnings.nobody).lift])
+  expect has_true_upsets(shop, moves)
   shop.set_parked(1, true)
-  expect still_holds(shop, steps) and not has_true_upsets(shop, steps)
+  expect still_holds(shop, steps_of(moves)) and not has_true_upsets(shop, moves)
 }
 
 test "a tank can't be shipped unfinished, or twice" {

@@ -3,7 +3,7 @@ import ./samples { at, cluttered_shop, crowded_shop, gridlocked_shop, job_at, sh
 // Makes a rescue's moves, and returns how many tanks they shut in along the way.
 fn check_warnings(take shop: Shop, rescue: Rescue) -> Int {
   var total = 0
-  for step in rescue.steps {
+  for step in briefing.steps_of(rescue.moves) {
     free = shop.priority.filter(id => not traps.is_trapped(shop.floor(), id))
     expect shop.lift(step.lift)
     expect step.warning.now == free.filter(id => traps.is_trapped(shop.floor(), id))
@@ -32,7 +32,7 @@ test "a tank that's only beside the way out isn't listed" {
     (job_at(:finished, 2, 6), at(23, 7)),
   ])
   :trapped(rescue) = of(shop, 0) else panic("the third tank blocks the aisle")
-  expect rescue.steps.map(step => step.lift.id) == [2]
+  expect rescue.moves.map(move => move.step.lift.id) == [2]
 }
 
 // Whether the shop would take each tank to where its lift ends, by any route, and that frees `id`.
@@ -49,7 +49,7 @@ test "no move of a rescue could be left out" {
   shop = crowded_shop(u64(each(0..20)))
   for id in shop.priority {
     :trapped(rescue) = of(shop, id) else continue
-    lifts = rescue.steps.map(step => step.lift)
+    lifts = briefing.lifts_of(rescue.moves)
     expect would_free(shop, id, lifts)
     for i in 0..lifts.size { expect not would_free(shop, id, lifts[..i] + lifts[i + 1..]) }
   }
@@ -58,7 +58,7 @@ test "no move of a rescue could be left out" {
 test "a tank is freed though its blockers have to make room for each other" {
   (shop, id) = each((crowded_shop(149), 1), (gridlocked_shop(), 0))
   :trapped(rescue) = of(shop, id) else panic("no moves were found")
-  expect would_free(shop, id, rescue.steps.map(step => step.lift))
+  expect would_free(shop, id, briefing.lifts_of(rescue.moves))
 }
 
 // No claim says that moves are found, so this draws floors on which they're known to exist.
@@ -79,17 +79,17 @@ test "a rescue tells of each parking and crew that it upsets, once, and of no ot
     for id in shop.priority {
       :trapped(rescue) = of(shop, id) else continue
       var after = copy shop, seen = Set<Int>()
-      for step in rescue.steps { expect after.lift(step.lift) }
+      for step in briefing.steps_of(rescue.moves) { expect after.lift(step.lift) }
 
-      for step in rescue.steps {
-        moved = step.lift.id
+      for move in rescue.moves {
+        moved = move.step.lift.id
         (is_first, had_crew) = (not seen.has(moved), shop.staffed().has(moved))
         is_in_bay = after.jobs[moved].is_in_its_bay()
-        expect step.upset.ends_parking == (is_first and moved % 2 == 0)
-        expect step.upset.takes_from_crew == (is_first and had_crew and not is_in_bay)
+        expect move.upset.ends_parking == (is_first and moved % 2 == 0)
+        expect move.upset.takes_from_crew == (is_first and had_crew and not is_in_bay)
         seen.add(moved)
-        if step.upset.ends_parking { parkings += 1 }
-        if step.upset.takes_from_crew { crews += 1 }
+        if move.upset.ends_parking { parkings += 1 }
+        if move.upset.takes_from_crew { crews += 1 }
         if not is_first and moved % 2 == 0 { moved_again += 1 }
         if had_crew and is_in_bay { kept_in_bay += 1 }
       }

@@ -45,9 +45,9 @@ pub fn shop_of(placed: [(Job, Spot)]) -> Shop {
 pub fn after_the_two_moves() -> Shop {
   var shop = opening.shop()
   :trapped(rescue) = exit.of(shop, 0) else panic("T1 is trapped")
-  for step in rescue.steps {
-    _ = shop.lift(step.lift)
-    shop.set_parked(step.lift.id, false)
+  for move in rescue.moves {
+    _ = shop.lift(move.step.lift)
+    shop.set_parked(move.step.lift.id, false)
   }
 
   shop

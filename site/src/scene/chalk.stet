@@ -14,7 +14,7 @@ pub view ExitMarks(exit: Exit) {
     :clear(lift) => <Route class="is-good" lift={lift}/>
     :trapped(rescue) => {
       <Route class="is-bad" lift={rescue.way_out}/>
-      for i, step in rescue.steps key i { <NumberedMove number={i + 1} lift={step.lift}/> }
+      for i, move in rescue.moves key i { <NumberedMove number={i + 1} lift={move.step.lift}/> }
     }
     :outside | :stuck => {}
   }

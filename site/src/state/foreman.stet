@@ -1,6 +1,6 @@
 // What the foreman can do to the shop.
 import widgets/toasts
-import ../rules/briefing { Step }
+import ../rules/briefing { Move, Step }
 import ../rules/driver
 import ../rules/forecast
 import ../rules/news
@@ -13,20 +13,11 @@ import ./crane
 import ./saves
 import ./session
 
-// Makes the lifts that he agreed to, and then the change. A click can come just after the shop has
-// moved on, so nothing is done unless the steps that he saw are still true.
-fn decide(agreed: [Step], change: fn(edit Shop), is_rescue: Bool = false) {
-  // A button is never just dead.
-  claim session.decide called or toasts.show called
+// Makes a change, after any lifts that he has agreed to.
+fn decide(change: fn(edit Shop), agreed: [Step] = []) {
+  proved require briefing.is_true(session.shop, agreed)
 
-  if not saves.may_write() { return }
   before = copy session.shop
-  if not briefing.still_holds(before, agreed)
-      or (is_rescue and not briefing.has_true_upsets(before, agreed)) {
-    toasts.show("The floor has changed, so nothing was moved. Have another look.", kind: :warning)
-    return
-  }
-
   lifts = agreed.map(step => step.lift)
   var next = copy before
   driver.carry_out(edit next, lifts)
@@ -37,7 +28,13 @@ fn decide(agreed: [Step], change: fn(edit Shop), is_rescue: Bool = false) {
   clock.announce(happenings)
 }
 
-fn adjust(change: fn(edit Shop)) { decide([], change) }
+// Makes a change that lifts nothing.
+fn adjust(change: fn(edit Shop)) {
+  // A button is never just dead.
+  claim session.decide called or toasts.show called
+
+  if saves.may_write() { decide(change) }
+}
 
 pub fn set_priority(priority: List<Int>) { adjust(it => it.set_priority(copy priority)) }
 
@@ -96,17 +93,36 @@ pub fn cancel_order(id: Int) {
 }
 
 // A tank that's moved by a plan is handed back to the driver.
-pub fn make_moves(shown: [Step]) {
+pub fn make_moves(shown: [Move]) {
+  claim session.decide called or toasts.show called
   claim before session.decide(next, _) { briefing.hides_nothing(session.shop, shown, next) }
 
-  decide(shown, is_rescue: true, change: it => briefing.release_moved(edit it, shown))
+  if not saves.may_write() { return }
+  steps = briefing.steps_of(shown)
+  if briefing.still_holds(session.shop, steps) and briefing.has_true_upsets(session.shop, shown) {
+    decide(agreed: steps, change: it => briefing.release_moved(edit it, steps))
+  } else {
+    say_the_floor_has_changed()
+  }
 }
 
 // A tank that's put down outside its bay is parked, or the driver would take it straight back.
 pub fn place(shown: Step) {
+  claim session.decide called or toasts.show called
+
+  if not saves.may_write() { return }
   lift = shown.lift
-  decide(
-    [shown],
-    it => it.set_parked(lift.id, not lift.ships and not it.jobs[lift.id].is_in_its_bay()),
-  )
+  if briefing.still_holds(session.shop, [shown]) {
+    decide(
+      agreed: [shown],
+      change: it => it.set_parked(lift.id, not lift.ships and not it.jobs[lift.id].is_in_its_bay()),
+    )
+  } else {
+    say_the_floor_has_changed()
+  }
+}
+
+// A click can come just after the shop has moved on, when the card that he read is no longer true.
+fn say_the_floor_has_changed() {
+  toasts.show("The floor has changed, so nothing was moved. Have another look.", kind: :warning)
 }

@@ -14,7 +14,7 @@ live offer = Offer {
   is_parked: session.shop.is_parked(session.selected),
   aim: session.aim,
   moves: match session.selected_exit {
-    :trapped(rescue) => rescue.steps.map(step => (step.lift.id, step.lift.end()))
+    :trapped(rescue) => rescue.moves.map(move => (move.step.lift.id, move.step.lift.end()))
     else => []
   },
 }
