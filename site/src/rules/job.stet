@@ -25,22 +25,26 @@ pub type Job {
   pub readonly parked_until: Int = 0,
   pub readonly has_waiver: Bool = false,
 }
-  claim 0 <= @hours_done < max(@order.hours_for(@stage), 1)
-  claim if @place is :shipped(_) { @stage == :finished }
-  // By the time that a tank is finished, each repair has been inspected, and then water tested.
-  claim if @stage == :finished {
-    every i, stamp in @card {
-      if stamp.mark == :done(:repair) { is_retested_after(@card, i) }
-    }
-  }
+  // Repairs. These four keep SPEC.md's rule that a repaired weld always goes through inspection and
+  // water testing again before shipping.
+  //
   // A weld that has failed or leaked gets no other work until it has been repaired.
   claim if @stage != :repair {
     every i, stamp in @card {
       if stamp.mark is :weld_failed | :leaked { is_repaired_after(@card, i) }
     }
   }
+  // By the time that a tank is finished, each repair has been inspected, and then water tested.
+  claim if @stage == :finished {
+    every i, stamp in @card {
+      if stamp.mark == :done(:repair) { is_retested_after(@card, i) }
+    }
+  }
   claim if @stage == :finished { @weld == :sound }
-  claim ends_as_it_should(@card, @stage)
+  claim if @place is :shipped(_) { @stage == :finished }
+
+  // Waivers.
+  //
   // A tank with a waiver never waits for the water test, and isn't one that has to have it.
   claim if @has_waiver {
     @stage != :water_test and not rules_out_a_waiver(@stage, @weld, @card)
@@ -56,16 +60,21 @@ pub type Job {
         @card.last()?.mark == Mark.test_waived
           and every stamp in @card[old @card.size..] { stamp.mark != :done(:water_test) }
       } else {
-        old @stage == :water_test and was_done(@card, :water_test, 1)
+        old @stage == :water_test and was_just_done(@card, :water_test)
       }
     }
   }
+
+  // The record of the work.
+  //
   // The claims above read the card, so nothing may be taken off it, or be done without a stamp.
   claim every method { @carries_on_from(old self) }
   // Only a crew's work stamps a stage as done.
   claim every method except [work, advance, send_for_repair] {
     every stamp in @card[old @card.size..] { stamp.mark is not :done(_) }
   }
+  claim ends_as_it_should(@card, @stage)
+  claim 0 <= @hours_done < max(@order.hours_for(@stage), 1)
 
 pub Job is Json
 
@@ -91,14 +100,16 @@ fn is_done_after(card: [Stamp], position: Size, stage: Stage) -> Bool {
 // The last stages can only be reached in order, straight from an inspection.
 fn ends_as_it_should(card: [Stamp], stage: Stage) -> Bool {
   match stage {
-    :polishing => was_done(card, :inspection, 1)
-    :water_test => was_done(card, :inspection, 2) and was_done(card, :polishing, 1)
+    :polishing => was_just_done(card, :inspection)
+    :water_test =>
+      was_just_done(card, :inspection, stamps_since: 1) and was_just_done(card, :polishing)
     else => true
   }
 }
 
-fn was_done(card: [Stamp], stage: Stage, stamps_ago: Size) -> Bool {
-  card.get(card.size - stamps_ago)?.mark == Mark.done(stage)
+// Whether the card's last stamp, or the one with this many after it, says that the stage was done.
+fn was_just_done(card: [Stamp], stage: Stage, stamps_since: Size = 0) -> Bool {
+  card.get(card.size - 1 - stamps_since)?.mark == Mark.done(stage)
 }
 
 // A job in the yard, which may have had some work in the hours before the clock starts.
@@ -251,9 +262,8 @@ fn Job.advance(edit self, hour: Int) {
     @card.push(Stamp { mark: :done(@stage), hour })
     @stage = @stage.next
     @hours_done = 0
-    if @stage == :water_test and @has_waiver {
-      @card.push(Stamp { mark: :test_waived, hour })
-      @stage = :finished
+    if @has_waiver {
+      skip_test_if_due(edit @stage, edit @hours_done, edit @card, hour)
     }
   }
 }
@@ -300,11 +310,16 @@ pub fn Job.waive_test(edit self, hour: Int) {
 
   if not @can_waive_test() { return }
   @has_waiver = true
-  if @stage == :water_test {
-    @card.push(Stamp { mark: :test_waived, hour })
-    @stage = :finished
-    @hours_done = 0
-  }
+  skip_test_if_due(edit @stage, edit @hours_done, edit @card, hour)
+}
+
+// Finishes a tank that has a waiver, if it has come to its water test. Such a tank breaks Job's
+// claims until that's done, so this takes the fields, and can't be a method.
+fn skip_test_if_due(edit stage: Stage, edit hours_done: Int, edit card: List<Stamp>, hour: Int) {
+  if stage != :water_test { return }
+  card.push(Stamp { mark: :test_waived, hour })
+  stage = :finished
+  hours_done = 0
 }
 
 // A weld can be failed from when it's offered for inspection until the tank has left.
