@@ -4,7 +4,8 @@ import ./forecast
 import ./order { Order }
 import ./quoting { Request }
 import ./samples {
-  after_the_two_moves, at, cluttered_shop, crowded_shop, gridlocked_shop, job_at, order_of, shop_of,
+  after_the_two_moves, at, cluttered_shop, crowded_shop, gridlocked_shop, job_at, order_of,
+  played_out, shop_of,
 }
 
 fn next_moved(shop: Shop) -> List<Int> { next_lifts(shop).map(lift => lift.id) }
@@ -53,10 +54,7 @@ test "two lifts keep the crane busy for two hours" {
 
 test "left alone, the driver ships everything from a cluttered or crowded floor" (seed: u64) {
   set_time_limit(240s)
-  var shop = each(cluttered_shop(seed, 12), crowded_shop(seed))
-  while not shop.is_done() and shop.hour < 1000 { _ = run_an_hour(edit shop) }
-
-  expect shop.is_done()
+  expect played_out(each(cluttered_shop(seed, 12), crowded_shop(seed))).is_done()
 }
 
 test "the driver undoes a knot that has brought the shop to a halt" {
@@ -72,11 +70,7 @@ fn put_first(edit shop: Shop, id: Int) {
   shop.set_priority([id] + shop.priority.filter(other => other != id))
 }
 
-fn ships_everything(take shop: Shop) -> Bool {
-  for _ in 0..2000 { _ = run_an_hour(edit shop) }
-
-  shop.is_done()
-}
+fn ships_everything(shop: Shop) -> Bool { played_out(shop, last_hour: shop.hour + 2000).is_done() }
 
 test "a full book of large tanks, with the last put first each morning, never loses a date" {
   set_time_limit(600s)

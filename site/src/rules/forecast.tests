@@ -1,7 +1,7 @@
 import random
 import ./job { Job, Mark, Place }
 import ./opening
-import ./samples { at, cluttered_shop, gridlocked_shop, job_at, order_of, shop_of }
+import ./samples { at, cluttered_shop, gridlocked_shop, job_at, order_of, played_out, shop_of }
 
 test "a lone tank ships after the sum of its stages" {
   outlook = of(Shop([job_at(:rolling)]))[0]
@@ -42,6 +42,14 @@ test "a waiver saves the hours of the test, until an X-ray shows pores" {
   expect of(shop)[0].ships_at == 63 + 37
 }
 
+// By the `ending`, each order in the book has shipped at the hour that was forecast at the `start`.
+fn expect_as_forecast(start: Shop, ending: Shop) {
+  outlooks = of(start)
+  for id in start.priority {
+    expect outlooks[id].ships_at.map(hour => Place.shipped(hour)) == ending.jobs[id].place
+  }
+}
+
 test "with tests waived and welds failed at any time, every tank ships as forecast" {
   set_time_limit(240s)
   var shop = opening.shop(), dice = random.new(u64(each(0..30)))
@@ -53,11 +61,9 @@ test "with tests waived and welds failed at any time, every tank ships as foreca
     if dice.below(2) == 0 { shop.fail_weld(dice.below(12)) }
   }
 
-  outlooks = of(shop)
-  while not shop.is_done() and shop.hour < 1000 { _ = driver.run_an_hour(edit shop) }
-
-  for id, job in shop.jobs {
-    expect outlooks[id].ships_at.map(hour => Place.shipped(hour)) == job.place
+  ending = played_out(shop)
+  expect_as_forecast(shop, ending)
+  for job in ending.jobs {
     expect job.card.last()?.mark
       == if job.has_waiver { Mark.test_waived } else { :done(:water_test) }
   }
@@ -66,12 +72,7 @@ test "with tests waived and welds failed at any time, every tank ships as foreca
 test "if the foreman does nothing, every tank ships at the hour that was forecast" (seed: u64) {
   var shop = cluttered_shop(seed, 7)
   shop.set_parked(6, true)
-  outlooks = of(shop)
-  while not shop.is_done() and shop.hour < 1000 { _ = driver.run_an_hour(edit shop) }
-
-  for id, job in shop.jobs {
-    expect outlooks[id].ships_at.map(hour => Place.shipped(hour)) == job.place
-  }
+  expect_as_forecast(shop, played_out(shop))
 }
 
 test "a standstill ends at the very hour that each parking runs out" {
@@ -86,12 +87,7 @@ test "a standstill ends at the very hour that each parking runs out" {
 test "a gridlocked floor has all its dates, and they come true, with a tank parked or not" {
   var shop = gridlocked_shop()
   shop.set_parked(0, each(false, true))
-  outlooks = of(shop)
-  while not shop.is_done() and shop.hour < 1000 { _ = driver.run_an_hour(edit shop) }
-
-  for id, job in shop.jobs {
-    expect outlooks[id].ships_at.map(hour => Place.shipped(hour)) == job.place
-  }
+  expect_as_forecast(shop, played_out(shop))
 }
 
 test "orders of any size, taken and cancelled at any time, ship as forecast" {
@@ -107,10 +103,5 @@ test "orders of any size, taken and cancelled at any time, ship as forecast" {
     shop.take_order(order, dice.below(shop.priority.size + 1))
   }
 
-  outlooks = of(shop)
-  while not shop.is_done() and shop.hour < 1000 { _ = driver.run_an_hour(edit shop) }
-
-  for id in shop.priority {
-    expect outlooks[id].ships_at.map(hour => Place.shipped(hour)) == shop.jobs[id].place
-  }
+  expect_as_forecast(shop, played_out(shop))
 }

@@ -2,7 +2,7 @@ import random
 import ./calendar
 import ./driver
 import ./opening
-import ./samples { after_the_two_moves, job_at, order_of }
+import ./samples { after_the_two_moves, job_at, order_of, played_out }
 
 // The position, the ship date, the promise and each harm, as the ticket's cases give them.
 fn summary(shop: Shop, request: Request) -> (Int, Text, Text, List<(Int, Int, Int)>) {
@@ -62,9 +62,9 @@ test "a place is no good if it leaves any order with no date, apart from a cance
 // The day on which each job really ships, if the driver is left to it and no new flaw turns up.
 fn days_shipped(take shop: Shop) -> List<Int> {
   shop.forget_hidden_flaws()
-  while not shop.is_done() { _ = driver.run_an_hour(edit shop) }
-
-  shop.jobs.map(job => if job.place is :shipped(hour) { hour / 8 } else { -1 })
+  ending = played_out(shop)
+  expect ending.is_done()
+  ending.jobs.map(job => if job.place is :shipped(hour) { hour / 8 } else { -1 })
 }
 
 // The ticket's words, step by step, with every place played out. It gives the position, the ship

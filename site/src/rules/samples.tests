@@ -41,6 +41,13 @@ pub fn shop_of(placed: [(Job, Spot)]) -> Shop {
   shop
 }
 
+// Leaves the driver to it until every order has gone, or until `last_hour` if he gets stuck.
+pub fn played_out(take shop: Shop, last_hour: Int = 1000) -> Shop {
+  while not shop.is_done() and shop.hour < last_hour { _ = driver.run_an_hour(edit shop) }
+
+  shop
+}
+
 // The first Monday, once the listed moves have freed T1.
 pub fn after_the_two_moves() -> Shop {
   var shop = opening.shop()

@@ -1,9 +1,8 @@
 import json
 import test_tabs { BrowserTab, css, open_tab, wait }
-import ../rules/driver
 import ../rules/exit { Exit }
 import ../rules/opening
-import ../rules/samples { after_the_two_moves }
+import ../rules/samples { after_the_two_moves, played_out }
 import ../steps {
   ask_for_quote, cancel_order, open_after_the_two_moves, open_saved, order_line, pass_hours, quote,
   rows, score, waive_test, wanted_by,
@@ -217,10 +216,7 @@ test "a full book takes no more, until an order ships and gives up its row" {
 
 test "an order that's taken when all the others have shipped goes through every stage" {
   set_time_limit(240s)
-  var shop = after_the_two_moves()
-  while not shop.is_done() { _ = driver.run_an_hour(edit shop) }
-
-  tab = open_saved(json.encode(shop))
+  tab = open_saved(json.encode(played_out(after_the_two_moves())))
   tab.set_frame_rate(4)
   expect tab.is_visible("Thu 11 Feb, 14:00") and tab.is_disabled("Run")
   order(tab, 2, 3)
