@@ -1,10 +1,8 @@
 import json
 import test_tabs { css, open_tab }
-import ../rules/exit { Exit }
-import ../rules/forecast { Outlook }
-import ../rules/quoting { Quote }
 import ../rules/samples { full_book, long_game }
 import ../state/findings { Findings }
+import ../state/stand_ins { StandIn }
 import ../steps {
   open_after_the_two_moves, open_saved, order_line, pass_hours, raise, rows, score, select,
   waive_test,
@@ -57,22 +55,8 @@ test "dates slip while the driver is off and a tank waits for him" {
   expect order_line(tab, "T11") == ["In the yard", "Wed 20 Jan", "On time"]
 }
 
-// No floor is known on which the driver gives up, so this takes one order's date away.
-type Undated { id: Int }
-
-Undated is Findings {
-  fn outlooks(self, found: [Outlook]) -> List<Outlook> {
-    var outlooks = found.list()
-    outlooks[@id].ships_at = none
-    outlooks
-  }
-
-  fn way_out(self, found: Exit) -> Exit { found }
-  fn quote(self, found: Quote?) -> Quote? { found }
-}
-
 test "an order with no date is stuck, and isn't counted as on time"
-    with Findings = Undated { id: 4 } {
+    with Findings = StandIn.no_date(4) {
   tab = open_tab("/")
 
   // T5 is otherwise one of the three that are on time.

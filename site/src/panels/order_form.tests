@@ -1,10 +1,9 @@
 import json
 import test_tabs { BrowserTab, css, open_tab, wait }
-import ../rules/exit { Exit }
-import ../rules/forecast { Outlook }
 import ../rules/samples { after_the_two_moves, full_book, job_at }
 import ../rules/shop { Shop }
 import ../state/findings { Findings }
+import ../state/stand_ins { StandIn }
 import ../steps { ask_for_quote, open_after_the_two_moves, open_saved, quote, rows, wanted_by }
 
 with test_tabs
@@ -127,16 +126,7 @@ test "at either limit, the form says why it can't take an order" {
   expect tab.texts(css(".new-order :is(p, label, button)")) == [reason, "Close"]
 }
 
-// No floor is known on which the driver gives up, so this takes the quote away.
-type NoPlace {}
-
-NoPlace is Findings {
-  fn outlooks(self, found: [Outlook]) -> List<Outlook> { found.list() }
-  fn way_out(self, found: Exit) -> Exit { found }
-  fn quote(self, _found: Quote?) -> Quote? { none }
-}
-
-test "if no place leaves every order a date, nothing is offered" with Findings = NoPlace {} {
+test "if no place leaves every order a date, nothing is offered" with Findings = StandIn.no_quote {
   set_time_limit(240s)
   tab = open_tab("/")
   ask_for_quote(tab, 3, 6)

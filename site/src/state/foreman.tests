@@ -1,27 +1,15 @@
 import test_tabs { css, open_tab }
-import ../rules/exit { Exit }
-import ../rules/forecast { Outlook }
 import ../rules/opening
-import ../rules/quoting { Quote }
 import ../steps { is_standing_at, order_line }
 import ./findings { Findings }
+import ./stand_ins { StandIn }
 
 with test_tabs
 
 const too_late = "The floor has changed, so nothing was moved. Have another look."
 
-// A test's click always waits for the page to be drawn. To make one late, this keeps the card as it
-// was drawn for T1 in an earlier shop.
-type StaleCard { drawn_for: Shop }
-
-StaleCard is Findings {
-  fn outlooks(self, found: [Outlook]) -> List<Outlook> { found.list() }
-  fn way_out(self, _found: Exit) -> Exit { exit.of(@drawn_for, 0) }
-  fn quote(self, found: Quote?) -> Quote? { found }
-}
-
 test "moves that are asked for again move nothing, and the page says why"
-    with Findings = StaleCard { drawn_for: opening.shop() } {
+    with Findings = StandIn.stale_card(opening.shop()) {
   tab = open_tab("/")
   tab.click("Make these 2 moves")
   expect not tab.is_visible(too_late)
@@ -43,7 +31,7 @@ fn before_t2_was_parked() -> Shop {
 }
 
 test "a late click doesn't end a parking that its card didn't speak of"
-    with Findings = StaleCard { drawn_for: before_t2_was_parked() } {
+    with Findings = StandIn.stale_card(before_t2_was_parked()) {
   tab = open_tab("/")
   expect tab.texts(css(".upset")) == ["This ends T3's parking."]
   tab.click("Make these 2 moves")

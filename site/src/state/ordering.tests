@@ -1,12 +1,12 @@
 import json
 import test_tabs { BrowserTab, css, open_tab, wait }
-import ../rules/exit { Exit }
 import ../rules/opening
 import ../rules/samples { after_the_two_moves, played_out }
 import ../steps {
   ask_for_quote, cancel_order, open_after_the_two_moves, open_saved, order_line, pass_hours, quote,
   rows, score, waive_test, wanted_by,
 }
+import ./stand_ins { StandIn }
 
 with test_tabs
 
@@ -128,21 +128,8 @@ test "orders can still be taken when the browser has no room to save them" {
   expect rows(tab)[11..] == ["T12", "T13", "T14"]
 }
 
-// Leaves a quote's harms out.
-type Flattering {}
-
-Flattering is Findings {
-  fn outlooks(self, found: [Outlook]) -> List<Outlook> { found.list() }
-  fn way_out(self, found: Exit) -> Exit { found }
-
-  fn quote(self, found: Quote?) -> Quote? {
-    var changed = try copy found
-    changed.trial.harms = []
-    changed
-  }
-}
-
-test "a quote that the forecast doesn't bear out isn't accepted" with Findings = Flattering {} {
+test "a quote that the forecast doesn't bear out isn't accepted"
+    with Findings = StandIn.quote_without_its_harms {
   set_time_limit(240s)
   tab = open_after_the_two_moves()
   ask_for_quote(tab, 3, 6, "2027-01-25")
