@@ -17,8 +17,7 @@ fn play_to_the_end(tab: BrowserTab, fails_bad_welds: Bool) {
 
 test "a foreman who frees the trap, fails bad welds and hurries two orders keeps every promise" {
   set_time_limit(240s)
-  tab = open_tab("/")
-  tab.click("Make these 2 moves")
+  tab = open_after_the_two_moves()
   raise(tab, "T4", 2)
   raise(tab, "T11", 3)
   play_to_the_end(tab, true)

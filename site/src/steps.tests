@@ -2,8 +2,8 @@
 import test_tabs { BrowserTab, css, open_blank_tab, open_tab, wait }
 
 // Opens the page in a browser that has this text as its saved shop.
-pub fn open_saved(text: Str) -> BrowserTab {
-  tab = open_blank_tab()
+pub fn open_saved(text: Str, browser: Str = "tab") -> BrowserTab {
+  tab = open_blank_tab(browser: browser)
   tab.store(:local, "shop", text)
   tab.visit("/")
   tab
@@ -48,7 +48,7 @@ pub fn is_standing_at(tab: BrowserTab, tag: Str, x: Int, y: Int) -> Bool {
 // What the card says of the placement that's being tried.
 pub fn verdict(tab: BrowserTab) -> List<Text> { tab.texts(css(".verdict > *")) }
 
-// Where the ticket's cases about new orders begin.
+// Opens the page on the first Monday, and makes the listed moves that free T1.
 pub fn open_after_the_two_moves() -> BrowserTab {
   tab = open_tab("/")
   tab.click("Make these 2 moves")

@@ -64,8 +64,7 @@ test "an order can be put first from its card" {
   tab = open_tab("/")
   select(tab, "T3")
   tab.click("Put it first")
-  expect tab.texts(css(".order b"))[..4] == ["T3", "T1", "T2", "T4"]
-    and tab.is_disabled("Put it first")
+  expect rows(tab)[..4] == ["T3", "T1", "T2", "T4"] and tab.is_disabled("Put it first")
 }
 
 test "a cancelled order leaves the book, the yard and the score, until it's undone" {

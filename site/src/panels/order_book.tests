@@ -16,14 +16,14 @@ test "the trapped order, promised for Tuesday, waits out its blockers' week" {
   expect tab.texts(css(".order .status"))[..8]
     == ["Trapped", "Parked", "Trapped", "Trapped", "Trapped", "In work", "In work", "In the yard"]
   expect tab.count(css(".order .lateness", text: "On time")) == 3
-  expect tab.texts(css(".score")) == ["3 of 12 on time"]
+  expect score(tab) == "3 of 12 on time"
 }
 
 test "an order that's put first waits for nobody" {
   tab = open_tab("/")
   expect order_line(tab, "T11") == ["In the yard", "Fri 5 Feb", "6 days late"]
   raise(tab, "T11", 10)
-  expect tab.texts(css(".order b"))[..3] == ["T11", "T1", "T2"]
+  expect rows(tab)[..3] == ["T11", "T1", "T2"]
 
   // It needs 6 + 18 + 6 + 8 + 10 hours, which is six whole days.
   expect order_line(tab, "T11") == ["In the yard", "Tue 19 Jan", "On time"]
@@ -61,7 +61,7 @@ test "an order with no date is stuck, and isn't counted as on time"
 
   // T5 is otherwise one of the three that are on time.
   expect order_line(tab, "T5") == ["Trapped", "No date", "Stuck"]
-  expect tab.texts(css(".score")) == ["2 of 12 on time"]
+  expect score(tab) == "2 of 12 on time"
   select(tab, "T5")
   expect tab.texts(css(".job-card dd"))[1..] == ["No date", "Stuck"]
   expect tab.count(css(".lateness.danger", text: "Stuck")) == 2

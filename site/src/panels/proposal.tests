@@ -26,10 +26,8 @@ test "a tank that's in its bay gets no suggestion" {
 }
 
 test "a placement by the arrow keys names and marks the tanks that it would shut in" {
-  tab = open_tab("/")
-  tab.click("Make these 2 moves")
-  tab.focus("T2 on the floor plan")
-  for key in List.filled(6, "up") + List.filled(15, "right") { tab.press(key) }
+  tab = open_after_the_two_moves()
+  nudge(tab, "T2", 15, -6)
 
   // T6 is 4 m tall so far, so for now it can still pass over T2's 6 m.
   expect verdict(tab) == [
@@ -90,9 +88,7 @@ test "in a small window, Enter on a tag brings the warning into sight before any
   tab = open_tab("/")
   tab.resize(900, 500)
   tab.click("Make these 2 moves")
-  tab.focus("T2 on the floor plan")
-  for key in List.filled(6, "up") + List.filled(15, "right") { tab.press(key) }
-
+  nudge(tab, "T2", 15, -6)
   expect tab.bounding_box(css(".verdict")).y > 500.0
   tab.press("enter")
   expect is_standing_at(tab, "T2", 12, 13)
@@ -112,11 +108,8 @@ test "a move by the arrow keys that shuts nobody in takes one Enter" {
 
 test "the arrow keys find the truck only where the tank's middle is level with the door" {
   refusal = "A tank leaves only when it's finished, and only by the door."
-  tab = open_tab("/")
-  tab.click("Make these 2 moves")
-  tab.focus("T1 on the floor plan")
-  for _ in 0..3 { tab.press("right") }
-
+  tab = open_after_the_two_moves()
+  nudge(tab, "T1", 3, 0)
   for y in 0..=10 {
     expect tab.count(css(".landing[x='27'][y='{y}']")) == 1
     expect verdict(tab)[0] == if 4 <= y <= 9 { "Lift T1 to the truck, 8 m" } else { refusal }

@@ -11,6 +11,14 @@ fn open_wide() -> BrowserTab {
   tab
 }
 
+// This waits for the crane to play the moves, so that each tank is drawn where it stands.
+fn open_wide_after_the_two_moves() -> BrowserTab {
+  tab = open_wide()
+  tab.click("Make these 2 moves")
+  wait(6s)
+  tab
+}
+
 // Takes a tank of this height by its top, and carries its middle from one point to another.
 fn carry(tab: BrowserTab, height: F64, from: (F64, F64), to: (F64, F64)) {
   start = Point { x: from.0, y: from.1 }.pixel(height)
@@ -51,9 +59,7 @@ test "a drop that's refused moves nothing, and says why" {
 }
 
 test "a drop that would shut a tank in has to be confirmed, and a drop on the truck ships" {
-  tab = open_wide()
-  tab.click("Make these 2 moves")
-  wait(6s)
+  tab = open_wide_after_the_two_moves()
   carry(tab, 7.0, (26.0, 2.0), (28.0, 8.0))
   tab.pointer_up()
   expect verdict(tab)[1] == "This shuts in T2, T3, T4, T5 and T6."
@@ -67,9 +73,7 @@ test "a drop that would shut a tank in has to be confirmed, and a drop on the tr
 }
 
 test "a drop needs no confirming for a tank that would have been trapped anyway" {
-  tab = open_wide()
-  tab.click("Make these 2 moves")
-  wait(6s)
+  tab = open_wide_after_the_two_moves()
   carry(tab, 6.0, (13.5, 14.5), (3.5, 7.5))
   tab.pointer_up()
   tab.click("Lift it anyway")
@@ -109,9 +113,7 @@ test "a drag lands in the same place when the picture is zoomed in" {
 }
 
 test "a finished tank that's dropped in the yard stays, and one that's dropped on the truck ships" {
-  tab = open_wide()
-  tab.click("Make these 2 moves")
-  wait(6s)
+  tab = open_wide_after_the_two_moves()
 
   // This is beside T12's plates.
   carry(tab, 7.0, (26.0, 2.0), (36.4, 14.4))
@@ -158,10 +160,8 @@ test "a tank that's dragged before its lift has been played doesn't land anywher
 const out_of_view = "That drop was outside the picture, so nothing was moved."
 
 test "a tank that's dropped on the order book stays with its crew, though the picture is zoomed in" {
-  tab = open_wide()
+  tab = open_wide_after_the_two_moves()
   tab.resize(1440, 900)
-  tab.click("Make these 2 moves")
-  wait(6s)
   tab.click("Zoom in")
   wait(1s)
   book = rows(tab)

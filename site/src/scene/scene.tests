@@ -1,5 +1,5 @@
 import json
-import test_tabs { css, open_blank_tab, open_tab, wait }
+import test_tabs { css, open_tab, wait }
 import ../rules/samples { at, full_book, job_at, shop_of }
 import ../steps { open_saved, order_line, select }
 import ./camera { Point }
@@ -20,9 +20,7 @@ test "halfway through its water test, a 5 m tank is drawn with 2.5 m of water" {
   var shop = shop_of([(job_at(:water_test, height: 5), at(27, 0))])
   for _ in 0..5 { shop.work_an_hour() }
 
-  tab = open_blank_tab()
-  tab.store(:local, "shop", json.encode(shop))
-  tab.visit("/")
+  tab = open_saved(json.encode(shop))
   expect (tab.attribute(css(".water"), "d") else "").contains(" {-2.5 * camera.up}a")
 }
 

@@ -1,6 +1,6 @@
 import test_tabs { css, open_tab }
 import ../rules/opening
-import ../steps { is_standing_at, order_line }
+import ../steps { is_standing_at, open_after_the_two_moves, order_line }
 import ./findings { Findings }
 import ./stand_ins { StandIn }
 
@@ -10,8 +10,7 @@ const too_late = "The floor has changed, so nothing was moved. Have another look
 
 test "moves that are asked for again move nothing, and the page says why"
     with Findings = StandIn.stale_card(opening.shop()) {
-  tab = open_tab("/")
-  tab.click("Make these 2 moves")
+  tab = open_after_the_two_moves()
   expect not tab.is_visible(too_late)
   saved = tab.stored(:local, "shop")
   tab.click("Make these 2 moves")

@@ -1,10 +1,10 @@
 import json
-import test_tabs { css, open_blank_tab, open_tab, wait }
+import test_tabs { css, open_tab, wait }
 import ../rules/driver
 import ../rules/opening
 import ../rules/samples { at, job_at, shop_of }
 import ../rules/shop { Shop }
-import ../steps { is_standing_at, open_saved, order_line, pass_hours }
+import ../steps { is_standing_at, open_after_the_two_moves, open_saved, order_line, pass_hours }
 
 with test_tabs
 
@@ -23,8 +23,7 @@ test "Undo goes back to before the last decision, clock and all, and Redo return
 }
 
 test "the shop outlasts a reload, until the foreman starts over" {
-  tab = open_tab("/")
-  tab.click("Make these 2 moves")
+  tab = open_after_the_two_moves()
   pass_hours(tab, 1)
   tab.click("Start over")
   tab.press("escape")
@@ -53,9 +52,7 @@ test "a saved shop whose tanks overlap isn't opened" {
   pass_hours(tab, 1)
   text = tab.stored(:local, "shop") else ""
   (x, time) = each((20, "09:00"), (26, "08:00"))
-  other = open_blank_tab(browser: "other")
-  other.store(:local, "shop", text.replace(`"x":25,"y":8`, `"x":` + "{x}" + `,"y":8`))
-  other.visit("/")
+  other = open_saved(text.replace(`"x":25,"y":8`, `"x":` + "{x}" + `,"y":8`), browser: "other")
   expect other.is_visible("Mon 11 Jan, {time}")
 }
 
@@ -108,8 +105,7 @@ test "a saved shop at every limit at once is opened, and goes on" {
 }
 
 test "if another tab saves a shop without the selected tank, the first one is selected" {
-  tab = open_tab("/")
-  tab.click("Make these 2 moves")
+  tab = open_after_the_two_moves()
   steps.select(tab, "T12")
   tab.store(:local, "shop", json.encode(shop_of([(job_at(:finished), at(0, 0))])))
   expect tab.texts(css(".job-card h2")) == ["T1 Cantina Prova"] and tab.count(css(".tank")) == 1
@@ -140,9 +136,7 @@ test "the page shows the saved shop, or else says that it can't" {
   for sample in 0..8 {
     place = digits[sample * digits.size / 8]
     changed = "{text[..place]}9{text[place + 1..]}"
-    tab = open_blank_tab(browser: "number {sample}")
-    tab.store(:local, "shop", changed)
-    tab.visit("/")
+    tab = open_saved(changed, browser: "number {sample}")
     is_shown = tab.is_visible("Mon 11 Jan, 09:00")
     expect tab.count(css(".unread")) == if is_shown { 0 } else { 1 }
     if not is_shown { spoiled += 1 }
