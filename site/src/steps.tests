@@ -45,6 +45,9 @@ pub fn is_standing_at(tab: BrowserTab, tag: Str, x: Int, y: Int) -> Bool {
   tab.count(css("[data-cradle={tag}][x='{x}'][y='{y}']")) == 1
 }
 
+// The date that the selected order is promised for.
+pub fn promise(tab: BrowserTab) -> Text { tab.texts(css(".job-card dd"))[0] }
+
 // What the card says of the placement that's being tried.
 pub fn verdict(tab: BrowserTab) -> List<Text> { tab.texts(css(".verdict > *")) }
 
@@ -72,6 +75,7 @@ pub fn waive_test(tab: BrowserTab, tag: Str) {
 }
 
 pub const wanted_by = "Wanted by (optional)"
+pub const quote_out_of_date = "That quote is out of date, so no order was taken. Have another look."
 
 // Opens the form, fills it in, and waits for the quote.
 pub fn ask_for_quote(tab: BrowserTab, width: Int, height: Int, wanted: Str = "") {
@@ -82,6 +86,11 @@ pub fn ask_for_quote(tab: BrowserTab, width: Int, height: Int, wanted: Str = "")
   tab.type("Height", "{height} m")
   if not wanted.is_empty() { tab.type(wanted_by, wanted) }
   wait(50ms)
+}
+
+pub fn accept_order(tab: BrowserTab, width: Int, height: Int) {
+  ask_for_quote(tab, width, height)
+  tab.click("Accept it")
 }
 
 // All that the quote says, apart from its headings.

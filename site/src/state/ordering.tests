@@ -3,26 +3,17 @@ import test_tabs { BrowserTab, css, open_tab, wait }
 import ../rules/opening
 import ../rules/samples { after_the_two_moves, played_out }
 import ../steps {
-  ask_for_quote, cancel_order, open_after_the_two_moves, open_saved, order_line, pass_hours, quote,
-  rows, score, waive_test, wanted_by,
+  accept_order, ask_for_quote, cancel_order, open_after_the_two_moves, open_saved, order_line,
+  pass_hours, promise, quote, quote_out_of_date, rows, score, select, waive_test, wanted_by,
 }
 import ./stand_ins { StandIn }
 
 with test_tabs
 
-const too_late = "That quote is out of date, so no order was taken. Have another look."
-
-fn order(tab: BrowserTab, width: Int, height: Int) {
-  ask_for_quote(tab, width, height)
-  tab.click("Accept it")
-}
-
-fn promise(tab: BrowserTab) -> Text { tab.texts(css(".job-card dd"))[0] }
-
 test "an accepted order is selected, is one step of Undo, and lasts until the foreman starts over" {
   set_time_limit(240s)
   tab = open_after_the_two_moves()
-  order(tab, 3, 6)
+  accept_order(tab, 3, 6)
   expect rows(tab).last() == "T13"
     and tab.texts(css(".is-selected .name")) == ["T13 Oleificio Marano"]
   expect order_line(tab, "T13") == ["In the yard", "Fri 5 Feb", "On time"]
@@ -34,7 +25,7 @@ test "an accepted order is selected, is one step of Undo, and lasts until the fo
   tab.click("Redo")
   tab.reload()
   expect order_line(tab, "T13") == ["In the yard", "Fri 5 Feb", "On time"]
-  steps.select(tab, "T13")
+  select(tab, "T13")
   tab.click("Start over")
   tab.click("Go back")
   expect rows(tab).size == 12 and score(tab) == "3 of 12 on time"
@@ -77,53 +68,17 @@ test "a quote allows for a waiver" {
 test "a new order whose test is waived ships sooner, and keeps its promise" {
   set_time_limit(240s)
   tab = open_after_the_two_moves()
-  order(tab, 3, 6)
+  accept_order(tab, 3, 6)
   expect tab.texts(css(".job-card dd")) == ["Fri 5 Feb", "Fri 5 Feb", "On time"]
   waive_test(tab, "T13")
   expect tab.texts(css(".job-card dd")) == ["Fri 5 Feb", "Thu 4 Feb", "On time"]
-}
-
-test "a quote follows what's done in another tab" {
-  set_time_limit(240s)
-  (first, second) = (open_tab("/"), open_tab("/"))
-  ask_for_quote(first, 3, 6)
-  expect quote(first)[1] == "Wed 10 Feb"
-  second.click("Make these 2 moves")
-  wait(50ms)
-  expect quote(first)[1] == "Fri 5 Feb"
-  first.click("Accept it")
-  expect promise(first) == "Fri 5 Feb" and score(second) == "11 of 13 on time"
-}
-
-test "two tabs that take an order at once give them different numbers, and lose neither" {
-  set_time_limit(240s)
-  (first, second) = (open_tab("/"), open_tab("/"))
-  for tab in [first, second] { ask_for_quote(tab, 2, 3) }
-
-  first.click("Accept it")
-  wait(50ms)
-  second.click("Accept it")
-  for tab in [first, second] { expect rows(tab)[11..] == ["T12", "T13", "T14"] }
-}
-
-test "a quote isn't accepted if another tab has saved, even before the browser says so" {
-  set_time_limit(240s)
-  tab = open_tab("/")
-  ask_for_quote(tab, 3, 6)
-  saved = json.encode(after_the_two_moves())
-  tab.store(:local, "shop", saved, is_heard: false)
-  tab.click("Accept it")
-  expect tab.is_visible(too_late) and tab.stored(:local, "shop") == saved
-  wait(50ms)
-  tab.click("Accept it")
-  expect promise(tab) == "Fri 5 Feb"
 }
 
 test "orders can still be taken when the browser has no room to save them" {
   set_time_limit(240s)
   tab = open_after_the_two_moves()
   tab.set_storage_full(true)
-  for _ in 0..2 { order(tab, 2, 3) }
+  for _ in 0..2 { accept_order(tab, 2, 3) }
 
   expect rows(tab)[11..] == ["T12", "T13", "T14"]
 }
@@ -134,48 +89,35 @@ test "a quote that the forecast doesn't bear out isn't accepted"
   tab = open_after_the_two_moves()
   ask_for_quote(tab, 3, 6, "2027-01-25")
   tab.click("Accept it")
-  expect tab.is_visible(too_late) and rows(tab).size == 12
+  expect tab.is_visible(quote_out_of_date) and rows(tab).size == 12
 }
 
 test "a cancelled order's number isn't given again" {
   set_time_limit(240s)
   tab = open_after_the_two_moves()
-  order(tab, 2, 3)
+  accept_order(tab, 2, 3)
   cancel_order(tab, "T13")
   tab.reload()
-  order(tab, 2, 3)
+  accept_order(tab, 2, 3)
   expect rows(tab)[11..] == ["T12", "T14"]
 }
 
 test "an undone order's number is given again, and that order can't then be redone" {
   tab = open_after_the_two_moves()
-  order(tab, 3, 6)
+  accept_order(tab, 3, 6)
   tab.click("Undo")
-  order(tab, 2, 3)
+  accept_order(tab, 2, 3)
   expect rows(tab)[11..] == ["T12", "T13"] and tab.is_disabled("Redo")
   tab.reload()
   expect rows(tab)[11..] == ["T12", "T13"] and tab.is_disabled("Undo")
-  steps.select(tab, "T13")
+  select(tab, "T13")
   expect tab.is_visible("Brine tank · 2 m wide, 3 m tall · 94 hl")
-}
-
-test "an order can be swapped away while the crane is still carrying it" {
-  set_time_limit(240s)
-  tab = open_tab("/")
-  tab.set_frame_rate(4)
-  order(tab, 2, 3)
-  tab.click("Suggest a place")
-  tab.click("Lift it")
-  wait(750ms)
-  expect tab.count(css(".is-lifting")) == 1
-  tab.store(:local, "shop", json.encode(opening.shop()))
-  expect rows(tab).size == 12 and tab.count(css(".tank")) == 12
 }
 
 test "an order can be undone while the pointer is holding its plates" {
   set_time_limit(240s)
   tab = open_tab("/")
-  order(tab, 2, 3)
+  accept_order(tab, 2, 3)
   tab.hover("T13 on the floor plan")
   tab.pointer_down()
   tab.press("ctrl+z")
@@ -187,7 +129,7 @@ test "an order can be undone while the pointer is holding its plates" {
 test "a full book takes no more, until an order ships and gives up its row" {
   set_time_limit(480s)
   tab = open_after_the_two_moves()
-  for _ in 0..8 { order(tab, 4, 8) }
+  for _ in 0..8 { accept_order(tab, 4, 8) }
 
   expect ["T13", "T20"].map(tag => order_line(tab, tag)[1]) == ["Wed 10 Feb", "Mon 8 Mar"]
   expect score(tab) == "18 of 20 on time" and tab.is_visible("+7 more")
@@ -197,7 +139,7 @@ test "a full book takes no more, until an order ships and gives up its row" {
   tab.click("Close")
   pass_hours(tab, 3)
   expect order_line(tab, "T1")[0] == "Shipped"
-  order(tab, 4, 8)
+  accept_order(tab, 4, 8)
   expect rows(tab) == List.filled_by(20, i => "T{i + 2}") and score(tab) == "19 of 21 on time"
 }
 
@@ -206,7 +148,7 @@ test "an order that's taken when all the others have shipped goes through every 
   tab = open_saved(json.encode(played_out(after_the_two_moves())))
   tab.set_frame_rate(4)
   expect tab.is_visible("Thu 11 Feb, 14:00") and tab.is_disabled("Run")
-  order(tab, 2, 3)
+  accept_order(tab, 2, 3)
   expect promise(tab) == "Thu 18 Feb" and tab.count(css(".ending")) == 0
   tab.click("10×")
   tab.click("Run")

@@ -34,19 +34,6 @@ test "the shop outlasts a reload, until the foreman starts over" {
   expect tab.is_visible("Mon 11 Jan, 08:00") and is_standing_at(tab, "T2", 27, 7)
 }
 
-test "of two tabs that are running, one follows the other, and can't undo its work" {
-  (first, second) = (open_tab("/"), open_tab("/"))
-  second.click("Fail the weld")
-  first.click("Run")
-  wait(300ms)
-  second.click("Run")
-  wait(1700ms)
-  expect first.is_visible("Mon 11 Jan, 11:00") and second.is_visible("Mon 11 Jan, 11:00")
-  expect first.is_visible("Weld failed")
-    and second.texts(css(".run")) == ["Run"]
-    and second.is_disabled("Undo")
-}
-
 test "a saved shop whose tanks overlap isn't opened" {
   tab = open_tab("/")
   pass_hours(tab, 1)
@@ -102,13 +89,6 @@ test "a saved shop at every limit at once is opened, and goes on" {
   pass_hours(tab, 1)
   expect tab.is_visible("Week 25000001") and tab.is_visible("Crane booked for 9999 h")
   expect tab.count(css(".order .ships")) == 12 and tab.count(css(".stages .done")) == 5
-}
-
-test "if another tab saves a shop without the selected tank, the first one is selected" {
-  tab = open_after_the_two_moves()
-  steps.select(tab, "T12")
-  tab.store(:local, "shop", json.encode(shop_of([(job_at(:finished), at(0, 0))])))
-  expect tab.texts(css(".job-card h2")) == ["T1 Cantina Prova"] and tab.count(css(".tank")) == 1
 }
 
 test "the foreman is told if his saved shop can't be opened, until it has been replaced" {

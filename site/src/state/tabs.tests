@@ -1,14 +1,86 @@
-// Tabs that act before they've heard of each other's saves. Each is in a browser of its own, so
-// that a test can choose when a save gets across.
-import test_tabs { BrowserTab, css, open_blank_tab, wait }
+// Tabs that share one shop, and the races between them.
+import json
+import test_tabs { BrowserTab, css, open_tab, wait }
 import ../rules/driver
+import ../rules/opening
+import ../rules/samples { after_the_two_moves, at, job_at, shop_of }
 import ../rules/saving
 import ../rules/shop { Shop }
 import ../steps {
-  ask_for_quote, cancel_order, nudge, open_after_the_two_moves, order_line, select, waive_test,
+  accept_order, ask_for_quote, cancel_order, nudge, open_after_the_two_moves, open_saved,
+  order_line, promise, quote, quote_out_of_date, rows, score, select, waive_test,
 }
 
 with test_tabs
+
+test "of two tabs that are running, one follows the other, and can't undo its work" {
+  (first, second) = (open_tab("/"), open_tab("/"))
+  second.click("Fail the weld")
+  first.click("Run")
+  wait(300ms)
+  second.click("Run")
+  wait(1700ms)
+  expect first.is_visible("Mon 11 Jan, 11:00") and second.is_visible("Mon 11 Jan, 11:00")
+  expect first.is_visible("Weld failed")
+    and second.texts(css(".run")) == ["Run"]
+    and second.is_disabled("Undo")
+}
+
+test "if another tab saves a shop without the selected tank, the first one is selected" {
+  tab = open_after_the_two_moves()
+  select(tab, "T12")
+  tab.store(:local, "shop", json.encode(shop_of([(job_at(:finished), at(0, 0))])))
+  expect tab.texts(css(".job-card h2")) == ["T1 Cantina Prova"] and tab.count(css(".tank")) == 1
+}
+
+test "an order can be swapped away while the crane is still carrying it" {
+  set_time_limit(240s)
+  tab = open_tab("/")
+  tab.set_frame_rate(4)
+  accept_order(tab, 2, 3)
+  tab.click("Suggest a place")
+  tab.click("Lift it")
+  wait(750ms)
+  expect tab.count(css(".is-lifting")) == 1
+  tab.store(:local, "shop", json.encode(opening.shop()))
+  expect rows(tab).size == 12 and tab.count(css(".tank")) == 12
+}
+
+test "a quote follows what's done in another tab" {
+  set_time_limit(240s)
+  (first, second) = (open_tab("/"), open_tab("/"))
+  ask_for_quote(first, 3, 6)
+  expect quote(first)[1] == "Wed 10 Feb"
+  second.click("Make these 2 moves")
+  wait(50ms)
+  expect quote(first)[1] == "Fri 5 Feb"
+  first.click("Accept it")
+  expect promise(first) == "Fri 5 Feb" and score(second) == "11 of 13 on time"
+}
+
+test "two tabs that take an order at once give them different numbers, and lose neither" {
+  set_time_limit(240s)
+  (first, second) = (open_tab("/"), open_tab("/"))
+  for tab in [first, second] { ask_for_quote(tab, 2, 3) }
+
+  first.click("Accept it")
+  wait(50ms)
+  second.click("Accept it")
+  for tab in [first, second] { expect rows(tab)[11..] == ["T12", "T13", "T14"] }
+}
+
+test "a quote isn't accepted if another tab has saved, even before the browser says so" {
+  set_time_limit(240s)
+  tab = open_tab("/")
+  ask_for_quote(tab, 3, 6)
+  saved = json.encode(after_the_two_moves())
+  tab.store(:local, "shop", saved, is_heard: false)
+  tab.click("Accept it")
+  expect tab.is_visible(quote_out_of_date) and tab.stored(:local, "shop") == saved
+  wait(50ms)
+  tab.click("Accept it")
+  expect promise(tab) == "Fri 5 Feb"
+}
 
 const not_kept =
   "A decision that you made in this tab wasn't kept. Another tab may have saved over it."
@@ -19,11 +91,11 @@ fn send(from: BrowserTab, to: BrowserTab, is_heard: Bool = true) {
   to.store(:local, "shop", save_of(from), is_heard: is_heard)
 }
 
+// Two tabs that can act before they've heard of each other's saves. Each is in a browser of its
+// own, so that a test can choose when a save gets across.
 fn open_two() -> (BrowserTab, BrowserTab) {
-  (first, second) = (open_after_the_two_moves(), open_blank_tab(browser: "second"))
-  send(first, second)
-  second.visit("/")
-  (first, second)
+  first = open_after_the_two_moves()
+  (first, open_saved(save_of(first), browser: "second"))
 }
 
 test "a waiver is kept if it's saved before another tab's hour, though that tab hasn't been told" {
