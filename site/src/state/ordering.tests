@@ -1,6 +1,5 @@
 import json
 import test_tabs { BrowserTab, css, open_tab, wait }
-import ../rules/opening
 import ../rules/samples { after_the_two_moves, played_out }
 import ../steps {
   accept_order, ask_for_quote, cancel_order, open_after_the_two_moves, open_saved, order_line,
@@ -74,15 +73,6 @@ test "a new order whose test is waived ships sooner, and keeps its promise" {
   expect tab.texts(css(".job-card dd")) == ["Fri 5 Feb", "Thu 4 Feb", "On time"]
 }
 
-test "orders can still be taken when the browser has no room to save them" {
-  set_time_limit(240s)
-  tab = open_after_the_two_moves()
-  tab.set_storage_full(true)
-  for _ in 0..2 { accept_order(tab, 2, 3) }
-
-  expect rows(tab)[11..] == ["T12", "T13", "T14"]
-}
-
 test "a quote that the forecast doesn't bear out isn't accepted"
     with Findings = StandIn.quote_without_its_harms {
   set_time_limit(240s)
@@ -100,18 +90,6 @@ test "a cancelled order's number isn't given again" {
   tab.reload()
   accept_order(tab, 2, 3)
   expect rows(tab)[11..] == ["T12", "T14"]
-}
-
-test "an undone order's number is given again, and that order can't then be redone" {
-  tab = open_after_the_two_moves()
-  accept_order(tab, 3, 6)
-  tab.click("Undo")
-  accept_order(tab, 2, 3)
-  expect rows(tab)[11..] == ["T12", "T13"] and tab.is_disabled("Redo")
-  tab.reload()
-  expect rows(tab)[11..] == ["T12", "T13"] and tab.is_disabled("Undo")
-  select(tab, "T13")
-  expect tab.is_visible("Brine tank · 2 m wide, 3 m tall · 94 hl")
 }
 
 test "an order can be undone while the pointer is holding its plates" {

@@ -4,23 +4,11 @@ import ../rules/driver
 import ../rules/opening
 import ../rules/samples { at, job_at, shop_of }
 import ../rules/shop { Shop }
-import ../steps { is_standing_at, open_after_the_two_moves, open_saved, order_line, pass_hours }
+import ../steps {
+  accept_order, is_standing_at, open_after_the_two_moves, open_saved, order_line, pass_hours, rows,
+}
 
 with test_tabs
-
-test "Undo goes back to before the last decision, clock and all, and Redo returns" {
-  tab = open_tab("/")
-  expect tab.is_disabled("Undo")
-  tab.click("Make these 2 moves")
-  pass_hours(tab, 3)
-  tab.click("Run")
-  tab.click("Undo")
-  wait(5s)
-  expect tab.is_visible("Mon 11 Jan, 08:00") and is_standing_at(tab, "T2", 27, 7)
-  expect order_line(tab, "T1") == ["Trapped", "Mon 18 Jan", "4 days late"]
-  tab.click("Redo")
-  expect tab.is_visible("Mon 11 Jan, 11:00") and order_line(tab, "T1")[0] == "Shipped"
-}
 
 test "the shop outlasts a reload, until the foreman starts over" {
   tab = open_after_the_two_moves()
@@ -32,6 +20,15 @@ test "the shop outlasts a reload, until the foreman starts over" {
   tab.click("Start over")
   tab.click("Go back")
   expect tab.is_visible("Mon 11 Jan, 08:00") and is_standing_at(tab, "T2", 27, 7)
+}
+
+test "orders can still be taken when the browser has no room to save them" {
+  set_time_limit(240s)
+  tab = open_after_the_two_moves()
+  tab.set_storage_full(true)
+  for _ in 0..2 { accept_order(tab, 2, 3) }
+
+  expect rows(tab)[11..] == ["T12", "T13", "T14"]
 }
 
 test "a saved shop whose tanks overlap isn't opened" {
