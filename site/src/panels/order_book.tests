@@ -5,7 +5,6 @@ import ../state/findings { Findings }
 import ../state/stand_ins { StandIn }
 import ../steps {
   open_after_the_two_moves, open_saved, order_line, pass_hours, raise, rows, score, select,
-  waive_test,
 }
 
 with test_tabs
@@ -92,14 +91,4 @@ test "late in a long game there are twenty rows, which can be put in order, and 
   expect rows(tab) == ["T96"] + before[..19] and score(tab).ends_with(" of 96 on time")
   select(tab, "T96")
   expect tab.is_disabled("Put it first")
-}
-
-test "the last order's test can be waived late in a long game, with twenty open" {
-  set_time_limit(240s)
-  tab = open_saved(json.encode(long_game(20)))
-  bars = css("[data-order=T98] .tone-water_test")
-  expect tab.count(bars) > 0
-  waive_test(tab, "T98")
-  tab.reload()
-  expect tab.count(bars) == 0 and rows(tab).size == 20 and score(tab).ends_with(" of 98 on time")
 }

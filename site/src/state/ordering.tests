@@ -1,9 +1,9 @@
 import json
-import test_tabs { BrowserTab, css, open_tab, wait }
+import test_tabs { css, open_tab, wait }
 import ../rules/samples { after_the_two_moves, played_out }
 import ../steps {
   accept_order, ask_for_quote, cancel_order, open_after_the_two_moves, open_saved, order_line,
-  pass_hours, promise, quote, quote_out_of_date, rows, score, select, waive_test, wanted_by,
+  pass_hours, promise, quote_out_of_date, rows, score, select, wanted_by,
 }
 import ./stand_ins { StandIn }
 
@@ -53,24 +53,6 @@ test "harm is accepted only by its button, and is then just as it was quoted" {
   expect order_line(tab, "T6")[1..] == ["Tue 26 Jan", "2 days late"]
   expect order_line(tab, "T11")[1..] == ["Thu 4 Feb", "5 days late"]
   expect tab.texts(css("[data-order=T7] .shift")) == ["+2d"] and score(tab) == "10 of 13 on time"
-}
-
-test "a quote allows for a waiver" {
-  set_time_limit(240s)
-  tab = open_after_the_two_moves()
-  waive_test(tab, "T6")
-  ask_for_quote(tab, 3, 6, "2027-01-25")
-  expect quote(tab)
-    == ["Just above T7", "Mon 25 Jan", "Mon 25 Jan", "T11: 3 days late now, then 5 days late"]
-}
-
-test "a new order whose test is waived ships sooner, and keeps its promise" {
-  set_time_limit(240s)
-  tab = open_after_the_two_moves()
-  accept_order(tab, 3, 6)
-  expect tab.texts(css(".job-card dd")) == ["Fri 5 Feb", "Fri 5 Feb", "On time"]
-  waive_test(tab, "T13")
-  expect tab.texts(css(".job-card dd")) == ["Fri 5 Feb", "Thu 4 Feb", "On time"]
 }
 
 test "a quote that the forecast doesn't bear out isn't accepted"

@@ -1,11 +1,11 @@
 import json
-import test_tabs { css, open_tab, wait }
+import test_tabs { css, open_tab }
 import ../rules/driver
 import ../rules/opening
-import ../rules/samples { at, job_at, shop_of }
+import ../rules/samples { job_at }
 import ../rules/shop { Shop }
 import ../steps {
-  accept_order, is_standing_at, open_after_the_two_moves, open_saved, order_line, pass_hours, rows,
+  accept_order, is_standing_at, open_after_the_two_moves, open_saved, pass_hours, rows,
 }
 
 with test_tabs
