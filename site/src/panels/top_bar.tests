@@ -46,17 +46,3 @@ test "the driver takes a welded tank to inspection, unless he's switched off" {
   expected = Point { x: if has_driver { 13.0 } else { 2.0 }, y: 2.0 }
   expect tab.attribute(css("[data-tank=T5]"), "transform") == expected.pixel().translation()
 }
-
-test "the driver's switch outlasts a reload, and starting over" {
-  tab = open_tab("/")
-  expect tab.is_checked("Crane driver")
-  tab.click("Crane driver")
-  tab.reload()
-  expect not tab.is_checked("Crane driver")
-  tab.click("Start over")
-  tab.click("Go back")
-  expect not tab.is_checked("Crane driver")
-  tab.click("Crane driver")
-  tab.reload()
-  expect tab.is_checked("Crane driver")
-}

@@ -26,6 +26,7 @@ test "the driver works just if his switch was last set on, whatever has swapped 
   set_time_limit(120s)
   (is_on, swap) = (each(false, true), each(Swap.all))
   tab = open_tab("/")
+  expect tab.is_checked("Crane driver")
   if is_on { tab.click("Crane driver") }
   tab.click("Make these 2 moves")
   tab.click("Crane driver")
