@@ -111,6 +111,9 @@ view DateField() {
   (first, last) = (ordering.today, draft.last_day(ordering.today))
   is_bad = ordering.request is none
 
+  // A weekend counts as the Friday before, so the picker runs to the eve of the next working day.
+  last_date = calendar.full_date(last + 1)?.plus_days(-1)
+
   // The browser sends no input event until a date is whole, so this listens to the keys too.
   <div class="field">
     <label>
@@ -119,7 +122,7 @@ view DateField() {
         id="wanted"
         type="date"
         min={calendar.full_date(first).map(date => "{date}")}
-        max={calendar.full_date(last + 1)?.plus_days(-1).map(date => "{date}")}
+        max={last_date.map(date => "{date}")}
         aria-invalid={is_bad}
         aria-describedby="wanted-problem"
         on.mount={read_date()}

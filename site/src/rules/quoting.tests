@@ -4,7 +4,8 @@ import ./driver
 import ./opening
 import ./samples { after_the_two_moves, job_at, order_of, played_out }
 
-// The position, the ship date, the promise and each harm, as the ticket's cases give them.
+// The position, the ship date, the promise and each harm. A harm is the number on the order's tag,
+// and its days late now and then.
 fn summary(shop: Shop, request: Request) -> (Int, Text, Text, List<(Int, Int, Int)>) {
   quote = make(shop, forecast.of(shop), request) else panic("every order has a date")
   (
@@ -67,8 +68,8 @@ fn days_shipped(take shop: Shop) -> List<Int> {
   ending.jobs.map(job => if job.place is :shipped(hour) { hour / 8 } else { -1 })
 }
 
-// The ticket's words, step by step, with every place played out. It gives the position, the ship
-// day, the promise and the harm.
+// README.md's rule for a quote, step by step, with every place played out. It gives the position,
+// the ship day, the promise and the harm.
 fn plain_quote(shop: Shop, request: Request) -> (Int, Int, Int, Int) {
   before = days_shipped(shop)
   var places = List<(Int, Int, Int)>()

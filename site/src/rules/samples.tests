@@ -152,8 +152,8 @@ pub fn gridlocked_shop() -> Shop {
   shop
 }
 
-// Twelve tanks of the largest size, which is far more steel than the book has, packed toward the
-// door. A search found it, as a floor on which the planner finds no moves for the fourth tank.
+// Twelve tanks of the largest size that the form takes, packed toward the door. A search found it,
+// as a floor on which the planner finds no moves for the fourth tank.
 pub fn packed_shop() -> Shop {
   placed = [
     (3, at(6, 9)), (1, at(10, 11)), (0, at(10, 7)), (4, at(14, 11)), (9, at(14, 7)),

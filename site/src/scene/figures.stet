@@ -39,13 +39,16 @@ pub fn unstacked(shop: Shop) -> List<Int> {
   waiting[min(stack_count, waiting.size)..].list()
 }
 
+// T8 is the first order in the yard on the first Monday, so the slots are counted from it.
+const id_in_first_slot = 7
+
 // The job in each slot. A stack keeps to a slot that goes by its number wherever it can, so that it
 // doesn't hop about as the others come and go.
 fn stacks(shop: Shop) -> List<Int?> {
   var stacked = in_yard(shop), slots = List<Int?>.filled(stack_count, none), displaced = List<Int>()
   stacked.truncate(stack_count)
   for id in stacked.sorted() {
-    usual = (id + 5) % stack_count
+    usual = (id - id_in_first_slot).floor_mod(stack_count)
     if slots[usual] is none { slots[usual] = id } else { displaced.push(id) }
   }
 

@@ -192,20 +192,21 @@ fn is_in_the_frame(tab: BrowserTab, pixel: Pixel) -> Bool {
   tab.bounding_box(css(".zoomable-frame")).overlaps(BoundingBox { x, y, width: 0.1, height: 0.1 })
 }
 
-type Upset = crane_at_work | undone_while_held | zoomed_in
+// What could make a drop land somewhere else than it seems to.
+type Hazard = crane_at_work | undone_while_held | zoomed_in
 
 test "whatever the picture is doing, a drop puts a tank where it was carried, in view, or leaves it" {
   set_time_limit(240s)
-  (upset, round) = (each(Upset.all), each(0..4))
-  var dice = random.new(u64(round + 4 * Int(upset)))
+  (hazard, round) = (each(Hazard.all), each(0..4))
+  var dice = random.new(u64(round + 4 * Int(hazard)))
   tab = open_wide()
   tab.click("Make these 2 moves")
-  if upset == :zoomed_in { tab.click("Zoom in") }
-  wait(if upset == :crane_at_work { 1400ms * round } else { 6s })
+  if hazard == :zoomed_in { tab.click("Zoom in") }
+  wait(if hazard == :crane_at_work { 1400ms * round } else { 6s })
   base = t3_is_drawn_at(tab)
   tab.point_at(css("#hall"), base.x, base.y - 10.0)
   tab.pointer_down()
-  if upset == :undone_while_held { tab.press("ctrl+z") }
+  if hazard == :undone_while_held { tab.press("ctrl+z") }
   (x, y) = (16 + dice.below(4), 9 + round + dice.below(3))
   goal = Point { x: F64(x + 1), y: F64(y + 1) }.pixel()
   pointer = Pixel { ..goal, y: goal.y - 10.0 }
@@ -215,7 +216,7 @@ test "whatever the picture is doing, a drop puts a tank where it was carried, in
   if is_standing_at(tab, "T3", x, y) {
     expect is_in_the_frame(tab, pointer)
   } else {
-    expect if upset == :undone_while_held {
+    expect if hazard == :undone_while_held {
       is_standing_at(tab, "T3", 25, 8)
     } else {
       is_standing_at(tab, "T3", 11, 0)

@@ -7,9 +7,9 @@ import ./session
 import ./turning
 
 // All that decides what the card's buttons do.
-data Offer { turns: Int, is_parked: Bool, aim: Spot?, moves: List<(Int, Spot)> }
+data CardState { turns: Int, is_parked: Bool, aim: Spot?, moves: List<(Int, Spot)> }
 
-live offer = Offer {
+live card = CardState {
   turns: turning.turns,
   is_parked: session.shop.is_parked(session.selected),
   aim: session.aim,
@@ -20,7 +20,7 @@ live offer = Offer {
 }
 
 // A press is `refused` from its release until the click that may follow.
-type Press = idle | held(Offer) | too_soon | refused
+type Press = idle | held(CardState) | too_soon | refused
 
 var press = Press.idle
 
@@ -36,11 +36,11 @@ pub fn guard(column: HTMLElement) {
 }
 
 fn begin() {
-  @press = if turning.is_unnoticed { :too_soon } else { :held(@offer) }
+  @press = if turning.is_unnoticed { :too_soon } else { :held(@card) }
 }
 
 fn end() {
-  is_stale = @press == :too_soon or (@press is :held(seen) and seen != @offer)
+  is_stale = @press == :too_soon or (@press is :held(seen) and seen != @card)
   @press = if is_stale { :refused } else { :idle }
   if is_stale { say_so() }
 }
