@@ -16,6 +16,7 @@ fn play_to_the_end(tab: BrowserTab, fails_bad_welds: Bool) {
 }
 
 test "a foreman who frees the trap, fails bad welds and hurries two orders keeps every promise" {
+  // This plays a whole month.
   set_time_limit(240s)
   tab = open_after_the_two_moves()
   raise(tab, "T4", 2)
@@ -26,6 +27,7 @@ test "a foreman who frees the trap, fails bad welds and hurries two orders keeps
 }
 
 test "a foreman who only watches is told what that cost" {
+  // This plays a whole month.
   set_time_limit(240s)
   tab = open_tab("/")
   play_to_the_end(tab, false)
@@ -58,6 +60,7 @@ test "the picture fills its column, and the page fits a phone" {
 }
 
 test "random use doesn't break the page" {
+  // Any of the steps may make a forecast or a quote.
   set_time_limit(240s)
   tab = open_tab("/")
   tab.set_frame_rate(4)

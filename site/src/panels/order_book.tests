@@ -81,6 +81,7 @@ test "the timeline grows to reach the last ship date" {
 }
 
 test "late in a long game there are twenty rows, which can be put in order, and all are scored" {
+  // This first plays until 78 orders have shipped.
   set_time_limit(240s)
   shop = long_game(18)
   tab = open_saved(json.encode(shop))

@@ -17,7 +17,6 @@ fn retype(tab: BrowserTab, field: Str, text: Str) {
 }
 
 test "an order with no wanted date is quoted for the end of the book, and that changes nothing" {
-  set_time_limit(240s)
   tab = open_after_the_two_moves()
   (saved, book) = (tab.stored(:local, "shop"), tab.texts(css(".order")))
   ask_for_quote(tab, 3, 6)
@@ -28,6 +27,7 @@ test "an order with no wanted date is quoted for the end of the book, and that c
 }
 
 test "a quote is made again when its date changes" {
+  // This waits for several quotes.
   set_time_limit(240s)
   tab = open_after_the_two_moves()
   ask_for_quote(tab, 4, 8, "2027-02-10")
@@ -39,6 +39,7 @@ test "a quote is made again when its date changes" {
 }
 
 test "a quote lists the promises that it would break, and says if the date can't be met" {
+  // These quotes try every place in the book.
   set_time_limit(240s)
   tab = open_after_the_two_moves()
   harms: List<Text> = [
@@ -64,6 +65,7 @@ fn problems(tab: BrowserTab) -> List<Text> {
 }
 
 test "a bad field is pointed out, and gets no quote" {
+  // This waits for several quotes.
   set_time_limit(240s)
   tab = open_after_the_two_moves()
   tab.click("New order")
@@ -89,7 +91,6 @@ test "a bad field is pointed out, and gets no quote" {
 }
 
 test "a date that's half typed isn't taken for no date" {
-  set_time_limit(240s)
   tab = open_tab("/")
   ask_for_quote(tab, 3, 6)
   tab.press_in(wanted_by, "2")
@@ -97,7 +98,6 @@ test "a date that's half typed isn't taken for no date" {
 }
 
 test "the clock waits while the form is open, and no key gets past it" {
-  set_time_limit(240s)
   tab = open_tab("/")
   tab.click("Run")
   tab.click("New order")
@@ -110,7 +110,6 @@ test "the clock waits while the form is open, and no key gets past it" {
 }
 
 test "at either limit, the form says why it can't take an order" {
-  set_time_limit(240s)
   var numbered_out = Shop(List.filled(99, job_at(:rolling)))
   for id in 1..99 { _ = numbered_out.cancel_order(id) }
 
@@ -127,7 +126,6 @@ test "at either limit, the form says why it can't take an order" {
 }
 
 test "if no place leaves every order a date, nothing is offered" with Findings = StandIn.no_quote {
-  set_time_limit(240s)
   tab = open_tab("/")
   ask_for_quote(tab, 3, 6)
   expect quote(tab)
@@ -137,7 +135,6 @@ test "if no place leaves every order a date, nothing is offered" with Findings =
 }
 
 test "a name that's skipped is pointed out" {
-  set_time_limit(240s)
   tab = open_tab("/")
   tab.click("New order")
   tab.press("tab")
@@ -145,7 +142,6 @@ test "a name that's skipped is pointed out" {
 }
 
 test "an order can be taken with the keyboard alone" {
-  set_time_limit(240s)
   tab = open_after_the_two_moves()
   tab.press_in("New order", "enter")
   for key in ["a", "tab", "b", "tab", "down", "tab", "up", "tab"] { tab.press(key) }
@@ -160,7 +156,6 @@ test "an order can be taken with the keyboard alone" {
 }
 
 test "the form, and an order with the longest names, fit a phone" {
-  set_time_limit(240s)
   tab = open_after_the_two_moves()
   tab.resize(360, 640)
   ask_for_quote(tab, 3, 6, "2027-01-15")
@@ -174,7 +169,6 @@ test "the form, and an order with the longest names, fit a phone" {
 }
 
 test "a form that another tab has interrupted quotes for the date that it shows" {
-  set_time_limit(240s)
   tab = open_after_the_two_moves()
   ask_for_quote(tab, 3, 6, "2027-07-12")
   saved = tab.stored(:local, "shop")
@@ -186,7 +180,6 @@ test "a form that another tab has interrupted quotes for the date that it shows"
 }
 
 test "no key passes an hour when another tab takes away the button that had the focus" {
-  set_time_limit(240s)
   tab = open_tab("/")
   ask_for_quote(tab, 3, 6)
   tab.focus("Accept it")

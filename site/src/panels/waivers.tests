@@ -24,7 +24,6 @@ fn cradles(tab: BrowserTab) -> List<(Text?, Text?)> {
 }
 
 test "a waiver brings the dates forward, and changes no promise, no row and no tank's place" {
-  set_time_limit(240s)
   tab = open_after_the_two_moves()
   (rows_before, cradles_before) = (rows(tab), cradles(tab))
   bar = css("[data-order=T4] .tone-water_test")
@@ -41,7 +40,6 @@ test "a waiver brings the dates forward, and changes no promise, no row and no t
 }
 
 test "a waiver is one step of Undo, even by a double click, and outlasts a reload" {
-  set_time_limit(240s)
   tab = open_after_the_two_moves()
   select(tab, "T4")
   tab.double_click(waive)
@@ -55,7 +53,6 @@ test "a waiver is one step of Undo, even by a double click, and outlasts a reloa
 }
 
 test "a tank with a waiver is finished in the polishing bay, and ships with its test unticked" {
-  set_time_limit(240s)
   tab = open_after_the_two_moves()
   waive_test(tab, "T4")
   pass_hours(tab, 27)
@@ -71,7 +68,6 @@ test "a tank with a waiver is finished in the polishing bay, and ships with its 
 }
 
 test "a tank that's partway through its test is finished where it stands, and can be shipped" {
-  set_time_limit(240s)
   tab = open_after_the_two_moves()
   pass_hours(tab, 22)
   select(tab, "T2")
@@ -89,7 +85,6 @@ test "a tank that's partway through its test is finished where it stands, and ca
 }
 
 test "a finished tank's test can't be waived, but one in the yard can, and then be cancelled" {
-  set_time_limit(240s)
   tab = open_after_the_two_moves()
   select(tab, "T1")
   expect tab.is_disabled(waive)
@@ -104,7 +99,6 @@ const no_waiver =
   "A porous or repaired weld has to be water tested, even if the customer has waived that."
 
 test "failing the weld ends a waiver, and the card says why there can't be another" {
-  set_time_limit(240s)
   tab = open_after_the_two_moves()
   select(tab, "T4")
   tab.click("Fail the weld")
@@ -118,7 +112,6 @@ test "failing the weld ends a waiver, and the card says why there can't be anoth
 }
 
 test "a tank that was finished by a waiver is tested after a repair" {
-  set_time_limit(240s)
   tab = open_saved(json.encode(Shop([job_at(:water_test)])))
   tab.click(waive)
   tab.click("Fail the weld")
@@ -128,7 +121,6 @@ test "a tank that was finished by a waiver is tested after a repair" {
 }
 
 test "pores end a waiver, and the dates allow for the leak" {
-  set_time_limit(240s)
   tab = open_tab("/")
   waive_test(tab, "T5")
   expect last_stage(tab) == ["Water test", "Waived"] and not tab.is_visible(no_waiver)
@@ -139,7 +131,6 @@ test "pores end a waiver, and the dates allow for the leak" {
 }
 
 test "a quote allows for a waiver" {
-  set_time_limit(240s)
   tab = open_after_the_two_moves()
   waive_test(tab, "T6")
   ask_for_quote(tab, 3, 6, "2027-01-25")
@@ -148,7 +139,6 @@ test "a quote allows for a waiver" {
 }
 
 test "a new order whose test is waived ships sooner, and keeps its promise" {
-  set_time_limit(240s)
   tab = open_after_the_two_moves()
   accept_order(tab, 3, 6)
   expect tab.texts(css(".job-card dd")) == ["Fri 5 Feb", "Fri 5 Feb", "On time"]
@@ -157,6 +147,7 @@ test "a new order whose test is waived ships sooner, and keeps its promise" {
 }
 
 test "the last order's test can be waived late in a long game, with twenty open" {
+  // This first plays until 78 orders have shipped.
   set_time_limit(240s)
   tab = open_saved(json.encode(long_game(20)))
   bars = css("[data-order=T98] .tone-water_test")

@@ -53,6 +53,7 @@ test "two lifts keep the crane busy for two hours" {
 }
 
 test "left alone, the driver ships everything from a cluttered or crowded floor" (seed: u64) {
+  // The driver may have knots to search through.
   set_time_limit(240s)
   expect played_out(each(cluttered_shop(seed, 12), crowded_shop(seed))).is_done()
 }
@@ -100,6 +101,7 @@ test "a full book of large tanks, with the last put first each morning, never lo
 
 // The book is kept full for twelve weeks, of tanks that are mostly too tall to pass one another.
 test "whatever is ordered and hurried, the driver can get out every tank that he has brought in" {
+  // Each run plays months of a crowded floor.
   set_time_limit(240s)
   var shop = after_the_two_moves(), dice = random.new(u64(each(0..12)))
   (narrowest, shortest) = (3 + dice.below(2), 5 + dice.below(4))

@@ -63,14 +63,12 @@ test "a tank is freed though its blockers have to make room for each other" {
 
 // No claim says that moves are found, so this draws floors on which they're known to exist.
 test "however the book's tanks are crowded, each trapped one has its moves" {
-  set_time_limit(240s)
   shop = crowded_shop(u64(each(0..200)))
   expect shop.priority.filter(id => of(shop, id) is :stuck) == []
 }
 
 // The first Monday's parkings are too tidy, so this parks every other tank of a crowded floor.
 test "a rescue tells of each parking and crew that it upsets, once, and of no others" {
-  set_time_limit(240s)
   var parkings = 0, crews = 0, moved_again = 0, kept_in_bay = 0
   for seed in 0..60 {
     var shop = if seed % 2 == 0 { crowded_shop(u64(seed)) } else { cluttered_shop(u64(seed), 12) }

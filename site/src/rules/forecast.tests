@@ -51,7 +51,6 @@ fn expect_as_forecast(start: Shop, ending: Shop) {
 }
 
 test "with tests waived and welds failed at any time, every tank ships as forecast" {
-  set_time_limit(240s)
   var shop = opening.shop(), dice = random.new(u64(each(0..30)))
   shop.forget_hidden_flaws()
   for _ in 0..8 {
@@ -91,7 +90,6 @@ test "a gridlocked floor has all its dates, and they come true, with a tank park
 }
 
 test "orders of any size, taken and cancelled at any time, ship as forecast" {
-  set_time_limit(240s)
   var shop = opening.shop(), dice = random.new(u64(each(0..30)))
   shop.forget_hidden_flaws()
   for _ in 0..12 {

@@ -94,6 +94,7 @@ fn plain_quote(shop: Shop, request: Request) -> (Int, Int, Int, Int) {
 }
 
 test "a quote is the one that playing out every place would give" {
+  // Each run plays out every place in the book.
   set_time_limit(240s)
   var shop = opening.shop(), dice = random.new(u64(each(0..12))), priority = copy shop.priority
   has_waivers = each(false, true)

@@ -196,6 +196,7 @@ fn is_in_the_frame(tab: BrowserTab, pixel: Pixel) -> Bool {
 type Hazard = crane_at_work | undone_while_held | zoomed_in
 
 test "whatever the picture is doing, a drop puts a tank where it was carried, in view, or leaves it" {
+  // Each run draws the crane's lifts in Chromium.
   set_time_limit(240s)
   (hazard, round) = (each(Hazard.all), each(0..4))
   var dice = random.new(u64(round + 4 * Int(hazard)))

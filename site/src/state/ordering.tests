@@ -10,7 +10,6 @@ import ./stand_ins { StandIn }
 with test_tabs
 
 test "an accepted order is selected, is one step of Undo, and lasts until the foreman starts over" {
-  set_time_limit(240s)
   tab = open_after_the_two_moves()
   accept_order(tab, 3, 6)
   expect rows(tab).last() == "T13"
@@ -31,7 +30,6 @@ test "an accepted order is selected, is one step of Undo, and lasts until the fo
 }
 
 test "an order goes in at its quoted place, with the promise that was wanted" {
-  set_time_limit(240s)
   tab = open_after_the_two_moves()
   ask_for_quote(tab, 4, 8, "2027-02-06")
   tab.press_in("Product", "enter")
@@ -41,7 +39,6 @@ test "an order goes in at its quoted place, with the promise that was wanted" {
 }
 
 test "harm is accepted only by its button, and is then just as it was quoted" {
-  set_time_limit(240s)
   tab = open_after_the_two_moves()
   ask_for_quote(tab, 3, 6, "2027-01-25")
   for field in ["Customer", "Product", wanted_by] { tab.press_in(field, "enter") }
@@ -57,7 +54,6 @@ test "harm is accepted only by its button, and is then just as it was quoted" {
 
 test "a quote that the forecast doesn't bear out isn't accepted"
     with Findings = StandIn.quote_without_its_harms {
-  set_time_limit(240s)
   tab = open_after_the_two_moves()
   ask_for_quote(tab, 3, 6, "2027-01-25")
   tab.click("Accept it")
@@ -65,7 +61,6 @@ test "a quote that the forecast doesn't bear out isn't accepted"
 }
 
 test "a cancelled order's number isn't given again" {
-  set_time_limit(240s)
   tab = open_after_the_two_moves()
   accept_order(tab, 2, 3)
   cancel_order(tab, "T13")
@@ -75,7 +70,6 @@ test "a cancelled order's number isn't given again" {
 }
 
 test "an order can be undone while the pointer is holding its plates" {
-  set_time_limit(240s)
   tab = open_tab("/")
   accept_order(tab, 2, 3)
   tab.hover("T13 on the floor plan")
@@ -104,6 +98,7 @@ test "a full book takes no more, until an order ships and gives up its row" {
 }
 
 test "an order that's taken when all the others have shipped goes through every stage" {
+  // This plays a month, and then a new order's week.
   set_time_limit(240s)
   tab = open_saved(json.encode(played_out(after_the_two_moves())))
   tab.set_frame_rate(4)

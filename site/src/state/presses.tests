@@ -144,6 +144,7 @@ fn press_across(tab: BrowserTab, manner: Manner, button: Str, change: fn()) {
 
 // Between them, these cards have every button: for moves, for shipping, and for plates in the yard.
 test "no kind of press on any button outlives its card, and the page says so" {
+  // Each run tries every button of a card, with a forecast after each.
   set_time_limit(240s)
   (manner, tag) = (each(Manner.all), each("T1", "T4", "T8"))
   var shop = opening.shop()

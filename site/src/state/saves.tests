@@ -23,7 +23,6 @@ test "the shop outlasts a reload, until the foreman starts over" {
 }
 
 test "orders can still be taken when the browser has no room to save them" {
-  set_time_limit(240s)
   tab = open_after_the_two_moves()
   tab.set_storage_full(true)
   for _ in 0..2 { accept_order(tab, 2, 3) }
@@ -106,6 +105,7 @@ test "a save that can't be opened is put aside when it's replaced" {
 
 // Each sample changes one digit of a real save, which may or may not spoil it.
 test "the page shows the saved shop, or else says that it can't" {
+  // This opens the page eight times.
   set_time_limit(240s)
   text = text_after_an_hour()
   digits = List.filled_by(text.size, i => i).filter(i => text[i].is_digit())

@@ -34,7 +34,6 @@ test "if another tab saves a shop without the selected tank, the first one is se
 }
 
 test "an order can be swapped away while the crane is still carrying it" {
-  set_time_limit(240s)
   tab = open_tab("/")
   tab.set_frame_rate(4)
   accept_order(tab, 2, 3)
@@ -47,7 +46,6 @@ test "an order can be swapped away while the crane is still carrying it" {
 }
 
 test "a quote follows what's done in another tab" {
-  set_time_limit(240s)
   (first, second) = (open_tab("/"), open_tab("/"))
   ask_for_quote(first, 3, 6)
   expect quote(first)[1] == "Wed 10 Feb"
@@ -59,7 +57,6 @@ test "a quote follows what's done in another tab" {
 }
 
 test "two tabs that take an order at once give them different numbers, and lose neither" {
-  set_time_limit(240s)
   (first, second) = (open_tab("/"), open_tab("/"))
   for tab in [first, second] { ask_for_quote(tab, 2, 3) }
 
@@ -70,7 +67,6 @@ test "two tabs that take an order at once give them different numbers, and lose 
 }
 
 test "a quote isn't accepted if another tab has saved, even before the browser says so" {
-  set_time_limit(240s)
   tab = open_tab("/")
   ask_for_quote(tab, 3, 6)
   saved = json.encode(after_the_two_moves())
